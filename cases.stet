@@ -1,0 +1,80 @@
+// The space of possible requests, and the cases in it.
+
+import ./fields { Field, SetupError, Value }
+
+// A request's fields, and the rule that says which combinations of their values can occur.
+pub type Space { layout: Frozen<Layout> }
+
+internal data Layout { fields: List<Field>, positions: Map<Text, Size>, rule: fn(Case) -> Bool }
+
+// One request, which has an allowed value for each field of its space.
+pub type Case { internal readonly layout: Frozen<Layout>, internal readonly picks: List<Int> }
+
+pub Case is Equal
+
+fn is_always_valid(_case: Case) -> Bool { true }
+
+// A case is valid if is_valid returns true for it. The decision function is given no other cases.
+pub fn Space.new(fields: [Field], take is_valid: fn(Case) -> Bool = is_always_valid) -> Space
+    fails SetupError {
+  var positions = Map<Text, Size>()
+  for at, field in fields {
+    if positions.has(field.name) { fail :repeated_field(field.name) }
+    positions[field.name] = at
+  }
+
+  Space { layout: Frozen.of(Layout { fields: copy fields, positions, rule: is_valid }) }
+}
+
+// Makes a valid case from one value for each field, in any order.
+pub fn Space.case(self, values: [(Text, Value)]) -> Case fails SetupError {
+  claim if succeeds { result.is_valid() }
+
+  var given = Map<Text, Value>()
+  for (name, value) in values {
+    if not @layout.positions.has(name) { fail :unknown_field(name) }
+    if given.has(name) { fail :repeated_field(name) }
+    given[name] = value
+  }
+
+  var picks = List<Int>()
+  for field in @layout.fields {
+    value = given.get(field.name) else fail :missing_field(field.name)
+    picks.push(field.pick(value) else fail :not_allowed(field.name, value))
+  }
+
+  case = Case { layout: @layout, picks }
+  if not case.is_valid() { fail :invalid_case }
+  case
+}
+
+internal fn Case.is_valid(self) -> Bool { @layout.rule(self) }
+
+// Returns a field's value, or none if there's no such field.
+pub fn Case.get(self, name: Str) -> Value? {
+  at = try @layout.positions.get(name)
+  @layout.fields[at].value(@picks[at])
+}
+
+// Returns a field's number. It panics if the space has no field of numbers by that name.
+pub fn Case.number(self, name: Str) -> Int {
+  if @get(name) is some(:number(number)) { number } else { panic("{name} isn't a number field") }
+}
+
+// Returns a field's text. It panics if the space has no field of texts by that name.
+pub fn Case.text(self, name: Str) -> Text {
+  if @get(name) is some(:text(text)) { text } else { panic("{name} isn't a text field") }
+}
+
+// Returns a field's flag. It panics if the space has no flag by that name.
+pub fn Case.flag(self, name: Str) -> Bool {
+  if @get(name) is some(:flag(flag)) { flag } else { panic("{name} isn't a flag field") }
+}
+
+pub Case is Shown {
+  fn text(self) -> Text {
+    var parts = List<Text>()
+    for at, field in @layout.fields { parts.push("{field.name} = {field.value(@picks[at])}") }
+    parts.join(", ")
+  }
+}

@@ -1,0 +1,93 @@
+// The fields of a request, and the values that each may take.
+//
+// The checker handles a value by its *pick*, which is an Int. A field's picks are consecutive, and
+// a larger number has a larger pick, so that "at least 40" is just a narrower span of picks.
+
+import ./regions { Span }
+
+pub type Value = number(Int) | text(Text) | flag(Bool)
+
+pub Value is Shown {
+  fn text(self) -> Text {
+    match self {
+      :number(number) => "{number}"
+      :text(text) => "\"{text}\""
+      :flag(flag) => "{flag}"
+    }
+  }
+}
+
+// A mistake in what the tester supplied. Each Text is a field's name.
+pub type SetupError =
+  | no_values(Text)
+  | repeated_field(Text)
+  | unknown_field(Text)
+  | missing_field(Text)
+  | not_allowed(Text, Value)
+  | invalid_case
+
+pub SetupError is Shown {
+  fn text(self) -> Text {
+    match self {
+      :no_values(name) => "{name} has no allowed values"
+      :repeated_field(name) => "{name} is given twice"
+      :unknown_field(name) => "there's no field called {name}"
+      :missing_field(name) => "the case has no value for {name}"
+      :not_allowed(name, value) => "{value} isn't an allowed value of {name}"
+      :invalid_case => "the space's rule says that the case isn't valid"
+    }
+  }
+}
+
+// In a range, a number is its own pick. In a list, a value's pick is its position.
+type Allowed = range | numbers(List<Int>) | texts(List<Text>) | flag
+
+pub type Field { pub readonly name: Text, allowed: Allowed, internal readonly span: Span }
+
+pub Field is Equal
+
+// A field that may be any number from low to high, including both.
+pub fn Field.range(name: Str, low: Int, high: Int) -> Field fails SetupError {
+  if low > high { fail :no_values(name) }
+  Field { name, allowed: :range, span: Span { low, high } }
+}
+
+// A field that may be any of these numbers. Their order and any repeats make no difference.
+pub fn Field.numbers(name: Str, numbers: [Int]) -> Field fails SetupError {
+  var distinct = numbers.sorted()
+  distinct.dedup()
+  if distinct.is_empty() { fail :no_values(name) }
+  Field { name, span: Span { low: 0, high: distinct.size - 1 }, allowed: :numbers(distinct) }
+}
+
+// A field that may be any of these texts. Repeats make no difference.
+pub fn Field.texts(name: Str, texts: [Text]) -> Field fails SetupError {
+  distinct = Set.of(texts).keys()
+  if distinct.is_empty() { fail :no_values(name) }
+  Field { name, span: Span { low: 0, high: distinct.size - 1 }, allowed: :texts(distinct) }
+}
+
+// A field that may be false or true.
+pub fn Field.flag(name: Str) -> Field {
+  Field { name, allowed: :flag, span: Span { low: 0, high: 1 } }
+}
+
+internal fn Field.value(self, pick: Int) -> Value {
+  match @allowed {
+    :range => :number(pick)
+    :numbers(numbers) => :number(numbers[pick])
+    :texts(texts) => :text(texts[pick])
+    :flag => :flag(pick == 1)
+  }
+}
+
+// Returns none if the value isn't allowed.
+internal fn Field.pick(self, value: Value) -> Int? {
+  match (@allowed, value) {
+    (:range, :number(number)) => if @span.has(number) { number } else { none }
+    (:numbers(numbers), :number(number)) => numbers.find(number)
+    (:texts(texts), :text(text)) => texts.find(text)
+    (:flag, :flag(flag)) => Int(flag)
+    else => none
+  }
+}
