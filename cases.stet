@@ -1,6 +1,7 @@
 // The space of possible requests, and the cases in it.
 
 import ./fields { Field, SetupError, Value }
+import ./regions { Span, only }
 
 // A request's fields, and the rule that says which combinations of their values can occur.
 pub type Space { layout: Frozen<Layout> }
@@ -70,6 +71,33 @@ pub fn Case.text(self, name: Str) -> Text {
 pub fn Case.flag(self, name: Str) -> Bool {
   if @get(name) is some(:flag(flag)) { flag } else { panic("{name} isn't a flag field") }
 }
+
+// The region of cases that agree with this one on the held fields.
+internal fn Case.holding(self, held: [Text]) -> List<Span> {
+  var region = List<Span>()
+  for at, field in @layout.fields {
+    region.push(if held.has(field.name) { only(@picks[at]) } else { field.span })
+  }
+
+  region
+}
+
+// The names of the fields in which another case of the same space differs from this one.
+internal fn Case.differences(self, other: Case) -> List<Text> {
+  var names = List<Text>()
+  for at, field in @layout.fields {
+    if other.picks[at] != @picks[at] { names.push(field.name) }
+  }
+
+  names
+}
+
+internal fn Case.first_in(self, region: [Span]) -> Case {
+  Case { layout: @layout, picks: region.map(span => span.low) }
+}
+
+// Becomes the region's next case, or returns false if this was its last.
+internal fn Case.advance(edit self, region: [Span]) -> Bool { regions.advance(edit @picks, region) }
 
 pub Case is Shown {
   fn text(self) -> Text {

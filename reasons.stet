@@ -2,11 +2,37 @@
 
 pub module
 
+import ./answers
 import ./cases
+import ./explanations
 import ./fields
+import ./reports
+import ./search
 
+pub type Budget = search.Budget
+
+// What the tester supplies.
 pub type Value = fields.Value
 pub type Field = fields.Field
 pub type SetupError = fields.SetupError
 pub type Space = cases.Space
 pub type Case = cases.Case
+pub type Answer<D: Owned> = answers.Answer<D>
+pub type Options = search.Options
+
+// What comes back.
+pub type Report<D: Owned> = reports.Report<D>
+pub type Sufficiency<D: Owned> = explanations.Sufficiency<D>
+pub type Counterexample<D: Owned> = explanations.Counterexample<D>
+
+// Tests the explanation that decide gives for one case. decide can't use ports, since nothing could
+// be proven about a function that may answer the same case in two ways.
+pub fn check<D: Equal + Copy + Owned>(
+  case: Case,
+  decide: pure fn(Case) -> Answer<D> uses nothing,
+  options: Options = Options {},
+) -> Report<D> {
+  answer = decide(case)
+  sufficiency = explanations.vary(case, answer.cited, decide, options)
+  Report { case, answer, sufficiency }
+}

@@ -1,0 +1,7 @@
+// What was found out about a case.
+
+import ./answers { Answer }
+import ./cases { Case }
+import ./explanations { Sufficiency }
+
+pub data Report<D: Owned> { case: Case, answer: Answer<D>, sufficiency: Sufficiency<D> }
