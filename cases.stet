@@ -1,7 +1,7 @@
 // The space of possible requests, and the cases in it.
 
 import ./fields { Field, SetupError, Value }
-import ./regions { Span, only }
+import ./regions { Span, comes_before, contains, only }
 
 // A request's fields, and the rule that says which combinations of their values can occur.
 pub type Space { layout: Frozen<Layout> }
@@ -10,6 +10,8 @@ internal data Layout { fields: List<Field>, positions: Map<Text, Size>, rule: fn
 
 // One request, which has an allowed value for each field of its space.
 pub type Case { internal readonly layout: Frozen<Layout>, internal readonly picks: List<Int> }
+  claim @picks.size == @layout.fields.size
+  claim every at, field in @layout.fields { field.span.has(@picks[at]) }
 
 pub Case is Equal
 
@@ -74,6 +76,9 @@ pub fn Case.flag(self, name: Str) -> Bool {
 
 // The region of cases that agree with this one on the held fields.
 internal fn Case.holding(self, held: [Text]) -> List<Span> {
+  claim @allows(result)
+  claim every other: Case { other.is_in(self, result) == other.keeps(self, held) }
+
   var region = List<Span>()
   for at, field in @layout.fields {
     region.push(if held.has(field.name) { only(@picks[at]) } else { field.span })
@@ -93,16 +98,45 @@ internal fn Case.differences(self, other: Case) -> List<Text> {
 }
 
 internal fn Case.first_in(self, region: [Span]) -> Case {
+  proved require @allows(region)
+  claim result.is_in(self, region)
+  claim every other: Case {
+    if other.is_in(self, region) { not comes_before(other.picks, result.picks) }
+  }
+
   Case { layout: @layout, picks: region.map(span => span.low) }
 }
 
 // Becomes the region's next case, or returns false if this was its last.
-internal fn Case.advance(edit self, region: [Span]) -> Bool { regions.advance(edit @picks, region) }
+internal fn Case.advance(edit self, region: [Span]) -> Bool {
+  proved require @allows(region) and contains(region, @picks)
+
+  regions.advance(edit @picks, region)
+}
 
 pub Case is Shown {
   fn text(self) -> Text {
     var parts = List<Text>()
     for at, field in @layout.fields { parts.push("{field.name} = {field.value(@picks[at])}") }
     parts.join(", ")
+  }
+}
+
+// Whether this case is of the same space as the original, and agrees with it on the named fields.
+pub spec fn Case.keeps(self, original: Case, names: [Text]) -> Bool {
+  identical(@layout, original.layout) and every at, field in @layout.fields {
+    if names.has(field.name) { field.value(@picks[at]) == field.value(original.picks[at]) }
+  }
+}
+
+// Whether this case lies in a region of the origin's space.
+internal spec fn Case.is_in(self, origin: Case, region: [Span]) -> Bool {
+  identical(@layout, origin.layout) and contains(region, @picks)
+}
+
+// Whether a region has only values that this case's space allows.
+internal spec fn Case.allows(self, region: [Span]) -> Bool {
+  region.size == @layout.fields.size and every at, field in @layout.fields {
+    field.span.low <= region[at].low and region[at].high <= field.span.high
   }
 }

@@ -24,6 +24,9 @@ internal fn vary<D: Equal + Copy + Owned>(
   decide: pure fn(Case) -> Answer<D> uses nothing,
   options: Options,
 ) -> Sufficiency<D> {
+  claim if result is :insufficient(found) { refutes(found, case, held, decide) }
+  claim if result is :proven(_) { suffices(held, case, decide) }
+
   decision = decide(case).decision
   match search(case, case.holding(held), options, other => decide(other).decision != decision) {
     :exhausted(checked) => :proven(checked)
@@ -34,4 +37,30 @@ internal fn vary<D: Equal + Copy + Owned>(
       changed: case.differences(other),
     })
   }
+}
+
+// Whether every valid case that keeps the named fields gets the same decision as this one.
+pub spec fn suffices<D: Equal + Copy + Owned>(
+  names: [Text],
+  case: Case,
+  decide: pure fn(Case) -> Answer<D> uses nothing,
+) -> Bool {
+  every other: Case {
+    if other.keeps(case, names) and other.is_valid() {
+      decide(other).decision == decide(case).decision
+    }
+  }
+}
+
+// Whether a counterexample is a valid case that keeps the named fields and changes the decision.
+pub spec fn refutes<D: Equal + Copy + Owned>(
+  found: Counterexample<D>,
+  case: Case,
+  names: [Text],
+  decide: pure fn(Case) -> Answer<D> uses nothing,
+) -> Bool {
+  found.case.is_valid()
+    and found.case.keeps(case, names)
+    and identical(found.decision, decide(found.case).decision)
+    and found.decision != decide(case).decision
 }

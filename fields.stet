@@ -43,6 +43,19 @@ pub SetupError is Shown {
 type Allowed = range | numbers(List<Int>) | texts(List<Text>) | flag
 
 pub type Field { pub readonly name: Text, allowed: Allowed, internal readonly span: Span }
+  // The span has one pick for each allowed value, and numbers are in rising order.
+  claim match @allowed {
+    :range => true
+    :numbers(numbers) => @span.low == 0
+      and @span.high == numbers.size - 1
+      and every j in 0..numbers.size {
+        every i in 0..j { numbers[i] < numbers[j] }
+      }
+    :texts(texts) => @span.low == 0 and @span.high == texts.size - 1 and every j in 0..texts.size {
+      every i in 0..j { texts[i] != texts[j] }
+    }
+    :flag => @span.low == 0 and @span.high == 1
+  }
 
 pub Field is Equal
 
@@ -83,6 +96,9 @@ internal fn Field.value(self, pick: Int) -> Value {
 
 // Returns none if the value isn't allowed.
 internal fn Field.pick(self, value: Value) -> Int? {
+  claim if result is some(pick) { @span.has(pick) }
+  claim every pick in @span.low..=@span.high { (@value(pick) == value) == (result == pick) }
+
   match (@allowed, value) {
     (:range, :number(number)) => if @span.has(number) { number } else { none }
     (:numbers(numbers), :number(number)) => numbers.find(number)

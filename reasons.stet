@@ -4,7 +4,7 @@ pub module
 
 import ./answers
 import ./cases
-import ./explanations
+import ./explanations { refutes, suffices }
 import ./fields
 import ./reports
 import ./search
@@ -32,6 +32,11 @@ pub fn check<D: Equal + Copy + Owned>(
   decide: pure fn(Case) -> Answer<D> uses nothing,
   options: Options = Options {},
 ) -> Report<D> {
+  spec cited = decide(case).cited
+
+  claim if result.sufficiency is :insufficient(found) { refutes(found, case, cited, decide) }
+  claim if result.sufficiency is :proven(_) { suffices(cited, case, decide) }
+
   answer = decide(case)
   sufficiency = explanations.vary(case, answer.cited, decide, options)
   Report { case, answer, sufficiency }

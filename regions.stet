@@ -20,7 +20,24 @@ internal fn fits(region: [Span], limit: Int) -> Bool {
 // Moves picks on to the region's next combination, like an odometer whose first wheel is the
 // fastest. Returns false if they were at its last one.
 internal fn advance(edit picks: List<Int>, region: [Span]) -> Bool {
+  proved require contains(region, picks)
+  claim contains(region, picks)
+
+  // No combination is skipped.
+  claim every other: List<Int> {
+    if contains(region, other) and (not result or comes_before(other, picks)) {
+      other == old picks or comes_before(other, old picks)
+    }
+  }
+
   for at, span in region {
+    invariant picks.size == region.size
+    invariant every i in 0..at {
+      picks[i] == region[i].low and (old picks)[i] == region[i].high
+    }
+
+    invariant every i in at..region.size { picks[i] == (old picks)[i] }
+
     if picks[at] < span.high {
       picks[at] += 1
       return true
@@ -30,4 +47,15 @@ internal fn advance(edit picks: List<Int>, region: [Span]) -> Bool {
   }
 
   false
+}
+
+internal spec fn contains(region: [Span], picks: [Int]) -> Bool {
+  picks.size == region.size and every at, span in region { span.low <= picks[at] <= span.high }
+}
+
+// The odometer's order, in which the last wheel that differs decides.
+internal spec fn comes_before(a: [Int], b: [Int]) -> Bool {
+  a.size == b.size and any at in 0..a.size {
+    a[at] < b[at] and every later in at + 1..a.size { a[later] == b[later] }
+  }
 }
