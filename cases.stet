@@ -107,6 +107,21 @@ internal fn Case.first_in(self, region: [Span]) -> Case {
   Case { layout: @layout, picks: region.map(span => span.low) }
 }
 
+// This case, with each field moved as little as it takes to be in the region.
+internal fn Case.nearest_in(self, region: [Span]) -> Case {
+  proved require @allows(region)
+  claim result.is_in(self, region)
+
+  picks = List.filled_by(region.size, at => @picks[at].clamp(region[at].low, region[at].high))
+  Case { layout: @layout, picks }
+}
+
+internal fn Case.set_pick(edit self, at: Size, pick: Int) {
+  proved require at < @picks.size and @layout.fields[at].span.has(pick)
+
+  @picks[at] = pick
+}
+
 // Becomes the region's next case, or returns false if this was its last.
 internal fn Case.advance(edit self, region: [Span]) -> Bool {
   proved require @allows(region) and contains(region, @picks)

@@ -1,7 +1,8 @@
 // Searches a region for a valid case that passes a test.
 
+import random
 import ./cases { Case }
-import ./regions { Span, comes_before, fits }
+import ./regions { Span, comes_before, fits, only }
 
 pub type Budget = Int where it >= 1
 
@@ -9,6 +10,8 @@ pub data Options {
   // The most variations that one search may try, counting the invalid ones. A question with more
   // than this is never settled in the explanation's favor.
   max_variations: Budget = 100_000,
+  // Chooses the variations that are sampled in that event. The same seed gives the same report.
+  seed: Int = 1,
 }
 
 // Each Int is the number of valid cases that were tested.
@@ -32,7 +35,11 @@ internal fn search(
     }
   }
 
-  if fits(region, options.max_variations) { sweep(origin, region, is_match) } else { :gave_up(0) }
+  if fits(region, options.max_variations) {
+    sweep(origin, region, is_match)
+  } else {
+    sample(origin, region, options, is_match)
+  }
 }
 
 // Tries every case in the region.
@@ -65,5 +72,80 @@ fn sweep(origin: Case, region: [Span], is_match: pure fn(Case) -> Bool uses noth
     }
 
     if not case.advance(region) { return :exhausted(tested) }
+  }
+}
+
+// Tries part of a region that's too large to sweep. Up to half of the budget goes on varying one
+// field at a time, since chance would miss a single odd value, and the rest on random cases.
+fn sample(
+  origin: Case,
+  region: [Span],
+  options: Options,
+  is_match: pure fn(Case) -> Bool uses nothing,
+) -> Outcome {
+  proved require origin.allows(region)
+  claim result is not :exhausted(_)
+  claim if result is :found(case) {
+    case.is_in(origin, region) and case.is_valid() and is_match(case)
+  }
+
+  start = origin.nearest_in(region)
+  var left: Int = options.max_variations, tested = 0
+
+  // The narrowest fields go first, so that a wide one can't use up their turn.
+  var free = List<Size>()
+  for at, span in region {
+    if span.size() > 1 { free.push(at) }
+  }
+
+  free.sort_by(at => region[at].size())
+  for at in free {
+    if left - region[at].size() < options.max_variations / 2 { break }
+    left -= Int(region[at].size())
+
+    var line = start.picks.map(pick => only(pick))
+    line[at] = region[at]
+    match sweep(origin, line, is_match) {
+      :found(case) => return :found(case)
+      :exhausted(count) | :gave_up(count) => tested += count
+    }
+  }
+
+  var rng = random.new(options.seed), case = copy start
+  for _ in 0..left {
+    invariant case.is_in(origin, region)
+
+    // Changing few fields tends to keep a case valid, and changing many reaches distant rules.
+    density = rng.float()
+    for at, span in region {
+      invariant case.is_in(origin, region)
+
+      case.set_pick(
+        at,
+        if span.size() > 1 and rng.chance(density) {
+          draw(edit rng, span)
+        } else {
+          start.picks[at]
+        },
+      )
+    }
+
+    if case.is_valid() {
+      if is_match(case) { return :found(case) }
+      tested += 1
+    }
+  }
+
+  :gave_up(tested)
+}
+
+// Favors the span's two ends, since one of them is on the other side of any threshold.
+fn draw(edit rng: random.Rng, span: Span) -> Int {
+  claim span.has(result)
+
+  match rng.below(4) {
+    0 => span.low
+    1 => span.high
+    else => Int(span.low + i128(rng.next()) % span.size())
   }
 }

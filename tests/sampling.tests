@@ -1,0 +1,43 @@
+// Spaces that are too large to check in full.
+import reasons { Answer, Case, Field, Options, Space, Value, check }
+
+const small_budget = Options { max_variations: 2000 }
+
+// Three fields that may be any Int, and a branch from 0 to 899. All are 0 in this case.
+fn wide_case() -> Case {
+  var fields = ["a", "b", "c"].map(name => Field.range(name, Int.min_value(), Int.max_value()))
+  fields.push(Field.range("branch", 0, 899))
+  Space.new(fields).case(fields.map(field => (field.name, Value.number(0))))
+}
+
+test "a sample never proves anything" {
+  report = check(wide_case(), _ => Answer { decision: true }, small_budget)
+  expect report.sufficiency is :unconfirmed(2000)
+}
+
+test "one odd value is found, whatever the seed" (seed: Int) {
+  options = Options { ..small_budget, seed }
+  report = check(wide_case(), case => Answer { decision: case.number("branch") == 617 }, options)
+  :insufficient(found) = report.sufficiency else panic("no counterexample")
+  expect found.changed == ["branch"] and found.case.number("branch") == 617
+}
+
+fn is_extreme(case: Case) -> Answer<Bool> {
+  Answer { decision: case.number("a") == Int.max_value() and case.number("b") < -5, cited: ["c"] }
+}
+
+test "a rule that takes two changes is found, and the cited field is kept" {
+  report = check(wide_case(), is_extreme, small_budget)
+  :insufficient(found) = report.sufficiency else panic("no counterexample")
+  expect found.decision and found.case.number("c") == 0
+}
+
+test "the same seed gives the same report" (seed: Int) {
+  options = Options { ..small_budget, seed }
+  expect check(wide_case(), is_extreme, options) == check(wide_case(), is_extreme, options)
+}
+
+test "the smallest budget is one variation" {
+  report = check(wide_case(), _ => Answer { decision: true }, Options { max_variations: 1 })
+  expect report.sufficiency is :unconfirmed(1)
+}
