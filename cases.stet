@@ -87,6 +87,13 @@ internal fn Case.holding(self, held: [Text]) -> List<Span> {
   region
 }
 
+// The region of cases that agree with this one wherever the other does.
+internal fn Case.freeing_changes(self, other: Case) -> List<Span> {
+  List.filled_by(@picks.size, at => {
+    if other.picks[at] == @picks[at] { only(@picks[at]) } else { @layout.fields[at].span }
+  })
+}
+
 // The names of the fields in which another case of the same space differs from this one.
 internal fn Case.differences(self, other: Case) -> List<Text> {
   var names = List<Text>()
@@ -142,6 +149,15 @@ pub spec fn Case.keeps(self, original: Case, names: [Text]) -> Bool {
   identical(@layout, original.layout) and every at, field in @layout.fields {
     if names.has(field.name) { field.value(@picks[at]) == field.value(original.picks[at]) }
   }
+}
+
+// Whether this case differs from the origin only in fields where the other does too.
+internal spec fn Case.is_no_further(self, origin: Case, other: Case) -> Bool {
+  identical(@layout, origin.layout)
+    and identical(other.layout, origin.layout)
+    and every at, pick in origin.picks {
+      if other.picks[at] == pick { @picks[at] == pick }
+    }
 }
 
 // Whether this case lies in a region of the origin's space.

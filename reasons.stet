@@ -22,22 +22,28 @@ pub type Options = search.Options
 
 // What comes back.
 pub type Report<D: Owned> = reports.Report<D>
+pub type Findings<D: Owned> = explanations.Findings<D>
 pub type Sufficiency<D: Owned> = explanations.Sufficiency<D>
 pub type Counterexample<D: Owned> = explanations.Counterexample<D>
 
 // Tests the explanation that decide gives for one case. decide can't use ports, since nothing could
 // be proven about a function that may answer the same case in two ways.
-pub fn check<D: Equal + Copy + Owned>(
+pub fn check<D: Key + Copy + Owned>(
   case: Case,
   decide: pure fn(Case) -> Answer<D> uses nothing,
   options: Options = Options {},
 ) -> Report<D> {
   spec cited = decide(case).cited
 
-  claim if result.sufficiency is :insufficient(found) { refutes(found, case, cited, decide) }
-  claim if result.sufficiency is :proven(_) { suffices(cited, case, decide) }
+  claim if result.explanation.sufficiency is :insufficient(found) {
+    refutes(found, case, cited, decide)
+  }
+
+  claim every found in result.explanation.counterexamples { refutes(found, case, cited, decide) }
+  claim if result.explanation.sufficiency is :proven(_) { suffices(cited, case, decide) }
+  claim if result.explanation.improved is some(names) { suffices(names, case, decide) }
 
   answer = decide(case)
-  sufficiency = explanations.vary(case, answer.cited, decide, options)
-  Report { case, answer, sufficiency }
+  explanation = explanations.examine(case, answer.cited, decide, options)
+  Report { case, answer, explanation }
 }

@@ -2,6 +2,6 @@
 
 import ./answers { Answer }
 import ./cases { Case }
-import ./explanations { Sufficiency }
+import ./explanations { Findings }
 
-pub data Report<D: Owned> { case: Case, answer: Answer<D>, sufficiency: Sufficiency<D> }
+pub data Report<D: Owned> { case: Case, answer: Answer<D>, explanation: Findings<D> }

@@ -149,3 +149,37 @@ fn draw(edit rng: random.Rng, span: Span) -> Int {
     else => Int(span.low + i128(rng.next()) % span.size())
   }
 }
+
+// Given a match, returns one that differs from origin in as few of the same fields as will do.
+internal fn simplify(
+  origin: Case,
+  found: Case,
+  options: Options,
+  is_match: pure fn(Case) -> Bool uses nothing,
+) -> Case {
+  proved require found.is_no_further(origin, found) and found.is_valid() and is_match(found)
+  claim result.is_no_further(origin, found) and result.is_valid() and is_match(result)
+
+  // Putting one field back at a time is cheap, and does most of the work.
+  var best = copy found
+  for at, pick in origin.picks {
+    invariant best.is_no_further(origin, found) and best.is_valid() and is_match(best)
+
+    if best.picks[at] == pick { continue }
+    var closer = copy best
+    closer.set_pick(at, pick)
+    if closer.is_valid() and is_match(closer) { best = closer }
+  }
+
+  // Some fields can only go back together, or if another takes a different value.
+  for at, pick in origin.picks {
+    invariant best.is_no_further(origin, found) and best.is_valid() and is_match(best)
+
+    if best.picks[at] == pick { continue }
+    var region = origin.freeing_changes(best)
+    region[at] = only(pick)
+    if search(origin, region, options, is_match) is :found(closer) { best = closer }
+  }
+
+  best
+}

@@ -12,13 +12,13 @@ fn wide_case() -> Case {
 
 test "a sample never proves anything" {
   report = check(wide_case(), _ => Answer { decision: true }, small_budget)
-  expect report.sufficiency is :unconfirmed(2000)
+  expect report.explanation.sufficiency is :unconfirmed(2000)
 }
 
 test "one odd value is found, whatever the seed" (seed: Int) {
   options = Options { ..small_budget, seed }
   report = check(wide_case(), case => Answer { decision: case.number("branch") == 617 }, options)
-  :insufficient(found) = report.sufficiency else panic("no counterexample")
+  :insufficient(found) = report.explanation.sufficiency else panic("no counterexample")
   expect found.changed == ["branch"] and found.case.number("branch") == 617
 }
 
@@ -28,7 +28,7 @@ fn is_extreme(case: Case) -> Answer<Bool> {
 
 test "a rule that takes two changes is found, and the cited field is kept" {
   report = check(wide_case(), is_extreme, small_budget)
-  :insufficient(found) = report.sufficiency else panic("no counterexample")
+  :insufficient(found) = report.explanation.sufficiency else panic("no counterexample")
   expect found.decision and found.case.number("c") == 0
 }
 
@@ -39,5 +39,5 @@ test "the same seed gives the same report" (seed: Int) {
 
 test "the smallest budget is one variation" {
   report = check(wide_case(), _ => Answer { decision: true }, Options { max_variations: 1 })
-  expect report.sufficiency is :unconfirmed(1)
+  expect report.explanation.sufficiency is :unconfirmed(1)
 }
