@@ -104,6 +104,17 @@ internal fn Case.differences(self, other: Case) -> List<Text> {
   names
 }
 
+internal fn Case.lies_in(self, region: [Span]) -> Bool {
+  proved require @allows(region)
+  claim result == contains(region, @picks)
+
+  for at, span in region {
+    if not span.has(@picks[at]) { return false }
+  }
+
+  true
+}
+
 internal fn Case.first_in(self, region: [Span]) -> Case {
   proved require @allows(region)
   claim result.is_in(self, region)

@@ -3,7 +3,7 @@
 import ./answers { Answer }
 import ./cases { Case }
 import ./regions { fits }
-import ./search { Options, search, simplify }
+import ./search { Options, Outcome, search, simplify }
 
 // A valid case that gets a different decision, and the fields in which it differs from the
 // original.
@@ -18,18 +18,32 @@ pub type Sufficiency<D: Owned> =
   // There were too many variations to check them all, and none that was tried got another.
   | unconfirmed(Int)
 
+// What came of dropping one reason, while holding the other reasons and the omitted causes.
+pub type Role<D: Owned> =
+  // Without it, the decision can change, as it does in this case.
+  | needed(Counterexample<D>)
+  // The decision is proven to stand without it.
+  | droppable
+  // There were too many variations to check them all, and none that was tried needed it.
+  | unconfirmed
+  // The space has no field by this name.
+  | unknown_field
+
+pub data Reason<D: Owned> { field: Text, role: Role<D> }
+
 // What was found out about the cited fields.
 pub data Findings<D: Owned> {
   sufficiency: Sufficiency<D>,
   // Each of these keeps the cited fields and changes some that were left out. No two change the
   // same field.
   counterexamples: List<Counterexample<D>>,
+  // The fields that those counterexamples change.
+  omitted: List<Text>,
+  // One for each cited field, in the order that they were cited.
+  reasons: List<Reason<D>>,
   // A smaller or repaired explanation that's proven sufficient, if one was found.
   improved: List<Text>?,
 }
-
-// The causes that the explanation left out.
-pub fn Findings.omitted(self) -> List<Text> { @counterexamples.flat_map(found => found.changed) }
 
 internal fn examine<D: Key + Copy + Owned>(
   case: Case,
@@ -41,48 +55,112 @@ internal fn examine<D: Key + Copy + Owned>(
   claim if result.sufficiency is :insufficient(found) { refutes(found, case, given, decide) }
   claim if result.sufficiency is :proven(_) { suffices(given, case, decide) }
   claim if result.improved is some(names) { suffices(names, case, decide) }
+  claim every reason in result.reasons { is_fair(reason, case, given + result.omitted, decide) }
 
   cited = Set.of(given).keys()
+  var held = copy given, omitted = List<Text>()
+  var counterexamples = List<Counterexample<D>>(), leads = List<Case>()
+  loop {
+    invariant held == given + omitted
+    invariant every found in counterexamples { refutes(found, case, given, decide) }
+    invariant if counterexamples.is_empty() { omitted.is_empty() }
+    invariant every lead in leads { lead.keeps(case, []) }
 
-  // Complete the explanation, by holding whatever each counterexample changed.
-  var held = copy cited, counterexamples = List<Counterexample<D>>()
-  var outcome = vary(case, held, decide, options)
-  while outcome is :insufficient(found) {
-    invariant if counterexamples.is_empty() { held == cited }
-    invariant if outcome is :proven(_) { suffices(held, case, decide) }
+    // The explanation is completed first, or every reason would seem to be needed.
+    outcome = vary(case, held, leads, decide, options)
+    if outcome is :insufficient(found) {
+      held.extend(found.changed)
+      omitted.extend(found.changed)
+      counterexamples.push(found)
+      continue
+    }
 
-    held.extend(found.changed)
-    counterexamples.push(found)
-    outcome = vary(case, held, decide, options)
+    var reasons = List<Reason<D>>()
+    for field in cited {
+      invariant every reason in reasons { is_fair(reason, case, held, decide) }
+
+      reasons.push(try_dropping(case, field, held, leads, decide, options))
+    }
+
+    // One of those searches may have met a counterexample that the first one's sample missed.
+    if stray_case(reasons) is some(stray) {
+      leads.push(stray)
+      continue
+    }
+
+    var improved: List<Text>? = none
+    if outcome is :proven(_) {
+      smallest = shrink(case, held, decide, options)
+      if smallest != cited { improved = smallest }
+    }
+
+    sufficiency: Sufficiency<D> = if counterexamples.first() is some(found) {
+      :insufficient(found)
+    } else {
+      outcome
+    }
+
+    return Findings { sufficiency, counterexamples, omitted, reasons, improved }
   }
-
-  var improved: List<Text>? = none
-  if outcome is :proven(_) {
-    smallest = shrink(case, held, decide, options)
-    if smallest != cited { improved = smallest }
-  }
-
-  sufficiency: Sufficiency<D> = if counterexamples.first() is some(found) {
-    :insufficient(found)
-  } else {
-    outcome
-  }
-
-  Findings { sufficiency, counterexamples, improved }
 }
 
-// Holds some fields fixed, and varies the others in search of a different decision.
+// Finds a case that changed the decision without changing the reason that was dropped.
+fn stray_case<D: Copy + Owned>(reasons: [Reason<D>]) -> Case? {
+  for reason in reasons {
+    if reason.role is :needed(found) and not found.changed.has(reason.field) { return found.case }
+  }
+
+  none
+}
+
+fn try_dropping<D: Key + Copy + Owned>(
+  case: Case,
+  field: Text,
+  held: [Text],
+  leads: [Case],
+  decide: pure fn(Case) -> Answer<D> uses nothing,
+  options: Options,
+) -> Reason<D> {
+  proved require every lead in leads { lead.keeps(case, []) }
+  claim result.field == field and is_fair(result, case, held, decide)
+
+  if case.get(field) is none { return Reason { field, role: :unknown_field } }
+  role: Role<D> = match vary(case, without(held, field), leads, decide, options) {
+    :insufficient(found) => :needed(found)
+    :proven(_) => :droppable
+    :unconfirmed(_) => :unconfirmed
+  }
+
+  Reason { field, role }
+}
+
+fn without(names: [Text], dropped: Text) -> List<Text> { names.filter(name => name != dropped) }
+
+// Holds some fields fixed, and varies the others in search of a different decision. The leads are
+// cases of the same space that are worth trying first.
 fn vary<D: Key + Copy + Owned>(
   case: Case,
   held: [Text],
+  leads: [Case],
   decide: pure fn(Case) -> Answer<D> uses nothing,
   options: Options,
 ) -> Sufficiency<D> {
+  proved require every lead in leads { lead.keeps(case, []) }
   claim if result is :insufficient(found) { refutes(found, case, held, decide) }
   claim if result is :proven(_) { suffices(held, case, decide) }
 
   decision = decide(case).decision
-  match search(case, case.holding(held), options, other => decide(other).decision != decision) {
+  region = case.holding(held)
+  lead = leads.first_where(
+    lead => lead.lies_in(region) and lead.is_valid() and decide(lead).decision != decision
+  )
+  outcome: Outcome = if lead is some(found) {
+    :found(found)
+  } else {
+    search(case, region, options, other => decide(other).decision != decision)
+  }
+
+  match outcome {
     :exhausted(checked) => :proven(checked)
     :gave_up(checked) => :unconfirmed(checked)
     :found(found) => {
@@ -107,15 +185,15 @@ fn shrink<D: Key + Copy + Owned>(
   proved require suffices(held, case, decide)
   claim suffices(result, case, decide)
 
-  var kept = copy held
+  var kept = Set.of(held).keys()
   for name in reverse held {
     invariant suffices(kept, case, decide)
 
-    rest = kept.filter(other => other != name)
+    rest = without(kept, name)
 
     // A sample couldn't prove anything, so there's no point in taking one.
     if not fits(case.holding(rest), options.max_variations) { continue }
-    if vary(case, rest, decide, options) is :proven(_) { kept = rest }
+    if vary(case, rest, [], decide, options) is :proven(_) { kept = rest }
   }
 
   kept
@@ -145,4 +223,19 @@ pub spec fn refutes<D: Key + Copy + Owned>(
     and found.case.keeps(case, names)
     and identical(found.decision, decide(found.case).decision)
     and found.decision != decide(case).decision
+}
+
+// Whether what's said of a reason is true, when the other named fields are held.
+pub spec fn is_fair<D: Key + Copy + Owned>(
+  reason: Reason<D>,
+  case: Case,
+  names: [Text],
+  decide: pure fn(Case) -> Answer<D> uses nothing,
+) -> Bool {
+  others = names.filter(name => name != reason.field)
+  match reason.role {
+    :needed(found) => refutes(found, case, others, decide)
+    :droppable => suffices(others, case, decide)
+    :unconfirmed | :unknown_field => true
+  }
 }

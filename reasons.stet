@@ -4,7 +4,7 @@ pub module
 
 import ./answers
 import ./cases
-import ./explanations { refutes, suffices }
+import ./explanations { is_fair, refutes, suffices }
 import ./fields
 import ./reports
 import ./search
@@ -24,6 +24,8 @@ pub type Options = search.Options
 pub type Report<D: Owned> = reports.Report<D>
 pub type Findings<D: Owned> = explanations.Findings<D>
 pub type Sufficiency<D: Owned> = explanations.Sufficiency<D>
+pub type Reason<D: Owned> = explanations.Reason<D>
+pub type Role<D: Owned> = explanations.Role<D>
 pub type Counterexample<D: Owned> = explanations.Counterexample<D>
 
 // Tests the explanation that decide gives for one case. decide can't use ports, since nothing could
@@ -42,6 +44,9 @@ pub fn check<D: Key + Copy + Owned>(
   claim every found in result.explanation.counterexamples { refutes(found, case, cited, decide) }
   claim if result.explanation.sufficiency is :proven(_) { suffices(cited, case, decide) }
   claim if result.explanation.improved is some(names) { suffices(names, case, decide) }
+  claim every reason in result.explanation.reasons {
+    is_fair(reason, case, cited + result.explanation.omitted, decide)
+  }
 
   answer = decide(case)
   explanation = explanations.examine(case, answer.cited, decide, options)

@@ -3,12 +3,12 @@ import ./lender { applicant, citing }
 
 test "a wrong reason is replaced by the omitted cause" {
   findings = check(applicant(20, 10), case => citing(case, ["region"])).explanation
-  expect findings.omitted() == ["income"] and findings.improved == ["income"]
+  expect findings.omitted == ["income"] and findings.improved == ["income"]
 }
 
 test "a partial explanation is completed" {
   findings = check(applicant(60, 10), case => citing(case, ["debt"])).explanation
-  expect findings.omitted() == ["income"] and findings.improved == ["debt", "income"]
+  expect findings.omitted == ["income"] and findings.improved == ["debt", "income"]
 }
 
 test "each omitted cause has a counterexample of its own" {
@@ -33,12 +33,12 @@ test "fields that can only change together aren't blamed for another's effect" {
   fields = ["twin_a", "twin_b", "cause"].map(name => Field.flag(name))
   case = Space.new(fields, twins_agree).case(fields.map(field => (field.name, Value.flag(true))))
   findings = check(case, other => Answer { decision: other.flag("cause") }).explanation
-  expect findings.omitted() == ["cause"]
+  expect findings.omitted == ["cause"]
 }
 
 test "a repair that can't be confirmed isn't offered" {
   fields = [Field.range("cause", 0, 1), Field.range("wide", 0, 1_000_000_000)]
   case = Space.new(fields).case([("cause", :number(0)), ("wide", :number(7))])
   findings = check(case, other => Answer { decision: other.number("cause") }).explanation
-  expect findings.omitted() == ["cause"] and findings.improved is none
+  expect findings.omitted == ["cause"] and findings.improved is none
 }
