@@ -2,6 +2,7 @@
 
 import ./answers { Answer }
 import ./cases { Case }
+import ./causes { real_causes }
 import ./regions { fits }
 import ./search { Options, Outcome, search, simplify }
 
@@ -22,7 +23,12 @@ pub type Sufficiency<D: Owned> =
 pub type Role<D: Owned> =
   // Without it, the decision can change, as it does in this case.
   | needed(Counterexample<D>)
-  // The decision is proven to stand without it.
+  // The decision is proven to stand without it, but it's part of some other minimal explanation, as
+  // when two rules each reject a request.
+  | redundant
+  // The decision is proven to stand without it, and it's part of no minimal explanation.
+  | irrelevant
+  // The decision is proven to stand without it, and the space is too large to say more.
   | droppable
   // There were too many variations to check them all, and none that was tried needed it.
   | unconfirmed
@@ -88,6 +94,8 @@ internal fn examine<D: Key + Copy + Owned>(
       continue
     }
 
+    classify_droppable(edit reasons, case, decide, options)
+
     var improved: List<Text>? = none
     if outcome is :proven(_) {
       smallest = shrink(case, held, decide, options)
@@ -132,6 +140,31 @@ fn try_dropping<D: Key + Copy + Owned>(
   }
 
   Reason { field, role }
+}
+
+// Tells the redundant reasons from the irrelevant ones, if the whole space can be checked.
+fn classify_droppable<D: Key + Copy + Owned>(
+  edit reasons: List<Reason<D>>,
+  case: Case,
+  decide: pure fn(Case) -> Answer<D> uses nothing,
+  options: Options,
+) {
+  claim reasons.size == (old reasons).size
+  claim every at, reason in reasons {
+    before = (old reasons)[at]
+    reason.field == before.field
+      and (identical(reason.role, before.role)
+        or (before.role is :droppable and reason.role is :redundant | :irrelevant))
+  }
+
+  if not reasons.any(reason => reason.role is :droppable) { return }
+  decision = decide(case).decision
+  causes = real_causes(case, options, other => decide(other).decision != decision) else return
+  for edit reason in reasons {
+    if reason.role is :droppable {
+      reason.role = if causes.has(reason.field) { :redundant } else { :irrelevant }
+    }
+  }
 }
 
 fn without(names: [Text], dropped: Text) -> List<Text> { names.filter(name => name != dropped) }
@@ -235,7 +268,7 @@ pub spec fn is_fair<D: Key + Copy + Owned>(
   others = names.filter(name => name != reason.field)
   match reason.role {
     :needed(found) => refutes(found, case, others, decide)
-    :droppable => suffices(others, case, decide)
+    :redundant | :irrelevant | :droppable => suffices(others, case, decide)
     :unconfirmed | :unknown_field => true
   }
 }

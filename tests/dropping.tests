@@ -1,5 +1,5 @@
 import reasons { Answer, Case, Field, Options, Space, Value, check }
-import ./lender { applicant, citing }
+import ./lender { applicant, citing, decision_for }
 
 test "a needed reason comes with a case that shows why" {
   findings = check(applicant(60, 10), case => citing(case, ["debt", "income"])).explanation
@@ -12,7 +12,25 @@ test "a needed reason comes with a case that shows why" {
 test "a reason that does nothing is exposed, whether or not the real one is cited" {
   cited: List<Text> = if each(true, false) { ["region", "income"] } else { ["region"] }
   findings = check(applicant(20, 10), case => citing(case, cited)).explanation
-  expect findings.reasons[0].role is :droppable
+  expect findings.reasons[0].role is :irrelevant
+}
+
+test "when either of two reasons would do, both are redundant, and the first is kept" {
+  // A debt of 50 rules out a loan, and so does a second rule about the region.
+  findings = check(applicant(60, 50), case => Answer {
+    decision: decision_for(case) == :approve and case.text("region") != "south",
+    cited: ["region", "debt", "income"],
+  }).explanation
+
+  expect findings.reasons.map(reason => reason.role) == [:redundant, :redundant, :irrelevant]
+  expect findings.improved == ["region"]
+}
+
+test "a reason is just droppable if the whole space is over the budget" {
+  options = Options { max_variations: 47 }
+  findings =
+    check(applicant(20, 10), case => citing(case, ["region", "income"]), options).explanation
+  expect findings.reasons[0].role is :droppable and findings.improved == ["income"]
 }
 
 test "a name that's no longer a field is reported, and left out of the better explanation" {
