@@ -51,12 +51,15 @@ pub data Findings<D: Owned> {
   improved: List<Text>?,
 }
 
+// The leads are cases of the same space that may well get a different decision.
 internal fn examine<D: Key + Copy + Owned>(
   case: Case,
   given: [Text],
+  take leads: List<Case>,
   decide: pure fn(Case) -> Answer<D> uses nothing,
   options: Options,
 ) -> Findings<D> {
+  proved require every lead in leads { lead.keeps(case, []) }
   claim every found in result.counterexamples { refutes(found, case, given, decide) }
   claim if result.sufficiency is :insufficient(found) { refutes(found, case, given, decide) }
   claim if result.sufficiency is :proven(_) { suffices(given, case, decide) }
@@ -65,7 +68,7 @@ internal fn examine<D: Key + Copy + Owned>(
 
   cited = Set.of(given).keys()
   var held = copy given, omitted = List<Text>()
-  var counterexamples = List<Counterexample<D>>(), leads = List<Case>()
+  var counterexamples = List<Counterexample<D>>()
   loop {
     invariant held == given + omitted
     invariant every found in counterexamples { refutes(found, case, given, decide) }

@@ -3,7 +3,7 @@
 // The checker handles a value by its *pick*, which is an Int. A field's picks are consecutive, and
 // a larger number has a larger pick, so that "at least 40" is just a narrower span of picks.
 
-import ./regions { Span }
+import ./regions { Span, between, only }
 
 pub type Value = number(Int) | text(Text) | flag(Bool)
 
@@ -14,6 +14,17 @@ pub Value is Shown {
       :text(text) => "\"{text}\""
       :flag(flag) => "{flag}"
     }
+  }
+}
+
+// What a piece of advice asks of a field. Only a number can be at least or at most something.
+pub type Target = exactly(Value) | at_least(Int) | at_most(Int)
+
+pub spec fn Target.accepts(self, value: Value) -> Bool {
+  match self {
+    :exactly(wanted) => value == wanted
+    :at_least(bound) => value is :number(number) and number >= bound
+    :at_most(bound) => value is :number(number) and number <= bound
   }
 }
 
@@ -104,6 +115,24 @@ internal fn Field.pick(self, value: Value) -> Int? {
     (:numbers(numbers), :number(number)) => numbers.find(number)
     (:texts(texts), :text(text)) => texts.find(text)
     (:flag, :flag(flag)) => Int(flag)
+    else => none
+  }
+}
+
+// Returns the picks whose values meet a target, or none if no allowed value does.
+internal fn Field.picks_meeting(self, target: Target) -> Span? {
+  claim every pick in @span.low..=@span.high {
+    (result is some(span) and span.has(pick)) == target.accepts(@value(pick))
+  }
+
+  match (@allowed, target) {
+    (_, :exactly(value)) => only(try @pick(value))
+    (:range, :at_least(bound)) => between(max(bound, @span.low), @span.high)
+    (:range, :at_most(bound)) => between(@span.low, min(bound, @span.high))
+    (:numbers(numbers), :at_least(bound)) =>
+      between(try numbers.find_where(number => number >= bound), @span.high)
+    (:numbers(numbers), :at_most(bound)) =>
+      between(0, try numbers.find_last_where(number => number <= bound))
     else => none
   }
 }

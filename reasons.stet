@@ -2,6 +2,7 @@
 
 pub module
 
+import ./advice { follow, is_borne_out }
 import ./answers
 import ./cases
 import ./explanations { is_fair, refutes, suffices }
@@ -18,6 +19,9 @@ pub type SetupError = fields.SetupError
 pub type Space = cases.Space
 pub type Case = cases.Case
 pub type Answer<D: Owned> = answers.Answer<D>
+pub type Advice<D: Owned> = answers.Advice<D>
+pub type Change = answers.Change
+pub type Target = fields.Target
 pub type Options = search.Options
 
 // What comes back.
@@ -27,9 +31,12 @@ pub type Sufficiency<D: Owned> = explanations.Sufficiency<D>
 pub type Reason<D: Owned> = explanations.Reason<D>
 pub type Role<D: Owned> = explanations.Role<D>
 pub type Counterexample<D: Owned> = explanations.Counterexample<D>
+pub type FollowedAdvice<D: Owned> = advice.FollowedAdvice<D>
+pub type AdviceResult<D: Owned> = advice.AdviceResult<D>
+pub type Obstacle = advice.Obstacle
 
-// Tests the explanation that decide gives for one case. decide can't use ports, since nothing could
-// be proven about a function that may answer the same case in two ways.
+// Tests the explanation and the advice that decide gives for one case. decide can't use ports,
+// since nothing could be proven about a function that may answer the same case in two ways.
 pub fn check<D: Key + Copy + Owned>(
   case: Case,
   decide: pure fn(Case) -> Answer<D> uses nothing,
@@ -48,7 +55,23 @@ pub fn check<D: Key + Copy + Owned>(
     is_fair(reason, case, cited + result.explanation.omitted, decide)
   }
 
+  claim identical(result.advice.map(followed => followed.advice), decide(case).advice)
+  claim every followed in result.advice {
+    is_borne_out(followed.result, followed.advice, case, decide)
+  }
+
   answer = decide(case)
-  explanation = explanations.examine(case, answer.cited, decide, options)
-  Report { case, answer, explanation }
+  var followed = List<FollowedAdvice<D>>(), leads = List<Case>()
+  for suggestion in answer.advice {
+    outcome = follow(case, suggestion, decide, options)
+
+    // Advice that works without touching a cited field refutes the explanation, and a sample of a
+    // large space could miss that.
+    if outcome is :works(example) { leads.push(example) }
+    if outcome is :broken(found) { leads.push(found.case) }
+    followed.push(FollowedAdvice { advice: suggestion, result: outcome })
+  }
+
+  explanation = explanations.examine(case, answer.cited, leads, decide, options)
+  Report { case, answer, explanation, advice: followed }
 }

@@ -10,6 +10,15 @@ internal fn Span.has(self, pick: Int) -> Bool { @low <= pick <= @high }
 
 internal fn Span.size(self) -> i128 { i128(@high) - @low + 1 }
 
+internal fn Span.overlap(self, other: Span) -> Span? {
+  between(max(@low, other.low), min(@high, other.high))
+}
+
+// Returns none if there's nothing from low to high.
+internal fn between(low: Int, high: Int) -> Span? {
+  if low <= high { Span { low, high } } else { none }
+}
+
 // Whether the region has at most this many combinations.
 internal fn fits(region: [Span], limit: Int) -> Bool {
   var room = i128(limit)

@@ -1,0 +1,136 @@
+// Follows a decision function's advice, to see whether it gets what was promised.
+
+import ./answers { Advice, Answer, Change }
+import ./cases { Case }
+import ./explanations { Counterexample }
+import ./fields { Field }
+import ./regions { Span, only }
+import ./search { Options, search }
+
+// Why nobody could follow a piece of advice. Each Text is a field's name.
+pub type Obstacle = unknown_field(Text) | no_allowed_value(Text) | no_valid_case
+
+pub type AdviceResult<D: Owned> =
+  // Every valid way to follow it gets the promised decision. This is one of them.
+  | works(Case)
+  // This case follows it, and gets another decision.
+  | broken(Counterexample<D>)
+  | impossible(Obstacle)
+  // There were too many ways to check them all, and none that was tried broke the promise.
+  | unconfirmed
+
+pub data FollowedAdvice<D: Owned> { advice: Advice<D>, result: AdviceResult<D> }
+
+internal fn follow<D: Key + Copy + Owned>(
+  case: Case,
+  advice: Advice<D>,
+  decide: pure fn(Case) -> Answer<D> uses nothing,
+  options: Options,
+) -> AdviceResult<D> {
+  claim is_borne_out(result, advice, case, decide)
+
+  region = region_for(case, advice.changes) catch obstacle { return :impossible(obstacle) }
+  match search(case, region, options, other => decide(other).decision != advice.promise) {
+    :found(other) => :broken(Counterexample {
+      case: other,
+      decision: decide(other).decision,
+      changed: case.differences(other),
+    })
+    :gave_up(_) => :unconfirmed
+    // A promise is never broken if there's no valid way to follow the advice, so look for one.
+    :exhausted(_) => match search(case, region, options, _ => true) {
+      :found(other) => :works(other)
+      :exhausted(_) => :impossible(:no_valid_case)
+      :gave_up(_) => panic("a region that was just swept is over the budget")
+    }
+  }
+}
+
+// The cases that make all of these changes and no others.
+fn region_for(case: Case, changes: [Change]) -> List<Span> fails Obstacle {
+  claim if succeeds {
+    case.allows(result)
+      and every other: Case { other.is_in(case, result) == follows(other, case, changes) }
+  } else {
+    every other: Case { not follows(other, case, changes) }
+  }
+
+  for change in changes {
+    if not case.layout.fields.any(field => field.name == change.field) {
+      fail :unknown_field(change.field)
+    }
+  }
+
+  var region = List<Span>()
+  for at, field in case.layout.fields {
+    span = span_for(field, case.picks[at], changes) else fail :no_allowed_value(field.name)
+    region.push(span)
+  }
+
+  region
+}
+
+// The picks that meet every change to this field, or just the current one if there's no such
+// change.
+fn span_for(field: Field, current: Int, changes: [Change]) -> Span? {
+  proved require field.span.has(current)
+  claim if result is some(span) { field.span.has(span.low) and field.span.has(span.high) }
+  claim every pick in field.span.low..=field.span.high {
+    (result is some(span) and span.has(pick)) == obeys(field, pick, current, changes)
+  }
+
+  if not changes.any(change => change.field == field.name) { return only(current) }
+  var span = field.span
+  for change in changes {
+    if change.field == field.name { span = try span.overlap(try field.picks_meeting(change.to)) }
+  }
+
+  span
+}
+
+// Whether a case makes all of the changes to the original, and no others.
+pub spec fn follows(case: Case, original: Case, changes: [Change]) -> Bool {
+  identical(case.layout, original.layout)
+    and (every change in changes {
+      any field in original.layout.fields { field.name == change.field }
+    })
+    and every at, field in original.layout.fields {
+      obeys(field, case.picks[at], original.picks[at], changes)
+    }
+}
+
+spec fn obeys(field: Field, pick: Int, current: Int, changes: [Change]) -> Bool {
+  if any change in changes { change.field == field.name } {
+    every change in changes {
+      if change.field == field.name { change.to.accepts(field.value(pick)) }
+    }
+  } else {
+    field.value(pick) == field.value(current)
+  }
+}
+
+// Whether what's said of a piece of advice is true.
+pub spec fn is_borne_out<D: Key + Copy + Owned>(
+  said: AdviceResult<D>,
+  advice: Advice<D>,
+  case: Case,
+  decide: pure fn(Case) -> Answer<D> uses nothing,
+) -> Bool {
+  match said {
+    :works(example) => example.is_valid()
+      and follows(example, case, advice.changes)
+      and every other: Case {
+        if follows(other, case, advice.changes) and other.is_valid() {
+          decide(other).decision == advice.promise
+        }
+      }
+    :broken(found) => found.case.is_valid()
+      and follows(found.case, case, advice.changes)
+      and found.decision == decide(found.case).decision
+      and found.decision != advice.promise
+    :impossible(_) => every other: Case {
+      not (follows(other, case, advice.changes) and other.is_valid())
+    }
+    :unconfirmed => true
+  }
+}
