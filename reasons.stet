@@ -26,6 +26,8 @@ pub type Options = search.Options
 
 // What comes back.
 pub type Report<D: Owned> = reports.Report<D>
+pub type Audit<D: Owned> = reports.Audit<D>
+pub type Verdict = reports.Verdict
 pub type Findings<D: Owned> = explanations.Findings<D>
 pub type Sufficiency<D: Owned> = explanations.Sufficiency<D>
 pub type Reason<D: Owned> = explanations.Reason<D>
@@ -74,4 +76,13 @@ pub fn check<D: Key + Copy + Owned>(
 
   explanation = explanations.examine(case, answer.cited, leads, decide, options)
   Report { case, answer, explanation, advice: followed }
+}
+
+// Checks each of the cases.
+pub fn check_all<D: Key + Copy + Owned>(
+  cases: [Case],
+  decide: pure fn(Case) -> Answer<D> uses nothing,
+  options: Options = Options {},
+) -> Audit<D> {
+  Audit { reports: cases.map(case => check(case, decide, options)) }
 }

@@ -11,3 +11,60 @@ pub data Report<D: Owned> {
   explanation: Findings<D>,
   advice: List<FollowedAdvice<D>>,
 }
+
+// The reports on several cases, in their order.
+pub data Audit<D: Owned> { reports: List<Report<D>> }
+
+// A fault makes it failed. Otherwise a question that the budget left open makes it unconfirmed.
+pub type Verdict = passed | unconfirmed | failed
+
+pub fn Report.verdict(self) -> Verdict {
+  claim (result == :passed)
+    == (@explanation.sufficiency is :proven(_)
+      and (every reason in @explanation.reasons { reason.role is :needed(_) | :redundant })
+      and every followed in @advice { followed.result is :works(_) })
+
+  var verdicts: List<Verdict> = [
+    match @explanation.sufficiency {
+      :proven(_) => :passed
+      :unconfirmed(_) => :unconfirmed
+      :insufficient(_) => :failed
+    },
+  ]
+
+  for reason in @explanation.reasons {
+    verdicts.push(match reason.role {
+      :needed(_) | :redundant => :passed
+      :droppable | :unconfirmed => :unconfirmed
+      :irrelevant | :unknown_field => :failed
+    })
+  }
+
+  for followed in @advice {
+    verdicts.push(match followed.result {
+      :works(_) => :passed
+      :unconfirmed => :unconfirmed
+      :broken(_) | :impossible(_) => :failed
+    })
+  }
+
+  worst(verdicts)
+}
+
+// The worst of the reports' verdicts. With no cases, nothing has been confirmed.
+pub fn Audit.verdict(self) -> Verdict {
+  claim (result == :passed)
+    == (not @reports.is_empty() and every report in @reports { report.verdict() == :passed })
+
+  if @reports.is_empty() { :unconfirmed } else { worst(@reports.map(report => report.verdict())) }
+}
+
+fn worst(verdicts: [Verdict]) -> Verdict {
+  if verdicts.has(:failed) {
+    :failed
+  } else if verdicts.has(:unconfirmed) {
+    :unconfirmed
+  } else {
+    :passed
+  }
+}
