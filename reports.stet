@@ -4,6 +4,7 @@ import ./advice { FollowedAdvice }
 import ./answers { Answer }
 import ./cases { Case }
 import ./explanations { Findings }
+import ./wording { audit_text, report_text }
 
 pub data Report<D: Owned> {
   case: Case,
@@ -12,8 +13,16 @@ pub data Report<D: Owned> {
   advice: List<FollowedAdvice<D>>,
 }
 
+pub Report<D: Owned + Shown> is Shown {
+  fn text(self) -> Text { report_text(self) }
+}
+
 // The reports on several cases, in their order.
 pub data Audit<D: Owned> { reports: List<Report<D>> }
+
+pub Audit<D: Owned + Shown> is Shown {
+  fn text(self) -> Text { audit_text(self) }
+}
 
 // A fault makes it failed. Otherwise a question that the budget left open makes it unconfirmed.
 pub type Verdict = passed | unconfirmed | failed

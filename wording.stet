@@ -1,0 +1,103 @@
+// Puts reports into words.
+
+import ./advice { FollowedAdvice }
+import ./answers { Change }
+import ./explanations { Counterexample, Findings, Reason }
+import ./reports { Audit, Report, Verdict }
+
+const over_budget = "over max_variations"
+
+// Gives the reports that didn't pass, and then the totals.
+internal fn audit_text<D: Owned + Shown>(audit: Audit<D>) -> Text {
+  var paragraphs = List<Text>()
+  for report in audit.reports {
+    if report.verdict() != :passed { paragraphs.push(report_text(report)) }
+  }
+
+  totals = Verdict.all.map(
+    verdict => "{audit.reports.count(report => report.verdict() == verdict)} {verdict.name}"
+  )
+  paragraphs.push("{audit.reports.size.with_noun("case", "cases")}: {totals.join(", ")}")
+  paragraphs.join("\n\n")
+}
+
+internal fn report_text<D: Owned + Shown>(report: Report<D>) -> Text {
+  var lines: List<Text> = [
+    "{report.verdict().name.upper_ascii()}: {report.case}",
+    "decision: {report.answer.decision}, citing {names_text(report.answer.cited)}",
+  ]
+
+  lines.append(findings_lines(report.explanation))
+  for followed in report.advice { lines.push(advice_line(followed)) }
+  lines.join("\n  ")
+}
+
+fn findings_lines<D: Owned + Shown>(findings: Findings<D>) -> List<Text> {
+  var lines: List<Text> = match findings.sufficiency {
+    :proven(checked) => ["sufficient: proven over {variations_text(checked)}"]
+    :unconfirmed(checked) => [
+      "sufficiency unconfirmed: {over_budget}, and no counterexample in {variations_text(checked)}",
+    ]
+    :insufficient(_) =>
+      findings.counterexamples.map(found => "insufficient: {counterexample_text(found)}")
+  }
+
+  for reason in findings.reasons { lines.push(reason_line(reason)) }
+  if findings.improved is some(names) {
+    kind = if findings.omitted.is_empty() { "smaller" } else { "repaired" }
+    lines.push("{kind} explanation: {names_text(names)}")
+  }
+
+  lines
+}
+
+fn reason_line<D: Owned + Shown>(reason: Reason<D>) -> Text {
+  role: Text = match reason.role {
+    :needed(found) => "needed, since {counterexample_text(found)}"
+    :redundant => "a real cause, though others are enough without it"
+    :irrelevant => "irrelevant"
+    :droppable => "can be dropped, and may be irrelevant ({over_budget})"
+    :unconfirmed => "unconfirmed ({over_budget})"
+    :unknown_field => "there's no such field"
+  }
+
+  "reason {reason.field}: {role}"
+}
+
+fn advice_line<D: Owned + Shown>(followed: FollowedAdvice<D>) -> Text {
+  outcome: Text = match followed.result {
+    :works(_) => "works"
+    :broken(found) => "broken, since {counterexample_text(found)}"
+    :impossible(:unknown_field(name)) => "impossible, since there's no field called {name}"
+    :impossible(:no_allowed_value(name)) => "impossible, since no allowed value of {name} meets it"
+    :impossible(:no_valid_case) => "impossible, since no valid case follows it"
+    :unconfirmed => "unconfirmed ({over_budget})"
+  }
+
+  "advice to get {followed.advice.promise} by {changes_text(followed.advice.changes.map(change_text))}: {outcome}"
+}
+
+fn change_text(change: Change) -> Text {
+  match change.to {
+    :exactly(value) => "{change.field} = {value}"
+    :at_least(bound) => "{change.field} >= {bound}"
+    :at_most(bound) => "{change.field} <= {bound}"
+  }
+}
+
+fn counterexample_text<D: Owned + Shown>(found: Counterexample<D>) -> Text {
+  changes = found.changed.map(
+    name => "{name} = {found.case.get(name) else panic("a changed field isn't in its case")}"
+  )
+  "{changes_text(changes)} gives {found.decision}"
+}
+
+fn changes_text(changes: [Text]) -> Text {
+  if changes.is_empty() { "no change" } else { changes.join(" and ") }
+}
+
+fn names_text(names: [Text]) -> Text {
+  if names.is_empty() { "nothing" } else { names.join(", ") }
+}
+
+fn variations_text(count: Int) -> Text { count.with_noun("valid variation", "valid variations") }
