@@ -222,6 +222,7 @@ fn shrink<D: Key + Copy + Owned>(
   claim suffices(result, case, decide)
 
   var kept = Set.of(held).keys()
+  prove every other: Case { other.keeps(case, kept) == other.keeps(case, held) }
   for name in reverse held {
     invariant suffices(kept, case, decide)
 
