@@ -123,7 +123,7 @@ fn sample(
       case.set_pick(
         at,
         if span.size() > 1 and rng.chance(density) {
-          draw(edit rng, span)
+          draw(edit rng, span, start.picks[at])
         } else {
           start.picks[at]
         },
@@ -139,15 +139,18 @@ fn sample(
   :gave_up(tested)
 }
 
-// Favors the span's two ends, since one of them is on the other side of any threshold.
-fn draw(edit rng: random.Rng, span: Span) -> Int {
+// Favors the span's two ends, since one of them is on the other side of any threshold. It avoids
+// the current pick, or a sample would seldom change more than half of a request's flags.
+fn draw(edit rng: random.Rng, span: Span, current: Int) -> Int {
   claim span.has(result)
 
-  match rng.below(4) {
+  pick = match rng.below(4) {
     0 => span.low
     1 => span.high
     else => Int(span.low + i128(rng.next()) % span.size())
   }
+
+  if pick != current { pick } else if current == span.low { span.high } else { span.low }
 }
 
 // Given a match, returns one that differs from origin in as few of the same fields as will do.
@@ -171,14 +174,21 @@ internal fn simplify(
     if closer.is_valid() and is_match(closer) { best = closer }
   }
 
-  // Some fields can only go back together, or if another takes a different value.
+  // Some fields can only go back together, or if another takes a different value. The regions
+  // that are too large to sweep share one budget, or a wide request would take one for each field.
+  shared = Options {
+    ..options,
+    max_variations: options.max_variations.ceil_div(max(origin.picks.size, 1)),
+  }
+
   for at, pick in origin.picks {
     invariant best.is_no_further(origin, found) and best.is_valid() and is_match(best)
 
     if best.picks[at] == pick { continue }
     var region = origin.freeing_changes(best)
     region[at] = only(pick)
-    if search(origin, region, options, is_match) is :found(closer) { best = closer }
+    budget = if fits(region, options.max_variations) { options } else { shared }
+    if search(best, region, budget, is_match) is :found(closer) { best = closer }
   }
 
   best

@@ -41,3 +41,39 @@ test "the smallest budget is one variation" {
   report = check(wide_case(), _ => Answer { decision: true }, Options { max_variations: 1 })
   expect report.explanation.sufficiency is :unconfirmed(1)
 }
+
+fn twins_agree(case: Case) -> Bool { case.flag("twin_a") == case.flag("twin_b") }
+
+test "fields that change together are put back together, even beside a wide one" (seed: Int) {
+  fields = [
+    Field.range("a", 0, 1_000_000),
+    Field.range("b", 0, 1_000_000),
+    Field.flag("twin_a"),
+    Field.flag("twin_b"),
+  ]
+  case = Space.new(fields, twins_agree).case([
+    ("a", :number(0)),
+    ("b", :number(0)),
+    ("twin_a", :flag(false)),
+    ("twin_b", :flag(false)),
+  ])
+  report = check(case, other => Answer { decision: other.number("a") % 10 == 7 }, Options {
+    ..small_budget,
+    seed,
+  })
+
+  expect report.explanation.omitted == ["a"]
+}
+
+test "a score over a hundred fields is examined in good time" {
+  fields = List.filled_by(100, at => Field.flag("f{at}"))
+  case = Space.new(fields).case(fields.map(field => (field.name, Value.flag(true))))
+  report = check(
+    case,
+    other => Answer { decision: fields.count(field => other.flag(field.name)) > 75 },
+    small_budget,
+  )
+
+  // It takes 25 changes to alter the decision, and no counterexample has more.
+  expect report.explanation.counterexamples.map(found => found.changed.size) == [25, 25, 25, 25]
+}
