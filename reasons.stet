@@ -46,6 +46,7 @@ pub fn check<D: Key + Copy + Owned>(
 ) -> Report<D> {
   spec cited = decide(case).cited
 
+  claim identical(result.case, case) and identical(result.answer, decide(case))
   claim if result.explanation.sufficiency is :insufficient(found) {
     refutes(found, case, cited, decide)
   }
@@ -84,5 +85,8 @@ pub fn check_all<D: Key + Copy + Owned>(
   decide: pure fn(Case) -> Answer<D> uses nothing,
   options: Options = Options {},
 ) -> Audit<D> {
+  claim result.reports.size == cases.size
+  claim every at, case in cases { identical(result.reports[at], check(case, decide, options)) }
+
   Audit { reports: cases.map(case => check(case, decide, options)) }
 }
