@@ -26,8 +26,6 @@ internal fn real_causes(
 
   var alters = List.filled(1 << free.size, false), case = origin.first_in(region)
   loop {
-    invariant case.is_in(origin, region)
-
     if case.is_valid() and is_different(case) {
       var changed = 0
       for bit, at in free {

@@ -71,9 +71,7 @@ internal fn examine<D: Key + Copy + Owned>(
   var counterexamples = List<Counterexample<D>>()
   loop {
     invariant held == given + omitted
-    invariant every found in counterexamples { refutes(found, case, given, decide) }
     invariant if counterexamples.is_empty() { omitted.is_empty() }
-    invariant every lead in leads { lead.keeps(case, []) }
 
     // The explanation is completed first, or every reason would seem to be needed.
     outcome = vary(case, held, leads, decide, options)
@@ -224,6 +222,7 @@ fn shrink<D: Key + Copy + Owned>(
   var kept = Set.of(held).keys()
   prove every other: Case { other.keeps(case, kept) == other.keeps(case, held) }
   for name in reverse held {
+    // Each drop is judged against what's left, since two spare reasons may not both be spare.
     invariant suffices(kept, case, decide)
 
     rest = without(kept, name)

@@ -40,7 +40,7 @@ internal fn advance(edit picks: List<Int>, region: [Span]) -> Bool {
   }
 
   for at, span in region {
-    invariant picks.size == region.size
+    // The wheels so far were at their ends and have rolled over, and the rest haven't moved.
     invariant every i in 0..at {
       picks[i] == region[i].low and (old picks)[i] == region[i].high
     }

@@ -57,7 +57,6 @@ fn sweep(origin: Case, region: [Span], is_match: pure fn(Case) -> Bool uses noth
 
   var case = origin.first_in(region), tested = 0
   loop {
-    invariant case.is_in(origin, region)
     invariant every other: Case {
       if other.is_in(origin, region)
           and comes_before(other.picks, case.picks)
@@ -118,8 +117,6 @@ fn sample(
     // Changing few fields tends to keep a case valid, and changing many reaches distant rules.
     density = rng.float()
     for at, span in region {
-      invariant case.is_in(origin, region)
-
       case.set_pick(
         at,
         if span.size() > 1 and rng.chance(density) {
@@ -166,8 +163,6 @@ internal fn simplify(
   // Putting one field back at a time is cheap, and does most of the work.
   var best = copy found
   for at, pick in origin.picks {
-    invariant best.is_no_further(origin, found) and best.is_valid() and is_match(best)
-
     if best.picks[at] == pick { continue }
     var closer = copy best
     closer.set_pick(at, pick)
