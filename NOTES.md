@@ -15,3 +15,19 @@
 4. A smaller or repaired explanation that I'm offered is itself proven sufficient.
 5. I'm never told that I can drop a reason unless the decision stands without it.
 6. My decision function is never given a case that I ruled out.
+
+## Other rules
+- A case that the tester supplies is refused if it has a value that isn't allowed. It's never rounded.
+- Repeats among a field's values, or among the cited fields, count once.
+- A cited name that isn't a field is a finding and not a setup error, since that's how explanations
+  drift. It holds nothing fixed.
+- Only the decision is compared between cases. A variation's own reasons and advice are ignored.
+- Advice leaves alone the fields that it doesn't name, even if that makes the case invalid. Several
+  changes to one field all apply.
+- Reasons are judged by behavior. A field that the function never reads can still be sufficient, if
+  the validity rule ties it to one that it does read.
+- The better explanation drops added causes first, and then cited fields from the last. It's minimal
+  when the budget allows, though not always the shortest.
+- Over the budget, an omitted field may only be one that changed along with a real cause.
+- Invalid variations count toward the budget, and the same seed gives the same report.
+- An audit of no cases is unconfirmed. Printing an audit leaves out the cases that passed.
