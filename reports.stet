@@ -32,6 +32,10 @@ pub fn Report.verdict(self) -> Verdict {
     == (@explanation.sufficiency is :proven(_)
       and (every reason in @explanation.reasons { reason.role is :needed(_) | :redundant })
       and every followed in @advice { followed.result is :works(_) })
+  claim (result == :failed)
+    == (@explanation.sufficiency is :insufficient(_)
+      or (any reason in @explanation.reasons { reason.role is :irrelevant | :unknown_field })
+      or any followed in @advice { followed.result is :broken(_) | :impossible(_) })
 
   var verdicts: List<Verdict> = [
     match @explanation.sufficiency {
@@ -64,6 +68,7 @@ pub fn Report.verdict(self) -> Verdict {
 pub fn Audit.verdict(self) -> Verdict {
   claim (result == :passed)
     == (not @reports.is_empty() and every report in @reports { report.verdict() == :passed })
+  claim (result == :failed) == any report in @reports { report.verdict() == :failed }
 
   if @reports.is_empty() { :unconfirmed } else { worst(@reports.map(report => report.verdict())) }
 }
