@@ -59,6 +59,7 @@ internal fn examine<D: Key + Copy + Owned>(
   decide: pure fn(Case) -> Answer<D> uses nothing,
   options: Options,
 ) -> Findings<D> {
+  proved require case.is_valid()
   proved require every lead in leads { lead.keeps(case, []) }
   claim every found in result.counterexamples { refutes(found, case, given, decide) }
   claim if result.sufficiency is :insufficient(found) { refutes(found, case, given, decide) }
@@ -130,6 +131,7 @@ fn try_dropping<D: Key + Copy + Owned>(
   decide: pure fn(Case) -> Answer<D> uses nothing,
   options: Options,
 ) -> Reason<D> {
+  proved require case.is_valid()
   proved require every lead in leads { lead.keeps(case, []) }
   claim result.field == field and is_fair(result, case, held, decide)
 
@@ -150,6 +152,7 @@ fn classify_droppable<D: Key + Copy + Owned>(
   decide: pure fn(Case) -> Answer<D> uses nothing,
   options: Options,
 ) {
+  proved require case.is_valid()
   claim reasons.size == (old reasons).size
   claim every at, reason in reasons {
     before = (old reasons)[at]
@@ -179,6 +182,7 @@ fn vary<D: Key + Copy + Owned>(
   decide: pure fn(Case) -> Answer<D> uses nothing,
   options: Options,
 ) -> Sufficiency<D> {
+  proved require case.is_valid()
   proved require every lead in leads { lead.keeps(case, []) }
   claim if result is :insufficient(found) { refutes(found, case, held, decide) }
   claim if result is :proven(_) { suffices(held, case, decide) }
@@ -216,7 +220,7 @@ fn shrink<D: Key + Copy + Owned>(
   decide: pure fn(Case) -> Answer<D> uses nothing,
   options: Options,
 ) -> List<Text> {
-  proved require suffices(held, case, decide)
+  proved require case.is_valid() and suffices(held, case, decide)
   claim suffices(result, case, decide)
 
   var kept = Set.of(held).keys()

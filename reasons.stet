@@ -44,6 +44,8 @@ pub fn check<D: Key + Copy + Owned>(
   decide: pure fn(Case) -> Answer<D> uses nothing,
   options: Options = Options {},
 ) -> Report<D> {
+  // Space.case only makes valid cases, but a space's rule is also shown the others.
+  require case.is_valid()
   spec cited = decide(case).cited
 
   claim identical(result.case, case) and identical(result.answer, decide(case))
