@@ -6,7 +6,16 @@ import ./regions { Span, comes_before, contains, only }
 // A request's fields, and the rule that says which combinations of their values can occur.
 pub type Space { layout: Frozen<Layout> }
 
-internal data Layout { fields: List<Field>, positions: Map<Text, Size>, rule: fn(Case) -> Bool }
+internal type Layout {
+  internal readonly fields: List<Field>,
+  positions: Map<Text, Size>,
+  rule: fn(Case) -> Bool,
+}
+  // A name leads to its own field, so no two fields share one.
+  claim every at, field in @fields { @positions.get(field.name) == at }
+  claim every name, at in @positions { at < @fields.size and @fields[at].name == name }
+
+pub Layout is Equal
 
 // One request, which has an allowed value for each field of its space.
 pub type Case { internal readonly layout: Frozen<Layout>, internal readonly picks: List<Int> }
@@ -20,8 +29,19 @@ fn is_always_valid(_case: Case) -> Bool { true }
 // A case is valid if is_valid returns true for it. The decision function is given no other cases.
 pub fn Space.new(fields: [Field], take is_valid: fn(Case) -> Bool = is_always_valid) -> Space
     fails SetupError {
+  claim succeeds == every j in 0..fields.size {
+    every i in 0..j { fields[i].name != fields[j].name }
+  }
+
+  claim if succeeds {
+    identical(result.layout.fields, fields) and identical(result.layout.rule, is_valid)
+  }
+
   var positions = Map<Text, Size>()
   for at, field in fields {
+    invariant every i in 0..at { positions.get(fields[i].name) == i }
+    invariant every name, i in positions { i < at and fields[i].name == name }
+
     if positions.has(field.name) { fail :repeated_field(field.name) }
     positions[field.name] = at
   }
@@ -31,22 +51,61 @@ pub fn Space.new(fields: [Field], take is_valid: fn(Case) -> Bool = is_always_va
 
 // Makes a valid case from one value for each field, in any order.
 pub fn Space.case(self, values: [(Text, Value)]) -> Case fails SetupError {
-  claim if succeeds { result.is_valid() }
+  claim if succeeds {
+    @has(result) and result.is_valid() and result.has_values(values)
+  }
+
+  // Values that fit the fields are only refused if the space's rule refuses them.
+  claim (succeeds or fails :invalid_case) == @is_filled_by(values)
+  claim if fails :invalid_case {
+    every case: Case {
+      if @has(case) and case.has_values(values) { not case.is_valid() }
+    }
+  }
 
   var given = Map<Text, Value>()
-  for (name, value) in values {
+  for at, (name, value) in values {
+    invariant every i in 0..at {
+      given.get(values[i].0) == values[i].1 and @layout.positions.has(values[i].0)
+    }
+
+    invariant every j in 0..at {
+      every i in 0..j { values[i].0 != values[j].0 }
+    }
+
+    invariant every key, _ in given {
+      any i in 0..at { values[i].0 == key }
+    }
+
     if not @layout.positions.has(name) { fail :unknown_field(name) }
     if given.has(name) { fail :repeated_field(name) }
     given[name] = value
   }
 
   var picks = List<Int>()
-  for field in @layout.fields {
+  for at, field in @layout.fields {
+    invariant picks.size == at and every i in 0..at {
+      @layout.fields[i].span.has(picks[i])
+        and given.get(@layout.fields[i].name) is some(chosen)
+        and @layout.fields[i].pick(chosen) == picks[i]
+    }
+
     value = given.get(field.name) else fail :missing_field(field.name)
     picks.push(field.pick(value) else fail :not_allowed(field.name, value))
   }
 
   case = Case { layout: @layout, picks }
+  prove every at, field in @layout.fields { given.get(field.name) == field.value(case.picks[at]) }
+  prove case.has_values(values)
+  prove @is_filled_by(values)
+  prove every other: Case {
+    if @has(other) and other.has_values(values) { identical(other, case) }
+  } by {
+    prove every at, field in @layout.fields { other.get(field.name) == given.get(field.name) }
+    prove every at, field in @layout.fields { other.picks[at] == case.picks[at] }
+    prove other.picks == case.picks
+  }
+
   if not case.is_valid() { fail :invalid_case }
   case
 }
@@ -55,22 +114,33 @@ internal fn Case.is_valid(self) -> Bool { @layout.rule(self) }
 
 // Returns a field's value, or none if there's no such field.
 pub fn Case.get(self, name: Str) -> Value? {
+  claim (result is not none) == @has_field(name)
+  claim every at, field in @layout.fields {
+    if field.name == name { result == field.value(@picks[at]) }
+  }
+
   at = try @layout.positions.get(name)
   @layout.fields[at].value(@picks[at])
 }
 
 // Returns a field's number. It panics if the space has no field of numbers by that name.
 pub fn Case.number(self, name: Str) -> Int {
+  claim @get(name) == :number(result)
+
   if @get(name) is some(:number(number)) { number } else { panic("{name} isn't a number field") }
 }
 
 // Returns a field's text. It panics if the space has no field of texts by that name.
 pub fn Case.text(self, name: Str) -> Text {
+  claim @get(name) == :text(result)
+
   if @get(name) is some(:text(text)) { text } else { panic("{name} isn't a text field") }
 }
 
 // Returns a field's flag. It panics if the space has no flag by that name.
 pub fn Case.flag(self, name: Str) -> Bool {
+  claim @get(name) == :flag(result)
+
   if @get(name) is some(:flag(flag)) { flag } else { panic("{name} isn't a flag field") }
 }
 
@@ -153,6 +223,30 @@ pub Case is Shown {
     for at, field in @layout.fields { parts.push("{field.name} = {field.value(@picks[at])}") }
     parts.join(", ")
   }
+}
+
+// Whether a case has this space's fields and rule. It needn't be valid.
+pub spec fn Space.has(self, case: Case) -> Bool { identical(case.layout, @layout) }
+
+// Whether the values give each field one that it allows, and name nothing else.
+pub spec fn Space.is_filled_by(self, values: [(Text, Value)]) -> Bool {
+  (every j in 0..values.size {
+    every i in 0..j { values[i].0 != values[j].0 }
+  })
+    and (every field in @layout.fields {
+      any given in values { given.0 == field.name }
+    })
+    and every given in values {
+      any field in @layout.fields { field.name == given.0 and field.allows(given.1) }
+    }
+}
+
+pub spec fn Case.has_values(self, values: [(Text, Value)]) -> Bool {
+  every given in values { @get(given.0) == given.1 }
+}
+
+pub spec fn Case.has_field(self, name: Str) -> Bool {
+  any field in @layout.fields { field.name == name }
 }
 
 // Whether this case is of the same space as the original, and agrees with it on the named fields.

@@ -70,14 +70,31 @@ pub type Field { pub readonly name: Text, allowed: Allowed, internal readonly sp
 
 pub Field is Equal
 
+// Whether a case can have this value in the field.
+pub spec fn Field.allows(self, value: Value) -> Bool { @pick(value) is not none }
+
 // A field that may be any number from low to high, including both.
 pub fn Field.range(name: Str, low: Int, high: Int) -> Field fails SetupError {
+  claim fails == (low > high)
+  claim if succeeds {
+    result.name == name and every value: Value {
+      result.allows(value) == (value is :number(number) and low <= number <= high)
+    }
+  }
+
   if low > high { fail :no_values(name) }
   Field { name, allowed: :range, span: Span { low, high } }
 }
 
 // A field that may be any of these numbers. Their order and any repeats make no difference.
 pub fn Field.numbers(name: Str, numbers: [Int]) -> Field fails SetupError {
+  claim fails == numbers.is_empty()
+  claim if succeeds {
+    result.name == name and every value: Value {
+      result.allows(value) == (value is :number(number) and numbers.has(number))
+    }
+  }
+
   var distinct = numbers.sorted()
   distinct.dedup()
   if distinct.is_empty() { fail :no_values(name) }
@@ -86,6 +103,13 @@ pub fn Field.numbers(name: Str, numbers: [Int]) -> Field fails SetupError {
 
 // A field that may be any of these texts. Repeats make no difference.
 pub fn Field.texts(name: Str, texts: [Text]) -> Field fails SetupError {
+  claim fails == texts.is_empty()
+  claim if succeeds {
+    result.name == name and every value: Value {
+      result.allows(value) == (value is :text(text) and texts.has(text))
+    }
+  }
+
   distinct = Set.of(texts).keys()
   if distinct.is_empty() { fail :no_values(name) }
   Field { name, span: Span { low: 0, high: distinct.size - 1 }, allowed: :texts(distinct) }
@@ -93,6 +117,8 @@ pub fn Field.texts(name: Str, texts: [Text]) -> Field fails SetupError {
 
 // A field that may be false or true.
 pub fn Field.flag(name: Str) -> Field {
+  claim result.name == name and every value: Value { result.allows(value) == (value is :flag(_)) }
+
   Field { name, allowed: :flag, span: Span { low: 0, high: 1 } }
 }
 
