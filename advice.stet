@@ -126,6 +126,7 @@ pub spec fn is_borne_out<D: Key + Copy + Owned>(
       }
     :broken(found) => found.case.is_valid()
       and follows(found.case, case, advice.changes)
+      and found.case.differs_in(case, found.changed)
       and found.decision == decide(found.case).decision
       and found.decision != advice.promise
     :impossible(_) => every other: Case {

@@ -166,8 +166,20 @@ internal fn Case.freeing_changes(self, other: Case) -> List<Span> {
 
 // The names of the fields in which another case of the same space differs from this one.
 internal fn Case.differences(self, other: Case) -> List<Text> {
+  proved require identical(other.layout, @layout)
+  claim other.differs_in(self, result)
+
   var names = List<Text>()
   for at, field in @layout.fields {
+    invariant has_no_repeats(names)
+    invariant every name in names {
+      any i in 0..at { @layout.fields[i].name == name }
+    }
+
+    invariant every i in 0..at {
+      names.has(@layout.fields[i].name) == (other.picks[i] != @picks[i])
+    }
+
     if other.picks[at] != @picks[at] { names.push(field.name) }
   }
 
@@ -253,6 +265,22 @@ pub spec fn Case.has_field(self, name: Str) -> Bool {
 pub spec fn Case.keeps(self, original: Case, names: [Text]) -> Bool {
   identical(@layout, original.layout) and every at, field in @layout.fields {
     if names.has(field.name) { field.value(@picks[at]) == field.value(original.picks[at]) }
+  }
+}
+
+// Whether these are just the fields in which this case differs from the original, once each.
+pub spec fn Case.differs_in(self, original: Case, names: [Text]) -> Bool {
+  identical(@layout, original.layout)
+    and has_no_repeats(names)
+    and (every name in names { original.has_field(name) })
+    and every at, field in @layout.fields {
+      names.has(field.name) == (field.value(@picks[at]) != field.value(original.picks[at]))
+    }
+}
+
+pub spec fn has_no_repeats(names: [Text]) -> Bool {
+  every j in 0..names.size {
+    every i in 0..j { names[i] != names[j] }
   }
 }
 

@@ -1,7 +1,7 @@
 // Tests whether the cited fields account for a decision.
 
 import ./answers { Answer }
-import ./cases { Case }
+import ./cases { Case, has_no_repeats }
 import ./causes { real_causes }
 import ./regions { fits }
 import ./search { Options, Outcome, search, simplify }
@@ -65,6 +65,7 @@ internal fn examine<D: Key + Copy + Owned>(
   claim if result.sufficiency is :insufficient(found) { refutes(found, case, given, decide) }
   claim if result.sufficiency is :proven(_) { suffices(given, case, decide) }
   claim if result.improved is some(names) { suffices(names, case, decide) }
+  claim accounts_for_omitted(result, given)
   claim every reason in result.reasons { is_fair(reason, case, given + result.omitted, decide) }
 
   cited = Set.of(given).keys()
@@ -72,11 +73,18 @@ internal fn examine<D: Key + Copy + Owned>(
   var counterexamples = List<Counterexample<D>>()
   loop {
     invariant held == given + omitted
+    invariant every lead in leads { lead.keeps(case, []) }
+    invariant every found in counterexamples { refutes(found, case, given, decide) }
+    invariant omitted == counterexamples.flat_map(found => found.changed)
+    invariant has_no_repeats(omitted) and every name in omitted { not given.has(name) }
     invariant if counterexamples.is_empty() { omitted.is_empty() }
 
     // The explanation is completed first, or every reason would seem to be needed.
     outcome = vary(case, held, leads, decide, options)
     if outcome is :insufficient(found) {
+      prove found.case.keeps(case, given)
+      prove refutes(found, case, given, decide)
+      prove every name in found.changed { not held.has(name) }
       held.extend(found.changed)
       omitted.extend(found.changed)
       counterexamples.push(found)
@@ -252,7 +260,8 @@ pub spec fn suffices<D: Key + Copy + Owned>(
   }
 }
 
-// Whether a counterexample is a valid case that keeps the named fields and changes the decision.
+// Whether a counterexample is a valid case that keeps the named fields and changes the decision,
+// and is truly described.
 pub spec fn refutes<D: Key + Copy + Owned>(
   found: Counterexample<D>,
   case: Case,
@@ -261,8 +270,25 @@ pub spec fn refutes<D: Key + Copy + Owned>(
 ) -> Bool {
   found.case.is_valid()
     and found.case.keeps(case, names)
+    and found.case.differs_in(case, found.changed)
     and identical(found.decision, decide(found.case).decision)
     and found.decision != decide(case).decision
+}
+
+// Whether the omitted fields are just those that the counterexamples change, and there are
+// counterexamples just when the explanation is called insufficient.
+pub spec fn accounts_for_omitted<D: Key + Copy + Owned>(
+  findings: Findings<D>,
+  cited: [Text],
+) -> Bool {
+  findings.omitted == findings.counterexamples.flat_map(found => found.changed)
+    and has_no_repeats(findings.omitted)
+    and (every name in findings.omitted { not cited.has(name) })
+    and if findings.sufficiency is :insufficient(found) {
+      not findings.counterexamples.is_empty() and identical(findings.counterexamples[0], found)
+    } else {
+      findings.counterexamples.is_empty()
+    }
 }
 
 // Whether what's said of a reason is true, when the other named fields are held.

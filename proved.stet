@@ -25,6 +25,12 @@ pub proof fn keeping_is_what_get_shows(case: Case, original: Case, names: [Text]
   claim case.keeps(original, names) == every name in names { case.get(name) == original.get(name) }
 }
 
+// A counterexample's changed fields are those whose values it sees change.
+pub proof fn differing_is_what_get_shows(case: Case, original: Case, names: [Text], name: Text) {
+  require case.differs_in(original, names)
+  claim names.has(name) == (case.get(name) != original.get(name))
+}
+
 // To follow advice is to give it values that meet each change, and the same values otherwise.
 pub proof fn following_is_what_get_shows(case: Case, original: Case, changes: [Change]) {
   require identical(case.layout, original.layout)

@@ -5,7 +5,7 @@ pub module
 import ./advice { follow, is_borne_out }
 import ./answers
 import ./cases
-import ./explanations { is_fair, refutes, suffices }
+import ./explanations { accounts_for_omitted, is_fair, refutes, suffices }
 import ./fields
 import ./reports
 import ./search
@@ -54,6 +54,7 @@ pub fn check<D: Key + Copy + Owned>(
   }
 
   claim every found in result.explanation.counterexamples { refutes(found, case, cited, decide) }
+  claim accounts_for_omitted(result.explanation, cited)
   claim if result.explanation.sufficiency is :proven(_) { suffices(cited, case, decide) }
   claim if result.explanation.improved is some(names) { suffices(names, case, decide) }
   claim every reason in result.explanation.reasons {
