@@ -55,6 +55,8 @@ fn region_for(case: Case, changes: [Change]) -> List<Span> fails Obstacle {
     every other: Case { not follows(other, case, changes) }
   }
 
+  claim if fails obstacle { is_in_the_way(obstacle, case, changes) }
+
   for change in changes {
     if not case.layout.fields.any(field => field.name == change.field) {
       fail :unknown_field(change.field)
@@ -109,6 +111,20 @@ spec fn obeys(field: Field, pick: Int, current: Int, changes: [Change]) -> Bool 
   }
 }
 
+// Whether the field that an obstacle names, if it names one, is really at fault.
+pub spec fn is_in_the_way(obstacle: Obstacle, case: Case, changes: [Change]) -> Bool {
+  match obstacle {
+    :unknown_field(name) => not case.has_field(name)
+      and any change in changes { change.field == name }
+    :no_allowed_value(name) => any at, field in case.layout.fields {
+      field.name == name and every pick in field.span.low..=field.span.high {
+        not obeys(field, pick, case.picks[at], changes)
+      }
+    }
+    :no_valid_case => true
+  }
+}
+
 // Whether what's said of a piece of advice is true.
 pub spec fn is_borne_out<D: Key + Copy + Owned>(
   said: AdviceResult<D>,
@@ -129,7 +145,7 @@ pub spec fn is_borne_out<D: Key + Copy + Owned>(
       and found.case.differs_in(case, found.changed)
       and found.decision == decide(found.case).decision
       and found.decision != advice.promise
-    :impossible(_) => every other: Case {
+    :impossible(obstacle) => is_in_the_way(obstacle, case, advice.changes) and every other: Case {
       not (follows(other, case, advice.changes) and other.is_valid())
     }
     :unconfirmed => true

@@ -66,6 +66,8 @@ internal fn examine<D: Key + Copy + Owned>(
   claim if result.sufficiency is :proven(_) { suffices(given, case, decide) }
   claim if result.improved is some(names) { suffices(names, case, decide) }
   claim accounts_for_omitted(result, given)
+  claim has_one_for_each(result.reasons, given)
+  claim every reason in result.reasons { shows_own_change(reason) }
   claim every reason in result.reasons { is_fair(reason, case, given + result.omitted, decide) }
 
   cited = Set.of(given).keys()
@@ -92,7 +94,8 @@ internal fn examine<D: Key + Copy + Owned>(
     }
 
     var reasons = List<Reason<D>>()
-    for field in cited {
+    for at, field in cited {
+      invariant reasons.size == at and every i in 0..at { reasons[i].field == cited[i] }
       invariant every reason in reasons { is_fair(reason, case, held, decide) }
 
       reasons.push(try_dropping(case, field, held, leads, decide, options))
@@ -124,6 +127,8 @@ internal fn examine<D: Key + Copy + Owned>(
 
 // Finds a case that changed the decision without changing the reason that was dropped.
 fn stray_case<D: Copy + Owned>(reasons: [Reason<D>]) -> Case? {
+  claim (result is none) == every reason in reasons { shows_own_change(reason) }
+
   for reason in reasons {
     if reason.role is :needed(found) and not found.changed.has(reason.field) { return found.case }
   }
@@ -291,6 +296,22 @@ pub spec fn accounts_for_omitted<D: Key + Copy + Owned>(
     }
 }
 
+// Whether there's one reason for each cited name, and no others.
+pub spec fn has_one_for_each<D: Owned>(reasons: [Reason<D>], cited: [Text]) -> Bool {
+  (every name in cited {
+    any reason in reasons { reason.field == name }
+  })
+    and (every reason in reasons { cited.has(reason.field) })
+    and every j in 0..reasons.size {
+      every i in 0..j { reasons[i].field != reasons[j].field }
+    }
+}
+
+// Whether the case that shows a reason to be needed, if there is one, changes that reason's field.
+pub spec fn shows_own_change<D: Owned>(reason: Reason<D>) -> Bool {
+  if reason.role is :needed(found) { found.changed.has(reason.field) } else { true }
+}
+
 // Whether what's said of a reason is true, when the other named fields are held.
 pub spec fn is_fair<D: Key + Copy + Owned>(
   reason: Reason<D>,
@@ -299,9 +320,11 @@ pub spec fn is_fair<D: Key + Copy + Owned>(
   decide: pure fn(Case) -> Answer<D> uses nothing,
 ) -> Bool {
   others = names.filter(name => name != reason.field)
+  if not case.has_field(reason.field) { return reason.role is :unknown_field }
   match reason.role {
     :needed(found) => refutes(found, case, others, decide)
     :redundant | :irrelevant | :droppable => suffices(others, case, decide)
-    :unconfirmed | :unknown_field => true
+    :unconfirmed => true
+    :unknown_field => false
   }
 }

@@ -5,7 +5,9 @@ pub module
 import ./advice { follow, is_borne_out }
 import ./answers
 import ./cases
-import ./explanations { accounts_for_omitted, is_fair, refutes, suffices }
+import ./explanations {
+  accounts_for_omitted, has_one_for_each, is_fair, refutes, shows_own_change, suffices,
+}
 import ./fields
 import ./reports
 import ./search
@@ -57,8 +59,9 @@ pub fn check<D: Key + Copy + Owned>(
   claim accounts_for_omitted(result.explanation, cited)
   claim if result.explanation.sufficiency is :proven(_) { suffices(cited, case, decide) }
   claim if result.explanation.improved is some(names) { suffices(names, case, decide) }
+  claim has_one_for_each(result.explanation.reasons, cited)
   claim every reason in result.explanation.reasons {
-    is_fair(reason, case, cited + result.explanation.omitted, decide)
+    is_fair(reason, case, cited + result.explanation.omitted, decide) and shows_own_change(reason)
   }
 
   claim identical(result.advice.map(followed => followed.advice), decide(case).advice)
