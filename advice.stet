@@ -4,7 +4,7 @@ import ./answers { Advice, Answer, Change }
 import ./cases { Case }
 import ./explanations { Counterexample }
 import ./fields { Field }
-import ./regions { Span, only }
+import ./regions { Span, combinations, only, product }
 import ./search { Options, search }
 
 // Why nobody could follow a piece of advice. Each Text is a field's name.
@@ -28,6 +28,7 @@ internal fn follow<D: Key + Copy + Owned>(
   options: Options,
 ) -> AdviceResult<D> {
   claim is_borne_out(result, advice, case, decide)
+  claim if result is :unconfirmed { way_count(case, advice.changes) > options.max_variations }
 
   region = region_for(case, advice.changes) catch obstacle { return :impossible(obstacle) }
   match search(case, region, options, other => decide(other).decision != advice.promise) {
@@ -55,6 +56,7 @@ fn region_for(case: Case, changes: [Change]) -> List<Span> fails Obstacle {
     every other: Case { not follows(other, case, changes) }
   }
 
+  claim if succeeds { combinations(result) == way_count(case, changes) }
   claim if fails obstacle { is_in_the_way(obstacle, case, changes) }
 
   for change in changes {
@@ -65,10 +67,18 @@ fn region_for(case: Case, changes: [Change]) -> List<Span> fails Obstacle {
 
   var region = List<Span>()
   for at, field in case.layout.fields {
+    invariant region.size == at and every i in 0..at {
+      region[i].high - region[i].low + 1
+        == choice_count(case.layout.fields[i], case.picks[i], changes)
+    }
+
     span = span_for(field, case.picks[at], changes) else fail :no_allowed_value(field.name)
+    proof span_has_each_choice(field.span.high, field, case.picks[at], changes, span)
     region.push(span)
   }
 
+  prove region.map(span => span.high - span.low + 1) == range_list(0, case.picks.size)
+    .map(at => choice_count(case.layout.fields[at], case.picks[at], changes))
   region
 }
 
@@ -108,6 +118,52 @@ spec fn obeys(field: Field, pick: Int, current: Int, changes: [Change]) -> Bool 
     }
   } else {
     field.value(pick) == field.value(current)
+  }
+}
+
+// The number of cases that make all of the changes and no others, counting the invalid ones.
+pub spec fn way_count(case: Case, changes: [Change]) -> Int {
+  opaque
+  product(
+    range_list(0, case.picks.size)
+      .map(at => choice_count(case.layout.fields[at], case.picks[at], changes))
+  )
+}
+
+// The number of a field's values that obey the changes.
+spec fn choice_count(field: Field, current: Int, changes: [Change]) -> Int {
+  choices_up_to(field.span.high, field, current, changes)
+}
+
+spec fn choices_up_to(last: Int, field: Field, current: Int, changes: [Change]) -> Int {
+  decreases max(last - field.span.low + 1, 0)
+
+  if not (field.span.low <= last <= field.span.high
+      and field.span.low <= current <= field.span.high) {
+    return 0
+  }
+
+  choices_up_to(last - 1, field, current, changes) + Int(obeys(field, last, current, changes))
+}
+
+proof fn span_has_each_choice(
+  last: Int,
+  field: Field,
+  current: Int,
+  changes: [Change],
+  span: Span,
+) {
+  require last <= field.span.high
+  require field.span.has(current), field.span.has(span.low), field.span.has(span.high)
+  require every pick in field.span.low..=field.span.high {
+    span.has(pick) == obeys(field, pick, current, changes)
+  }
+
+  decreases max(last - field.span.low + 1, 0)
+  claim choices_up_to(last, field, current, changes) == max(min(last, span.high) - span.low + 1, 0)
+
+  if last >= field.span.low {
+    span_has_each_choice(last - 1, field, current, changes, span)
   }
 }
 

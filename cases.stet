@@ -1,7 +1,7 @@
 // The space of possible requests, and the cases in it.
 
 import ./fields { Field, SetupError, Value }
-import ./regions { Span, comes_before, contains, only }
+import ./regions { Span, combinations, comes_before, contains, only, product }
 
 // A request's fields, and the rule that says which combinations of their values can occur.
 pub type Space { layout: Frozen<Layout> }
@@ -148,11 +148,16 @@ pub fn Case.flag(self, name: Str) -> Bool {
 internal fn Case.holding(self, held: [Text]) -> List<Span> {
   claim @allows(result)
   claim every other: Case { other.is_in(self, result) == other.keeps(self, held) }
+  claim combinations(result) == @variation_count(held)
 
   var region = List<Span>()
   for at, field in @layout.fields {
     region.push(if held.has(field.name) { only(@picks[at]) } else { field.span })
   }
+
+  prove region.map(span => span.high - span.low + 1) == @layout.fields.map(field => {
+    if held.has(field.name) { 1 } else { field.span.high - field.span.low + 1 }
+  })
 
   region
 }
@@ -266,6 +271,14 @@ pub spec fn Case.keeps(self, original: Case, names: [Text]) -> Bool {
   identical(@layout, original.layout) and every at, field in @layout.fields {
     if names.has(field.name) { field.value(@picks[at]) == field.value(original.picks[at]) }
   }
+}
+
+// The number of cases that keep the held fields, counting the invalid ones.
+pub spec fn Case.variation_count(self, held: [Text]) -> Int {
+  opaque
+  product(@layout.fields.map(field => {
+    if held.has(field.name) { 1 } else { field.span.high - field.span.low + 1 }
+  }))
 }
 
 // Whether these are just the fields in which this case differs from the original, once each.

@@ -14,6 +14,8 @@ internal fn real_causes(
   options: Options,
   is_different: pure fn(Case) -> Bool uses nothing,
 ) -> List<Text>? {
+  claim (result is none) == (origin.variation_count([]) > options.max_variations)
+
   region = origin.holding([])
   if not fits(region, options.max_variations) { return none }
 

@@ -64,6 +64,14 @@ internal fn examine<D: Key + Copy + Owned>(
   claim every found in result.counterexamples { refutes(found, case, given, decide) }
   claim if result.sufficiency is :insufficient(found) { refutes(found, case, given, decide) }
   claim if result.sufficiency is :proven(_) { suffices(given, case, decide) }
+  claim if result.sufficiency is :unconfirmed(_) {
+    case.variation_count(given) > options.max_variations
+  }
+
+  claim every reason in result.reasons {
+    is_settled_if_it_fits(reason, case, given + result.omitted, options)
+  }
+
   claim if result.improved is some(names) { suffices(names, case, decide) }
   claim accounts_for_omitted(result, given)
   claim has_one_for_each(result.reasons, given)
@@ -97,6 +105,11 @@ internal fn examine<D: Key + Copy + Owned>(
     for at, field in cited {
       invariant reasons.size == at and every i in 0..at { reasons[i].field == cited[i] }
       invariant every reason in reasons { is_fair(reason, case, held, decide) }
+      invariant every reason in reasons {
+        if reason.role is :unconfirmed {
+          case.variation_count(without(held, reason.field)) > options.max_variations
+        }
+      }
 
       reasons.push(try_dropping(case, field, held, leads, decide, options))
     }
@@ -147,6 +160,9 @@ fn try_dropping<D: Key + Copy + Owned>(
   proved require case.is_valid()
   proved require every lead in leads { lead.keeps(case, []) }
   claim result.field == field and is_fair(result, case, held, decide)
+  claim if result.role is :unconfirmed {
+    case.variation_count(without(held, field)) > options.max_variations
+  }
 
   if case.get(field) is none { return Reason { field, role: :unknown_field } }
   role: Role<D> = match vary(case, without(held, field), leads, decide, options) {
@@ -174,6 +190,10 @@ fn classify_droppable<D: Key + Copy + Owned>(
         or (before.role is :droppable and reason.role is :redundant | :irrelevant))
   }
 
+  claim every reason in reasons {
+    if reason.role is :droppable { case.variation_count([]) > options.max_variations }
+  }
+
   if not reasons.any(reason => reason.role is :droppable) { return }
   decision = decide(case).decision
   causes = real_causes(case, options, other => decide(other).decision != decision) else return
@@ -199,6 +219,7 @@ fn vary<D: Key + Copy + Owned>(
   proved require every lead in leads { lead.keeps(case, []) }
   claim if result is :insufficient(found) { refutes(found, case, held, decide) }
   claim if result is :proven(_) { suffices(held, case, decide) }
+  claim if result is :unconfirmed(_) { case.variation_count(held) > options.max_variations }
 
   decision = decide(case).decision
   region = case.holding(held)
@@ -326,5 +347,20 @@ pub spec fn is_fair<D: Key + Copy + Owned>(
     :redundant | :irrelevant | :droppable => suffices(others, case, decide)
     :unconfirmed => true
     :unknown_field => false
+  }
+}
+
+// Whether a reason's role is only left open if the question is over the budget.
+pub spec fn is_settled_if_it_fits<D: Owned>(
+  reason: Reason<D>,
+  case: Case,
+  names: [Text],
+  options: Options,
+) -> Bool {
+  match reason.role {
+    :unconfirmed =>
+      case.variation_count(names.filter(name => name != reason.field)) > options.max_variations
+    :droppable => case.variation_count([]) > options.max_variations
+    :needed(_) | :redundant | :irrelevant | :unknown_field => true
   }
 }

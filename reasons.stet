@@ -2,11 +2,12 @@
 
 pub module
 
-import ./advice { follow, is_borne_out }
+import ./advice { follow, is_borne_out, way_count }
 import ./answers
 import ./cases
 import ./explanations {
-  accounts_for_omitted, has_one_for_each, is_fair, refutes, shows_own_change, suffices,
+  accounts_for_omitted, has_one_for_each, is_fair, is_settled_if_it_fits, refutes, shows_own_change,
+  suffices,
 }
 import ./fields
 import ./reports
@@ -67,6 +68,21 @@ pub fn check<D: Key + Copy + Owned>(
   claim identical(result.advice.map(followed => followed.advice), decide(case).advice)
   claim every followed in result.advice {
     is_borne_out(followed.result, followed.advice, case, decide)
+  }
+
+  // A question is only left open if it's over the budget.
+  claim if result.explanation.sufficiency is :unconfirmed(_) {
+    case.variation_count(cited) > options.max_variations
+  }
+
+  claim every reason in result.explanation.reasons {
+    is_settled_if_it_fits(reason, case, cited + result.explanation.omitted, options)
+  }
+
+  claim every followed in result.advice {
+    if followed.result is :unconfirmed {
+      way_count(case, followed.advice.changes) > options.max_variations
+    }
   }
 
   answer = decide(case)

@@ -21,8 +21,18 @@ internal fn between(low: Int, high: Int) -> Span? {
 
 // Whether the region has at most this many combinations.
 internal fn fits(region: [Span], limit: Int) -> Bool {
+  proved require limit >= 0
+  claim result == (combinations(region) <= limit)
+
   var room = i128(limit)
-  for span in region { room /= span.size() }
+  for at, span in region {
+    invariant room == limit / combinations(region[..at])
+
+    proof one_more_span(region, at)
+    proof divide_twice(limit, combinations(region[..at]), span.high - span.low + 1)
+    room /= span.size()
+  }
+
   room >= 1
 }
 
@@ -67,4 +77,31 @@ internal spec fn comes_before(a: [Int], b: [Int]) -> Bool {
   a.size == b.size and any at in 0..a.size {
     a[at] < b[at] and every later in at + 1..a.size { a[later] == b[later] }
   }
+}
+
+internal spec fn combinations(region: [Span]) -> Int {
+  claim result >= 1
+
+  product(region.map(span => span.high - span.low + 1))
+}
+
+internal spec fn product(numbers: [Int]) -> Int {
+  claim if every number in numbers { number >= 1 } { result >= 1 }
+
+  last = numbers.last() else return 1
+  product(numbers[..numbers.size - 1]) * last
+}
+
+proof fn one_more_span(region: [Span], at: Int) {
+  require 0 <= at < region.size
+  claim combinations(region[..at + 1])
+    == combinations(region[..at]) * (region[at].high - region[at].low + 1)
+
+  prove region[..at + 1].map(span => span.high - span.low + 1)[..at]
+    == region[..at].map(span => span.high - span.low + 1)
+}
+
+proof fn divide_twice(number: Int, first: Int, second: Int) {
+  require number >= 0, first >= 1, second >= 1
+  claim number / first / second == number / (first * second)
 }

@@ -2,7 +2,7 @@
 
 import random
 import ./cases { Case }
-import ./regions { Span, comes_before, fits, only }
+import ./regions { Span, combinations, comes_before, fits, only }
 
 pub type Budget = Int where it >= 1
 
@@ -35,6 +35,8 @@ internal fn search(
     }
   }
 
+  claim if result is :gave_up(_) { combinations(region) > options.max_variations }
+
   if fits(region, options.max_variations) {
     sweep(origin, region, is_match)
   } else {
@@ -45,6 +47,7 @@ internal fn search(
 // Tries every case in the region.
 fn sweep(origin: Case, region: [Span], is_match: pure fn(Case) -> Bool uses nothing) -> Outcome {
   proved require origin.allows(region)
+  claim result is not :gave_up(_)
   claim if result is :found(case) {
     case.is_in(origin, region) and case.is_valid() and is_match(case)
   }
