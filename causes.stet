@@ -1,8 +1,11 @@
 // Works out which fields really bear on a decision.
 
+part proofs/causes
+
 import ./cases { Case }
-import ./regions { fits }
-import ./search { Options }
+import ./masks { has_subset_within, is_set, is_subset, members_of_minimal_sets, needs_bit }
+import ./regions { comes_before, fits }
+import ./search { Options, hinges_on }
 
 // Returns the fields that belong to some minimal sufficient explanation, or none if the space has
 // too many cases to tell. is_different is only given valid cases.
@@ -15,6 +18,11 @@ internal fn real_causes(
   is_different: pure fn(Case) -> Bool uses nothing,
 ) -> List<Text>? {
   claim (result is none) == (origin.variation_count([]) > options.max_variations)
+  claim if result is some(names) {
+    every at, field in origin.layout.fields {
+      names.has(field.name) == any found: Case { hinges_on(found, at, origin, is_different) }
+    }
+  }
 
   region = origin.holding([])
   if not fits(region, options.max_variations) { return none }
@@ -23,44 +31,75 @@ internal fn real_causes(
   // doubles the number of cases, so there are no more masks than the budget allows cases.
   var free = List<Size>()
   for at, span in region {
+    invariant every i in free { i < at }
+    invariant every i in 0..at { free.has(i) or region[i].low == region[i].high }
+
     if span.size() > 1 { free.push(at) }
   }
 
+  prove are_free(free, origin)
   var alters = List.filled(1 << free.size, false), case = origin.first_in(region)
+  prove free.size < 63
   loop {
-    if case.is_valid() and is_different(case) {
-      var changed = 0
-      for bit, at in free {
-        if case.picks[at] != origin.picks[at] { changed |= 1 << bit }
+    invariant case.is_in(origin, region) and alters.size == 1 << free.size
+    invariant every mask in 0..alters.size {
+      if alters[mask] {
+        any found: Case {
+          is_altering(found, origin, is_different) and has_mask(found, origin, free, mask)
+        }
       }
-
-      alters[changed] = true
     }
 
+    invariant every other: Case {
+      if comes_before(other.picks, case.picks) and is_altering(other, origin, is_different) {
+        is_marked(other, origin, free, alters)
+      }
+    }
+
+    if case.is_valid() and is_different(case) { alters[changed_fields(case, origin, free)] = true }
     if not case.advance(region) { break }
+  }
+
+  spec marked = alters
+  prove every other: Case {
+    if is_altering(other, origin, is_different) { is_marked(other, origin, free, marked) }
   }
 
   members = members_of_minimal_sets(alters, free.size)
   var names = List<Text>()
   for bit, at in free {
+    invariant every i, field in origin.layout.fields {
+      names.has(field.name) == any low in 0..bit { free[low] == i and is_set(members, low) }
+    }
+
+    proof masks.reading(members, bit)
     if (members & (1 << bit)) != 0 { names.push(origin.layout.fields[at].name) }
+  }
+
+  prove every at, field in origin.layout.fields {
+    names.has(field.name) == any found: Case { hinges_on(found, at, origin, is_different) }
+  } by {
+    members_are_hinges(at, origin, free, marked, members, is_different)
   }
 
   names
 }
 
-// Returns the union of the marked masks that have no marked subset.
-fn members_of_minimal_sets(take marked: List<Bool>, bit_count: Size) -> Int {
-  var members = 0
-  for mask in 0..marked.size {
-    // The marks spread upward, so it's enough to look at the subsets that are one bit smaller.
-    var has_marked_subset = false
-    for bit in 0..bit_count {
-      if (mask & (1 << bit)) != 0 and marked[mask ^ (1 << bit)] { has_marked_subset = true }
+// The mask of the free fields in which a case differs from the origin.
+fn changed_fields(case: Case, origin: Case, free: [Size]) -> Int {
+  proved require free.size < 63 and are_free(free, origin) and identical(case.layout, origin.layout)
+  claim 0 <= result < 1 << free.size and has_mask(case, origin, free, result)
+
+  var changed = 0
+  for bit, at in free {
+    invariant 0 <= changed < 1 << bit
+    invariant every low in 0..bit {
+      is_set(changed, low) == (case.picks[free[low]] != origin.picks[free[low]])
     }
 
-    if has_marked_subset { marked[mask] = true } else if marked[mask] { members |= mask }
+    proof masks.setting_top(changed, bit)
+    if case.picks[at] != origin.picks[at] { changed |= 1 << bit }
   }
 
-  members
+  changed
 }

@@ -191,3 +191,22 @@ internal fn simplify(
 
   best
 }
+
+// Whether a case is a valid match that owes that to one of its changes. Every valid match that
+// changes no other fields than it does, to whatever values, changes the one at this position.
+internal spec fn hinges_on(
+  found: Case,
+  at: Int,
+  origin: Case,
+  is_match: pure fn(Case) -> Bool uses nothing,
+) -> Bool {
+  0 <= at < origin.picks.size
+    and identical(found.layout, origin.layout)
+    and found.is_valid()
+    and is_match(found)
+    and every other: Case {
+      if other.is_no_further(origin, found) and other.is_valid() and is_match(other) {
+        other.picks[at] != origin.picks[at]
+      }
+    }
+}
