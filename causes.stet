@@ -5,7 +5,7 @@ part proofs/causes
 import ./cases { Case }
 import ./masks { has_subset_within, is_set, is_subset, members_of_minimal_sets, needs_bit }
 import ./regions { comes_before, fits }
-import ./search { Options, hinges_on }
+import ./search { Options, hinges_on, is_valid_match }
 
 // Returns the fields that belong to some minimal sufficient explanation, or none if the space has
 // too many cases to tell. is_different is only given valid cases.
@@ -45,13 +45,13 @@ internal fn real_causes(
     invariant every mask in 0..alters.size {
       if alters[mask] {
         any found: Case {
-          is_altering(found, origin, is_different) and has_mask(found, origin, free, mask)
+          is_valid_match(found, origin, is_different) and has_mask(found, origin, free, mask)
         }
       }
     }
 
     invariant every other: Case {
-      if comes_before(other.picks, case.picks) and is_altering(other, origin, is_different) {
+      if comes_before(other.picks, case.picks) and is_valid_match(other, origin, is_different) {
         is_marked(other, origin, free, alters)
       }
     }
@@ -62,7 +62,7 @@ internal fn real_causes(
 
   spec marked = alters
   prove every other: Case {
-    if is_altering(other, origin, is_different) { is_marked(other, origin, free, marked) }
+    if is_valid_match(other, origin, is_different) { is_marked(other, origin, free, marked) }
   }
 
   members = members_of_minimal_sets(alters, free.size)

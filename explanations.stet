@@ -1,10 +1,12 @@
 // Tests whether the cited fields account for a decision.
 
+part proofs/explanations
+
 import ./answers { Answer }
 import ./cases { Case, has_no_repeats }
 import ./causes { real_causes }
 import ./regions { fits }
-import ./search { Options, Outcome, search, simplify }
+import ./search { Options, Outcome, hinges_on, is_valid_match, search, simplify }
 
 // A valid case that gets a different decision, and the fields in which it differs from the
 // original.
@@ -94,7 +96,7 @@ internal fn examine<D: Key + Copy + Owned>(
     if outcome is :insufficient(found) {
       prove found.case.keeps(case, given)
       prove refutes(found, case, given, decide)
-      prove every name in found.changed { not held.has(name) }
+      proof changes_are_not_held(found.case, case, found.changed, held)
       held.extend(found.changed)
       omitted.extend(found.changed)
       counterexamples.push(found)
@@ -182,12 +184,21 @@ fn classify_droppable<D: Key + Copy + Owned>(
   options: Options,
 ) {
   proved require case.is_valid()
+  proved require every reason in reasons {
+    if reason.role is :droppable { case.has_field(reason.field) }
+  }
+
   claim reasons.size == (old reasons).size
   claim every at, reason in reasons {
     before = (old reasons)[at]
     reason.field == before.field
       and (identical(reason.role, before.role)
-        or (before.role is :droppable and reason.role is :redundant | :irrelevant))
+        or (before.role is :droppable
+          and if is_cause(reason.field, case, decide) {
+            reason.role is :redundant
+          } else {
+            reason.role is :irrelevant
+          }))
   }
 
   claim every reason in reasons {
@@ -197,6 +208,12 @@ fn classify_droppable<D: Key + Copy + Owned>(
   if not reasons.any(reason => reason.role is :droppable) { return }
   decision = decide(case).decision
   causes = real_causes(case, options, other => decide(other).decision != decision) else return
+  prove every at, field in case.layout.fields {
+    causes.has(field.name) == is_cause(field.name, case, decide)
+  } by {
+    causes_are_hinges(at, case, decide)
+  }
+
   for edit reason in reasons {
     if reason.role is :droppable {
       reason.role = if causes.has(reason.field) { :redundant } else { :irrelevant }
@@ -286,6 +303,48 @@ pub spec fn suffices<D: Key + Copy + Owned>(
   }
 }
 
+// Whether some sufficient explanation can't do without a field. That's to say that it's part of a
+// minimal one.
+pub spec fn is_cause<D: Key + Copy + Owned>(
+  field: Text,
+  case: Case,
+  decide: pure fn(Case) -> Answer<D> uses nothing,
+) -> Bool {
+  opaque
+  any explanation: Explanation {
+    not can_be_refuted(explanation.names, case, decide)
+      and can_be_refuted(explanation.names.filter(name => name != field), case, decide)
+  }
+}
+
+// Whether the named fields are sufficient, and wouldn't be without any one of them.
+pub spec fn is_minimal<D: Key + Copy + Owned>(
+  names: [Text],
+  case: Case,
+  decide: pure fn(Case) -> Answer<D> uses nothing,
+) -> Bool {
+  not can_be_refuted(names, case, decide) and every dropped in names {
+    can_be_refuted(names.filter(name => name != dropped), case, decide)
+  }
+}
+
+// Any list of names, however long.
+pub spec data Explanation { names: List<Text> }
+
+// The opposite of `suffices`, in a form that has an answer even if the tester's code panics on some
+// case. proved.stet shows that they agree.
+pub spec fn can_be_refuted<D: Key + Copy + Owned>(
+  names: [Text],
+  case: Case,
+  decide: pure fn(Case) -> Answer<D> uses nothing,
+) -> Bool {
+  opaque
+  any other: Case {
+    other.keeps(case, names)
+      and is_valid_match(other, case, each => decide(each).decision != decide(case).decision)
+  }
+}
+
 // Whether a counterexample is a valid case that keeps the named fields and changes the decision,
 // and is truly described.
 pub spec fn refutes<D: Key + Copy + Owned>(
@@ -344,7 +403,9 @@ pub spec fn is_fair<D: Key + Copy + Owned>(
   if not case.has_field(reason.field) { return reason.role is :unknown_field }
   match reason.role {
     :needed(found) => refutes(found, case, others, decide)
-    :redundant | :irrelevant | :droppable => suffices(others, case, decide)
+    :redundant => suffices(others, case, decide) and is_cause(reason.field, case, decide)
+    :irrelevant => suffices(others, case, decide) and not is_cause(reason.field, case, decide)
+    :droppable => suffices(others, case, decide)
     :unconfirmed => true
     :unknown_field => false
   }

@@ -1,6 +1,7 @@
 // Rules that are about more than one call. This file is only here for its proofs, and the package's
 // users can't import it.
 import ./advice { follows }
+import ./explanations { Explanation, can_be_refuted, is_cause, is_minimal, suffices }
 import ./reasons { Answer, Audit, Case, Change, Options, check_all }
 
 // The decision function is never given an invalid case. Here it can only be reached through `ask`,
@@ -42,4 +43,74 @@ pub proof fn following_is_what_get_shows(case: Case, original: Case, changes: [C
         (any change in changes { change.field == field.name })
           or case.get(field.name) == original.get(field.name)
       })
+}
+
+pub proof fn sufficient_means_irrefutable(
+  names: [Text],
+  case: Case,
+  decide: pure fn(Case) -> Answer<Int> uses nothing,
+) {
+  claim suffices(names, case, decide) == not can_be_refuted(names, case, decide)
+}
+
+// A redundant reason is part of some minimal explanation, and an irrelevant one is part of none.
+pub proof fn causes_make_up_minimal_explanations(
+  field: Text,
+  case: Case,
+  decide: pure fn(Case) -> Answer<Int> uses nothing,
+) {
+  claim is_cause(field, case, decide) == any least: Explanation {
+    least.names.has(field) and is_minimal(least.names, case, decide)
+  }
+
+  prove every given: Explanation {
+    if not can_be_refuted(given.names, case, decide)
+        and can_be_refuted(given.names.filter(name => name != field), case, decide) {
+      any least: Explanation {
+        least.names.has(field) and is_minimal(least.names, case, decide)
+      }
+    }
+  } by {
+    shrinks_to_minimal(given, field, case, decide)
+  }
+}
+
+proof fn shrinks_to_minimal(
+  given: Explanation,
+  field: Text,
+  case: Case,
+  decide: pure fn(Case) -> Answer<Int> uses nothing,
+) {
+  require not can_be_refuted(given.names, case, decide)
+  require can_be_refuted(given.names.filter(name => name != field), case, decide)
+  decreases given.names.size
+  claim any least: Explanation {
+    least.names.has(field) and is_minimal(least.names, case, decide)
+  }
+
+  if given.names.first_where(
+    spare => not can_be_refuted(given.names.filter(name => name != spare), case, decide)
+  ) is some(spare) {
+    spec rest = given.names.filter(name => name != spare)
+    explanations.holding_fewer(
+      rest.filter(name => name != field),
+      given.names.filter(name => name != field),
+      case,
+      decide,
+    )
+    shrinks_to_minimal(Explanation { names: rest }, field, case, decide)
+  } else {
+    prove given.names.has(field) by {
+      if not given.names.has(field) {
+        explanations.holding_fewer(
+          given.names,
+          given.names.filter(name => name != field),
+          case,
+          decide,
+        )
+      }
+    }
+
+    prove is_minimal(given.names, case, decide)
+  }
 }

@@ -7,14 +7,6 @@ spec fn are_free(free: [Size], origin: Case) -> Bool {
   }
 }
 
-spec fn is_altering(
-  case: Case,
-  origin: Case,
-  is_different: pure fn(Case) -> Bool uses nothing,
-) -> Bool {
-  identical(case.layout, origin.layout) and case.is_valid() and is_different(case)
-}
-
 spec fn has_mask(case: Case, origin: Case, free: [Size], mask: Int) -> Bool {
   every bit, at in free {
     is_set(mask, bit) == (case.picks.get(at) != origin.picks.get(at))
@@ -52,13 +44,13 @@ proof fn members_are_hinges(
   require every mask in 0..marked.size {
     if marked[mask] {
       any found: Case {
-        is_altering(found, origin, is_different) and has_mask(found, origin, free, mask)
+        is_valid_match(found, origin, is_different) and has_mask(found, origin, free, mask)
       }
     }
   }
 
   require every other: Case {
-    if is_altering(other, origin, is_different) { is_marked(other, origin, free, marked) }
+    if is_valid_match(other, origin, is_different) { is_marked(other, origin, free, marked) }
   }
 
   require every bit in 0..free.size {
@@ -85,12 +77,12 @@ proof fn members_are_hinges(
       }
     } by {
       prove every found: Case {
-        if is_altering(found, origin, is_different) and has_mask(found, origin, free, mask) {
+        if is_valid_match(found, origin, is_different) and has_mask(found, origin, free, mask) {
           hinges_on(found, at, origin, is_different)
         }
       } by {
         prove every other: Case {
-          if other.is_no_further(origin, found) and other.is_valid() and is_different(other) {
+          if other.is_no_further(origin, found) and is_valid_match(other, origin, is_different) {
             other.picks[at] != origin.picks[at]
           }
         } by {
@@ -122,7 +114,8 @@ proof fn members_are_hinges(
         }
       } by {
         prove every other: Case {
-          if is_altering(other, origin, is_different) and has_mask(other, origin, free, smaller) {
+          if is_valid_match(other, origin, is_different)
+              and has_mask(other, origin, free, smaller) {
             any bit in 0..free.size { free[bit] == at and is_set(smaller, bit) }
           }
         } by {

@@ -1,0 +1,110 @@
+part of explanations
+
+proof fn causes_are_hinges<D: Key + Copy + Owned>(
+  at: Int,
+  case: Case,
+  decide: pure fn(Case) -> Answer<D> uses nothing,
+) {
+  require 0 <= at < case.picks.size
+
+  spec field = case.layout.fields[at].name
+  claim is_cause(field, case, decide) == any found: Case {
+    hinges_on(found, at, case, other => decide(other).decision != decide(case).decision)
+  }
+
+  prove every found: Case {
+    if hinges_on(found, at, case, other => decide(other).decision != decide(case).decision) {
+      is_cause(field, case, decide)
+    }
+  } by {
+    hinge_is_cause(found, at, case, decide)
+  }
+
+  prove every explanation: Explanation {
+    if not can_be_refuted(explanation.names, case, decide)
+        and can_be_refuted(explanation.names.filter(name => name != field), case, decide) {
+      any found: Case {
+        hinges_on(found, at, case, other => decide(other).decision != decide(case).decision)
+      }
+    }
+  } by {
+    prove every found: Case {
+      if found.keeps(case, explanation.names.filter(name => name != field))
+          and is_valid_match(
+            found,
+            case,
+            other => decide(other).decision != decide(case).decision,
+          ) {
+        hinges_on(found, at, case, other => decide(other).decision != decide(case).decision)
+      }
+    } by {
+      prove every other: Case {
+        if other.is_no_further(case, found) and other.picks[at] == case.picks[at] {
+          other.keeps(case, explanation.names)
+        }
+      }
+    }
+  }
+}
+
+// The explanation that can't do without the field is that field and those that the case left alone.
+proof fn hinge_is_cause<D: Key + Copy + Owned>(
+  found: Case,
+  at: Int,
+  case: Case,
+  decide: pure fn(Case) -> Answer<D> uses nothing,
+) {
+  require hinges_on(found, at, case, other => decide(other).decision != decide(case).decision)
+
+  spec field = case.layout.fields[at].name
+  claim is_cause(field, case, decide)
+
+  spec names = case.layout.fields
+    .map(each => each.name)
+    .filter(name => name == field or found.get(name) == case.get(name))
+  prove every i, each in case.layout.fields {
+    names.has(each.name) == (i == at or found.picks[i] == case.picks[i])
+  }
+
+  prove every other: Case {
+    if other.keeps(case, names) {
+      other.is_no_further(case, found) and other.picks[at] == case.picks[at]
+    }
+  }
+
+  prove not can_be_refuted(names, case, decide)
+  prove found.keeps(case, names.filter(name => name != field))
+  prove can_be_refuted(names.filter(name => name != field), case, decide)
+  shown_to_be_cause(field, Explanation { names }, case, decide)
+}
+
+proof fn changes_are_not_held(other: Case, case: Case, changed: [Text], held: [Text]) {
+  require other.keeps(case, held), other.differs_in(case, changed)
+  claim every name in changed { not held.has(name) }
+}
+
+internal proof fn shown_to_be_cause<D: Key + Copy + Owned>(
+  field: Text,
+  explanation: Explanation,
+  case: Case,
+  decide: pure fn(Case) -> Answer<D> uses nothing,
+) {
+  require not can_be_refuted(explanation.names, case, decide),
+    can_be_refuted(explanation.names.filter(name => name != field), case, decide)
+  claim is_cause(field, case, decide)
+}
+
+// A case that refutes an explanation also refutes any part of it.
+internal proof fn holding_fewer<D: Key + Copy + Owned>(
+  fewer: [Text],
+  more: [Text],
+  case: Case,
+  decide: pure fn(Case) -> Answer<D> uses nothing,
+) {
+  require every name in fewer { more.has(name) }
+  claim if can_be_refuted(more, case, decide) { can_be_refuted(fewer, case, decide) }
+
+  prove every other: Case {
+    if other.keeps(case, more) { other.keeps(case, fewer) }
+  }
+}
