@@ -76,6 +76,10 @@ internal fn examine<D: Key + Copy + Owned>(
 
   claim if result.improved is some(names) { suffices(names, case, decide) }
   claim accounts_for_omitted(result, given)
+  claim if case.variation_count(given) <= options.max_variations {
+    every name in result.omitted { is_cause(name, case, decide) }
+  }
+
   claim has_one_for_each(result.reasons, given)
   claim every reason in result.reasons { shows_own_change(reason) }
   claim every reason in result.reasons { is_fair(reason, case, given + result.omitted, decide) }
@@ -88,11 +92,16 @@ internal fn examine<D: Key + Copy + Owned>(
     invariant every lead in leads { lead.keeps(case, []) }
     invariant every found in counterexamples { refutes(found, case, given, decide) }
     invariant omitted == counterexamples.flat_map(found => found.changed)
+    invariant if case.variation_count(given) <= options.max_variations {
+      every name in omitted { is_cause(name, case, decide) }
+    }
+
     invariant has_no_repeats(omitted) and every name in omitted { not given.has(name) }
     invariant if counterexamples.is_empty() { omitted.is_empty() }
 
     // The explanation is completed first, or every reason would seem to be needed.
     outcome = vary(case, held, leads, decide, options)
+    proof cases.holding_more(case, given, held)
     if outcome is :insufficient(found) {
       prove found.case.keeps(case, given)
       prove refutes(found, case, given, decide)
@@ -236,6 +245,10 @@ fn vary<D: Key + Copy + Owned>(
   proved require every lead in leads { lead.keeps(case, []) }
   claim if result is :insufficient(found) { refutes(found, case, held, decide) }
   claim if result is :proven(_) { suffices(held, case, decide) }
+  claim if result is :insufficient(found) and case.variation_count(held) <= options.max_variations {
+    every name in found.changed { is_cause(name, case, decide) }
+  }
+
   claim if result is :unconfirmed(_) { case.variation_count(held) > options.max_variations }
 
   decision = decide(case).decision
@@ -254,6 +267,16 @@ fn vary<D: Key + Copy + Owned>(
     :gave_up(checked) => :unconfirmed(checked)
     :found(found) => {
       other = simplify(case, found, options, other => decide(other).decision != decision)
+      proof cases.within_held(case, found, held)
+      prove every at, field in case.layout.fields {
+        if case.variation_count(held) <= options.max_variations
+            and other.picks[at] != case.picks[at] {
+          is_cause(field.name, case, decide)
+        }
+      } by {
+        hinge_is_cause(other, at, case, decide)
+      }
+
       :insufficient(Counterexample {
         case: other,
         decision: decide(other).decision,

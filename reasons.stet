@@ -6,8 +6,8 @@ import ./advice { follow, is_borne_out, way_count }
 import ./answers
 import ./cases
 import ./explanations {
-  accounts_for_omitted, has_one_for_each, is_fair, is_settled_if_it_fits, refutes, shows_own_change,
-  suffices,
+  accounts_for_omitted, has_one_for_each, is_cause, is_fair, is_settled_if_it_fits, refutes,
+  shows_own_change, suffices,
 }
 import ./fields
 import ./reports
@@ -58,6 +58,10 @@ pub fn check<D: Key + Copy + Owned>(
 
   claim every found in result.explanation.counterexamples { refutes(found, case, cited, decide) }
   claim accounts_for_omitted(result.explanation, cited)
+  claim if case.variation_count(cited) <= options.max_variations {
+    every name in result.explanation.omitted { is_cause(name, case, decide) }
+  }
+
   claim if result.explanation.sufficiency is :proven(_) { suffices(cited, case, decide) }
   claim if result.explanation.improved is some(names) { suffices(names, case, decide) }
   claim has_one_for_each(result.explanation.reasons, cited)

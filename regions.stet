@@ -105,3 +105,15 @@ proof fn divide_twice(number: Int, first: Int, second: Int) {
   require number >= 0, first >= 1, second >= 1
   claim number / first / second == number / (first * second)
 }
+
+internal proof fn larger_factors(smaller: [Int], larger: [Int]) {
+  require smaller.size == larger.size,
+    every at in 0..smaller.size { 1 <= smaller[at] <= larger[at] }
+  claim product(smaller) <= product(larger)
+
+  if not smaller.is_empty() {
+    spec last = smaller.size - 1
+    larger_factors(smaller[..last], larger[..last])
+    product_grows(product(smaller[..last]), smaller[last], product(larger[..last]), larger[last])
+  }
+}

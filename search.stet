@@ -26,12 +26,19 @@ internal fn search(
 ) -> Outcome {
   proved require origin.allows(region)
   claim if result is :found(case) {
-    case.is_in(origin, region) and case.is_valid() and is_match(case)
+    case.is_in(origin, region) and is_valid_match(case, origin, is_match)
   }
 
   claim if result is :exhausted(_) {
     every case: Case {
       if case.is_in(origin, region) and case.is_valid() { not is_match(case) }
+    }
+  }
+
+  // The same, in a form that a proof can use even if the tester's code panics on some other case.
+  claim if result is :exhausted(_) {
+    every case: Case {
+      not (case.is_in(origin, region) and is_valid_match(case, origin, is_match))
     }
   }
 
@@ -49,12 +56,19 @@ fn sweep(origin: Case, region: [Span], is_match: pure fn(Case) -> Bool uses noth
   proved require origin.allows(region)
   claim result is not :gave_up(_)
   claim if result is :found(case) {
-    case.is_in(origin, region) and case.is_valid() and is_match(case)
+    case.is_in(origin, region) and is_valid_match(case, origin, is_match)
   }
 
   claim if result is :exhausted(_) {
     every case: Case {
       if case.is_in(origin, region) and case.is_valid() { not is_match(case) }
+    }
+  }
+
+  // The same, in a form that a proof can use even if the tester's code panics on some other case.
+  claim if result is :exhausted(_) {
+    every case: Case {
+      not (case.is_in(origin, region) and is_valid_match(case, origin, is_match))
     }
   }
 
@@ -65,6 +79,12 @@ fn sweep(origin: Case, region: [Span], is_match: pure fn(Case) -> Bool uses noth
           and comes_before(other.picks, case.picks)
           and other.is_valid() {
         not is_match(other)
+      }
+    }
+
+    invariant every other: Case {
+      if other.is_in(origin, region) and comes_before(other.picks, case.picks) {
+        not is_valid_match(other, origin, is_match)
       }
     }
 
@@ -88,7 +108,7 @@ fn sample(
   proved require origin.allows(region)
   claim result is not :exhausted(_)
   claim if result is :found(case) {
-    case.is_in(origin, region) and case.is_valid() and is_match(case)
+    case.is_in(origin, region) and is_valid_match(case, origin, is_match)
   }
 
   start = origin.nearest_in(region)
@@ -160,12 +180,19 @@ internal fn simplify(
   options: Options,
   is_match: pure fn(Case) -> Bool uses nothing,
 ) -> Case {
-  proved require found.is_no_further(origin, found) and found.is_valid() and is_match(found)
-  claim result.is_no_further(origin, found) and result.is_valid() and is_match(result)
+  proved require is_valid_match(found, origin, is_match)
+  claim result.is_no_further(origin, found) and is_valid_match(result, origin, is_match)
+  claim if origin.count_within(found) <= options.max_variations {
+    every at, pick in origin.picks {
+      result.picks[at] == pick or hinges_on(result, at, origin, is_match)
+    }
+  }
 
   // Putting one field back at a time is cheap, and does most of the work.
   var best = copy found
   for at, pick in origin.picks {
+    invariant best.is_no_further(origin, found) and is_valid_match(best, origin, is_match)
+
     if best.picks[at] == pick { continue }
     var closer = copy best
     closer.set_pick(at, pick)
@@ -180,13 +207,35 @@ internal fn simplify(
   }
 
   for at, pick in origin.picks {
-    invariant best.is_no_further(origin, found) and best.is_valid() and is_match(best)
+    invariant best.is_no_further(origin, found) and is_valid_match(best, origin, is_match)
+    invariant if origin.count_within(found) <= options.max_variations {
+      every done in 0..at {
+        best.picks[done] == origin.picks[done] or hinges_on(best, done, origin, is_match)
+      }
+    }
 
     if best.picks[at] == pick { continue }
     var region = origin.freeing_changes(best)
     region[at] = only(pick)
+    proof cases.region_within(origin, found, region)
+    prove every other: Case {
+      other.is_in(best, region) == (other.is_no_further(origin, best) and other.picks[at] == pick)
+    }
+
     budget = if fits(region, options.max_variations) { options } else { shared }
-    if search(best, region, budget, is_match) is :found(closer) { best = closer }
+    outcome = search(best, region, budget, is_match)
+    prove if outcome is :exhausted(_) { hinges_on(best, at, origin, is_match) }
+    if outcome is :found(closer) {
+      prove every done in 0..at {
+        if hinges_on(best, done, origin, is_match) { hinges_on(closer, done, origin, is_match) }
+      } by {
+        prove every other: Case {
+          if other.is_no_further(origin, closer) { other.is_no_further(origin, best) }
+        }
+      }
+
+      best = closer
+    }
   }
 
   best
