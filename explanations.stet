@@ -75,6 +75,18 @@ internal fn examine<D: Key + Copy + Owned>(
   }
 
   claim if result.improved is some(names) { suffices(names, case, decide) }
+  claim if result.improved is some(names) {
+    every name in names { (given + result.omitted).has(name) }
+  }
+
+  claim if case.variation_count([]) <= options.max_variations {
+    if result.improved is some(names) {
+      is_minimal(names, case, decide)
+    } else {
+      is_minimal(given, case, decide)
+    }
+  }
+
   claim accounts_for_omitted(result, given)
   claim if case.variation_count(given) <= options.max_variations {
     every name in result.omitted { is_cause(name, case, decide) }
@@ -102,6 +114,7 @@ internal fn examine<D: Key + Copy + Owned>(
     // The explanation is completed first, or every reason would seem to be needed.
     outcome = vary(case, held, leads, decide, options)
     proof cases.holding_more(case, given, held)
+    proof cases.holding_more(case, [], held)
     if outcome is :insufficient(found) {
       prove found.case.keeps(case, given)
       prove refutes(found, case, given, decide)
@@ -136,6 +149,12 @@ internal fn examine<D: Key + Copy + Owned>(
     var improved: List<Text>? = none
     if outcome is :proven(_) {
       smallest = shrink(case, held, decide, options)
+      prove if smallest == cited and is_minimal(smallest, case, decide) {
+        is_minimal(given, case, decide)
+      } by {
+        same_names(smallest, given, case, decide)
+      }
+
       if smallest != cited { improved = smallest }
     }
 
@@ -245,6 +264,8 @@ fn vary<D: Key + Copy + Owned>(
   proved require every lead in leads { lead.keeps(case, []) }
   claim if result is :insufficient(found) { refutes(found, case, held, decide) }
   claim if result is :proven(_) { suffices(held, case, decide) }
+  claim if result is :proven(_) { not can_be_refuted(held, case, decide) }
+  claim if result is :insufficient(_) { can_be_refuted(held, case, decide) }
   claim if result is :insufficient(found) and case.variation_count(held) <= options.max_variations {
     every name in found.changed { is_cause(name, case, decide) }
   }
@@ -295,15 +316,30 @@ fn shrink<D: Key + Copy + Owned>(
   options: Options,
 ) -> List<Text> {
   proved require case.is_valid() and suffices(held, case, decide)
+  proved require not can_be_refuted(held, case, decide)
   claim suffices(result, case, decide)
+  claim every name in result { held.has(name) }
+  claim if case.variation_count([]) <= options.max_variations { is_minimal(result, case, decide) }
 
   var kept = Set.of(held).keys()
   prove every other: Case { other.keeps(case, kept) == other.keeps(case, held) }
-  for name in reverse held {
+  proof holding_fewer(held, kept, case, decide)
+  for at, name in reverse held {
     // Each drop is judged against what's left, since two spare reasons may not both be spare.
     invariant suffices(kept, case, decide)
+    invariant not can_be_refuted(kept, case, decide)
+    invariant every each in kept { held.has(each) }
+    invariant if case.variation_count([]) <= options.max_variations {
+      every done in at..held.size {
+        if kept.has(held[done]) {
+          can_be_refuted(kept.filter(each => each != held[done]), case, decide)
+        }
+      }
+    }
 
     rest = without(kept, name)
+    proof cases.holding_more(case, [], rest)
+    proof still_needed(kept, rest, case, decide)
 
     // A sample couldn't prove anything, so there's no point in taking one.
     if not fits(case.holding(rest), options.max_variations) { continue }

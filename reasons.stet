@@ -6,8 +6,8 @@ import ./advice { follow, is_borne_out, way_count }
 import ./answers
 import ./cases
 import ./explanations {
-  accounts_for_omitted, has_one_for_each, is_cause, is_fair, is_settled_if_it_fits, refutes,
-  shows_own_change, suffices,
+  accounts_for_omitted, has_one_for_each, is_cause, is_fair, is_minimal, is_settled_if_it_fits,
+  refutes, shows_own_change, suffices,
 }
 import ./fields
 import ./reports
@@ -64,6 +64,18 @@ pub fn check<D: Key + Copy + Owned>(
 
   claim if result.explanation.sufficiency is :proven(_) { suffices(cited, case, decide) }
   claim if result.explanation.improved is some(names) { suffices(names, case, decide) }
+  claim if result.explanation.improved is some(names) {
+    every name in names { (cited + result.explanation.omitted).has(name) }
+  }
+
+  claim if case.variation_count([]) <= options.max_variations {
+    if result.explanation.improved is some(names) {
+      is_minimal(names, case, decide)
+    } else {
+      is_minimal(cited, case, decide)
+    }
+  }
+
   claim has_one_for_each(result.explanation.reasons, cited)
   claim every reason in result.explanation.reasons {
     is_fair(reason, case, cited + result.explanation.omitted, decide) and shows_own_change(reason)

@@ -108,3 +108,39 @@ internal proof fn holding_fewer<D: Key + Copy + Owned>(
     if other.keeps(case, more) { other.keeps(case, fewer) }
   }
 }
+
+// Order and repeats make no difference to an explanation.
+proof fn same_names<D: Key + Copy + Owned>(
+  a: [Text],
+  b: [Text],
+  case: Case,
+  decide: pure fn(Case) -> Answer<D> uses nothing,
+) {
+  require every name in a { b.has(name) }, every name in b { a.has(name) }
+  claim if is_minimal(a, case, decide) { is_minimal(b, case, decide) }
+
+  holding_fewer(a, b, case, decide)
+  still_needed(a, b, case, decide)
+}
+
+// A field that's needed is still needed after others have been dropped.
+proof fn still_needed<D: Key + Copy + Owned>(
+  more: [Text],
+  fewer: [Text],
+  case: Case,
+  decide: pure fn(Case) -> Answer<D> uses nothing,
+) {
+  require every name in fewer { more.has(name) }
+  claim every dropped in fewer {
+    if can_be_refuted(more.filter(name => name != dropped), case, decide) {
+      can_be_refuted(fewer.filter(name => name != dropped), case, decide)
+    }
+  } by {
+    holding_fewer(
+      fewer.filter(name => name != dropped),
+      more.filter(name => name != dropped),
+      case,
+      decide,
+    )
+  }
+}
