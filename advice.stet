@@ -137,6 +137,7 @@ spec fn choice_count(field: Field, current: Int, changes: [Change]) -> Int {
 
 spec fn choices_up_to(last: Int, field: Field, current: Int, changes: [Change]) -> Int {
   decreases max(last - field.span.low + 1, 0)
+  claim 0 <= result <= max(last - field.span.low + 1, 0)
 
   if not (field.span.low <= last <= field.span.high
       and field.span.low <= current <= field.span.high) {
@@ -206,4 +207,17 @@ pub spec fn is_borne_out<D: Key + Copy + Owned>(
     }
     :unconfirmed => true
   }
+}
+
+internal proof fn ways_are_variations(case: Case, changes: [Change]) {
+  claim way_count(case, changes) <= case.variation_count([])
+
+  spec held = List<Text>()
+  regions.larger_factors(
+    range_list(0, case.picks.size)
+      .map(at => choice_count(case.layout.fields[at], case.picks[at], changes)),
+    case.layout.fields.map(field => {
+      if held.has(field.name) { 1 } else { field.span.high - field.span.low + 1 }
+    }),
+  )
 }

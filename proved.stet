@@ -1,17 +1,119 @@
 // Rules that are about more than one call. This file is only here for its proofs, and the package's
 // users can't import it.
 import ./advice { follows }
+import ./cases
 import ./explanations { Explanation, can_be_refuted, is_cause, is_minimal, suffices }
-import ./reasons { Answer, Audit, Case, Change, Options, check_all }
+import ./reasons { Advice, Answer, Audit, Case, Change, Options, Verdict, check, check_all }
+
+// What a tester relies on in the end, whatever the findings on the way.
+pub fn verdict_on(
+  case: Case,
+  decide: pure fn(Case) -> Answer<Int> uses nothing,
+  options: Options,
+) -> Verdict {
+  // A wrong answer never passes, and a right one never fails.
+  claim if result == :passed { is_right(case, decide) }
+  claim if result == :failed { not is_right(case, decide) }
+
+  // With a budget for the whole space, it's one or the other.
+  claim if case.variation_count([]) <= options.max_variations { result != :unconfirmed }
+
+  report = check(case, decide, options)
+  spec cited = report.answer.cited
+  spec held = cited + report.explanation.omitted
+  proof sufficient_means_irrefutable(cited, case, decide)
+  prove if report.explanation.sufficiency is :proven(_) {
+    every reason in report.explanation.reasons {
+      if reason.role is :needed(_) { is_cause(reason.field, case, decide) }
+    }
+  } by {
+    prove held == cited
+    prove every reason in report.explanation.reasons {
+      if reason.role is :needed(_) { is_cause(reason.field, case, decide) }
+    } by {
+      explanations.shown_to_be_cause(reason.field, Explanation { names: cited }, case, decide)
+    }
+  }
+
+  prove every name in cited { case.has_field(name) or not is_cause(name, case, decide) } by {
+    if not case.has_field(name) { unknown_is_no_cause(name, case, decide) }
+  }
+
+  proof cases.holding_more(case, [], cited)
+  prove every reason in report.explanation.reasons {
+    case.variation_count(held.filter(name => name != reason.field)) <= case.variation_count([])
+  } by {
+    cases.holding_more(case, [], held.filter(name => name != reason.field))
+  }
+
+  prove every followed in report.advice {
+    advice.way_count(case, followed.advice.changes) <= case.variation_count([])
+  } by {
+    advice.ways_are_variations(case, followed.advice.changes)
+  }
+
+  prove report.advice.size == decide(case).advice.size
+    and every at, followed in report.advice { identical(followed.advice, decide(case).advice[at]) }
+  prove every followed in report.advice {
+    followed.result is :unconfirmed
+      or (followed.result is :works(_)) == keeps_its_promise(followed.advice, case, decide)
+  }
+
+  report.verdict()
+}
+
+// Whether the cited fields are sufficient, each is a real cause, and all the advice works.
+spec fn is_right(case: Case, decide: pure fn(Case) -> Answer<Int> uses nothing) -> Bool {
+  answer = decide(case)
+  suffices(answer.cited, case, decide)
+    and (every name in answer.cited { is_cause(name, case, decide) })
+    and every suggestion in answer.advice { keeps_its_promise(suggestion, case, decide) }
+}
+
+spec fn keeps_its_promise(
+  suggestion: Advice<Int>,
+  case: Case,
+  decide: pure fn(Case) -> Answer<Int> uses nothing,
+) -> Bool {
+  (any other: Case {
+    follows(other, case, suggestion.changes) and other.is_valid()
+  })
+    and every other: Case {
+      if follows(other, case, suggestion.changes) and other.is_valid() {
+        decide(other).decision == suggestion.promise
+      }
+    }
+}
+
+proof fn unknown_is_no_cause(
+  field: Text,
+  case: Case,
+  decide: pure fn(Case) -> Answer<Int> uses nothing,
+) {
+  require not case.has_field(field)
+  claim not is_cause(field, case, decide)
+
+  prove every given: Explanation {
+    if can_be_refuted(given.names.filter(name => name != field), case, decide) {
+      can_be_refuted(given.names, case, decide)
+    }
+  } by {
+    prove every other: Case {
+      if other.keeps(case, given.names.filter(name => name != field)) {
+        other.keeps(case, given.names)
+      }
+    }
+  }
+}
 
 // The decision function is never given an invalid case. Here it can only be reached through `ask`,
 // so every call that the checker makes of it has to prove that, including any that's added later.
 pub fn check_with_valid_cases_only(
-  cases: [Case],
+  given: [Case],
   decide: pure fn(Case) -> Answer<Int> uses nothing,
   options: Options,
 ) -> Audit<Int> {
-  check_all(cases, case => ask(decide, case), options)
+  check_all(given, case => ask(decide, case), options)
 }
 
 fn ask(decide: pure fn(Case) -> Answer<Int> uses nothing, case: Case) -> Answer<Int> {

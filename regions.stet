@@ -108,8 +108,8 @@ proof fn divide_twice(number: Int, first: Int, second: Int) {
 
 internal proof fn larger_factors(smaller: [Int], larger: [Int]) {
   require smaller.size == larger.size,
-    every at in 0..smaller.size { 1 <= smaller[at] <= larger[at] }
-  claim product(smaller) <= product(larger)
+    every at in 0..smaller.size { 0 <= smaller[at] <= larger[at] }
+  claim 0 <= product(smaller) <= product(larger)
 
   if not smaller.is_empty() {
     spec last = smaller.size - 1
