@@ -321,18 +321,20 @@ fn shrink<D: Key + Copy + Owned>(
   claim every name in result { held.has(name) }
   claim if case.variation_count([]) <= options.max_variations { is_minimal(result, case, decide) }
 
-  var kept = Set.of(held).keys()
+  // A name that's repeated takes its turn where it first came.
+  distinct = Set.of(held).keys()
+  var kept = copy distinct
   prove every other: Case { other.keeps(case, kept) == other.keeps(case, held) }
   proof holding_fewer(held, kept, case, decide)
-  for at, name in reverse held {
+  for at, name in reverse distinct {
     // Each drop is judged against what's left, since two spare reasons may not both be spare.
     invariant suffices(kept, case, decide)
     invariant not can_be_refuted(kept, case, decide)
-    invariant every each in kept { held.has(each) }
+    invariant every each in kept { distinct.has(each) }
     invariant if case.variation_count([]) <= options.max_variations {
-      every done in at..held.size {
-        if kept.has(held[done]) {
-          can_be_refuted(kept.filter(each => each != held[done]), case, decide)
+      every done in at..distinct.size {
+        if kept.has(distinct[done]) {
+          can_be_refuted(kept.filter(each => each != distinct[done]), case, decide)
         }
       }
     }

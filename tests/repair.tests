@@ -27,6 +27,15 @@ test "an explanation that's already minimal is left alone, even if it repeats it
     is none
 }
 
+test "repeating the first reason doesn't make it the one that's dropped" {
+  findings = check(applicant(60, 50), case => Answer {
+    decision: case.number("debt") > 20 or case.text("region") == "south",
+    cited: ["region", "debt", "region"],
+  }).explanation
+
+  expect findings.improved == ["region"]
+}
+
 fn twins_agree(case: Case) -> Bool { case.flag("twin_a") == case.flag("twin_b") }
 
 test "fields that can only change together aren't blamed for another's effect" {
