@@ -1,33 +1,96 @@
 // Compares the checker with a plain model, on small programs that are made up at random. The model
 // lists every case and every set of fields, and shares no code with the package.
 import random
-import reasons { Advice, Answer, Case, Change, Field, Options, Report, Space, Target, Value, check }
-
-const names: List<Text> = ["a", "b", "c", "d"]
-const case_count = 3 * 3 * 3 * 2
-
-// A case is a number below case_count, with a digit for each field.
-fn values_of(number: Int) -> List<Value> {
-  [
-    Value.number(number % 3 - 1),
-    Value.number(number / 3 % 3 * 2),
-    Value.text("t{number / 9 % 3}"),
-    Value.flag(number / 27 == 1),
-  ]
+import reasons {
+  Advice, Answer, Case, Change, Field, Options, Report, Space, Target, Value, Verdict, check,
 }
 
-fn number_of(case: Case) -> Int {
-  text = case.text("c")[1..].to_int() else panic("not one of the texts")
-  case.number("a") + 1 + case.number("b") / 2 * 3 + text * 9 + Int(case.flag("d")) * 27
+const max_cases = 96
+const no_such_field = "gone"
+
+// A field, and the model's own list of its values.
+data Column { name: Text, field: Field, values: List<Value> }
+
+// A case is a position in `rows`, which has every combination of the columns' values.
+data Grid { columns: List<Column>, rows: List<List<Value>> }
+
+// Up to six fields of any kinds, which may have just one value each.
+fn made_up_grid(edit rng: random.Rng) -> Grid {
+  var columns = List<Column>(), rows: List<List<Value>> = [[]]
+  var names: List<Text> = ["a", "b", "c", "ab", "A", ""]
+  rng.shuffle(edit names)
+  for name in names.first_items([0, 1, 2, 3, 4, 4, 4, 5, 6, 6][rng.below(10)]) {
+    column = made_up_column(edit rng, name)
+    if rows.size * column.values.size > max_cases { continue }
+    rows = rows.flat_map(row => column.values.map(value => row + [value]))
+    columns.push(column)
+  }
+
+  Grid { columns, rows }
 }
 
-fn changed_fields(a: Int, b: Int) -> List<Text> {
-  left = values_of(a)
-  right = values_of(b)
-  List.filled_by(4, at => at).filter(at => left[at] != right[at]).map(at => names[at])
+fn made_up_column(edit rng: random.Rng, name: Text) -> Column {
+  size = [1, 2, 2, 3, 3, 4][rng.below(6)]
+  match rng.below(4) {
+    0 => {
+      low = [-1, 0, 2, Int.min_value(), Int.max_value() - (size - 1)][rng.below(5)]
+      values = List.filled_by(size, at => Value.number(low + at))
+      Column { name, field: Field.range(name, low, low + (size - 1)), values }
+    }
+    1 => {
+      numbers = List.filled_by(size, _ => made_up_number(edit rng))
+      Column {
+        name,
+        field: Field.numbers(name, numbers),
+        values: once_each(numbers.map(number => Value.number(number))),
+      }
+    }
+    2 => {
+      texts = List.filled_by(size, _ => made_up_text(edit rng))
+      Column {
+        name,
+        field: Field.texts(name, texts),
+        values: once_each(texts.map(text => Value.text(text))),
+      }
+    }
+    else => Column { name, field: Field.flag(name), values: [Value.flag(false), Value.flag(true)] }
+  }
+}
+
+fn made_up_number(edit rng: random.Rng) -> Int {
+  if rng.chance(0.2) {
+    [Int.min_value(), Int.max_value()][rng.below(2)]
+  } else {
+    rng.between(-2, 5)
+  }
+}
+
+fn made_up_text(edit rng: random.Rng) -> Text { ["", "0", "t", "T", "é"][rng.below(5)] }
+
+fn once_each<T: Equal + Copy + Owned>(items: [T]) -> List<T> {
+  var distinct = List<T>()
+  for item in items { distinct.push_unique(item) }
+  distinct
+}
+
+fn Grid.names(self) -> List<Text> { @columns.map(column => column.name) }
+
+fn Grid.numbers(self) -> List<Int> { List.filled_by(@rows.size, number => number) }
+
+fn Grid.number_of(self, case: Case) -> Int {
+  row = @columns.map(column => case.get(column.name) else panic("a field is missing"))
+  @rows.find(row) else panic("a value isn't allowed")
+}
+
+fn Grid.changed_fields(self, a: Int, b: Int) -> List<Text> {
+  List
+    .filled_by(@columns.size, at => at)
+    .filter(at => @rows[a][at] != @rows[b][at])
+    .map(at => @columns[at].name)
 }
 
 data Program {
+  grid: Grid,
   valid: List<Bool>,
   decisions: List<Int>,
   start: Int,
@@ -37,6 +100,8 @@ data Program {
 
 fn made_up(seed: Int) -> Program {
   var rng = random.new(seed)
+  grid = made_up_grid(edit rng)
+  case_count = grid.rows.size
   start = rng.below(case_count)
   density = [1.0, 0.8, 0.3][rng.below(3)]
   valid = List.filled_by(case_count, number => number == start or rng.chance(density))
@@ -45,61 +110,77 @@ fn made_up(seed: Int) -> Program {
   var decisions = List.filled(case_count, 0)
   for _ in 0..rng.below(6) {
     example = if rng.chance(0.5) { start } else { rng.below(case_count) }
-    tested = names.filter(_ => rng.chance(0.5))
+    tested = grid.names().filter(_ => rng.chance(0.5))
     decision = rng.below(3)
     for number in 0..case_count {
-      if not changed_fields(example, number).any(name => tested.has(name)) {
+      if not grid.changed_fields(example, number).any(name => tested.has(name)) {
         decisions[number] = decision
       }
     }
   }
 
-  var cited = names.filter(_ => rng.chance(0.6))
+  var cited = grid.names().filter(_ => rng.chance(0.6))
+  if rng.chance(0.1) { cited.push(no_such_field) }
+  cited.append(cited.filter(_ => rng.chance(0.1)))
   rng.shuffle(edit cited)
-  advice = List.filled_by(3, _ => Advice {
-    changes: List.filled_by(rng.below(4), _ => made_up_change(edit rng)),
+  advice = List.filled_by([0, 1, 3, 3][rng.below(4)], _ => Advice {
+    changes: List.filled_by(rng.below(4), _ => made_up_change(edit rng, grid)),
     promise: rng.below(2),
   })
 
-  Program { valid, decisions, start, cited, advice }
+  Program { grid, valid, decisions, start, cited, advice }
 }
 
-fn made_up_change(edit rng: random.Rng) -> Change {
-  at = rng.below(4)
-  to: Target = match rng.below(4) {
-    0 => :at_least(rng.between(-2, 5))
-    1 => :at_most(rng.between(-2, 5))
-    else => :exactly(values_of(rng.below(case_count))[at])
+fn made_up_change(edit rng: random.Rng, grid: Grid) -> Change {
+  if grid.columns.is_empty() or rng.chance(0.03) {
+    return Change { field: no_such_field, to: :at_least(0) }
   }
 
-  Change { field: names[at], to }
+  column = grid.columns[rng.below(grid.columns.size)]
+  value = column.values[rng.below(column.values.size)]
+  bound = if value is :number(number) and rng.chance(0.5) {
+    number
+  } else {
+    made_up_number(edit rng)
+  }
+
+  to: Target = match rng.below(10) {
+    0 | 1 => :at_least(bound)
+    2 | 3 => :at_most(bound)
+    4 => :exactly(if rng.chance(0.5) { :number(bound) } else { :text(made_up_text(edit rng)) })
+    else => :exactly(value)
+  }
+
+  Change { field: column.name, to }
 }
 
-fn is_listed(case: Case, valid: [Bool]) -> Bool { valid[number_of(case)] }
+fn is_listed(case: Case, grid: Grid, valid: [Bool]) -> Bool { valid[grid.number_of(case)] }
 
 fn Program.run(self, options: Options) -> Report<Int> {
-  fields = [
-    Field.range("a", -1, 1),
-    Field.numbers("b", [4, 0, 2]),
-    Field.texts("c", ["t2", "t0", "t1"]),
-    Field.flag("d"),
-  ]
+  space = Space.new(@grid.columns.map(column => column.field), is_listed(_, @grid, @valid))
+  values =
+    List.filled_by(@grid.columns.size, at => (@grid.columns[at].name, @grid.rows[@start][at]))
+  check(space.case(values.reversed()), other => {
+    number = @grid.number_of(other)
+    if not @valid[number] { panic("the program was given an invalid case") }
 
-  values = values_of(@start)
-  case =
-    Space.new(fields, is_listed(_, @valid)).case(List.filled_by(4, at => (names[at], values[at])))
-  check(case, other => {
-    if not @valid[number_of(other)] { panic("the program was given an invalid case") }
-    Answer { decision: @decisions[number_of(other)], cited: @cited, advice: @advice }
+    // The other cases explain themselves differently, which mustn't matter.
+    if number != @start {
+      return Answer { decision: @decisions[number], cited: ["case {number}"] }
+    }
+
+    Answer { decision: @decisions[number], cited: @cited, advice: @advice }
   }, options)
 }
 
-fn Program.valid_cases(self) -> List<Int> {
-  List.filled_by(case_count, number => number).filter(number => @valid[number])
+// The cases that keep these fields, whether or not they're valid.
+fn Program.variations(self, held: [Text]) -> List<Int> {
+  @grid.numbers()
+    .filter(number => not @grid.changed_fields(@start, number).any(name => held.has(name)))
 }
 
 fn Program.keeping(self, held: [Text]) -> List<Int> {
-  @valid_cases().filter(number => not changed_fields(@start, number).any(name => held.has(name)))
+  @variations(held).filter(number => @valid[number])
 }
 
 fn Program.suffices(self, held: [Text]) -> Bool {
@@ -112,18 +193,19 @@ fn Program.is_minimal(self, held: [Text]) -> Bool {
 
 fn Program.is_cause(self, name: Text) -> Bool {
   var sets: List<List<Text>> = [[name]]
-  for other in names {
+  for other in @grid.names() {
     if other != name { sets.append(sets.map(set => set + [other])) }
   }
 
   sets.any(set => @is_minimal(set))
 }
 
-fn Program.following(self, changes: [Change]) -> List<Int> {
-  @valid_cases().filter(number => {
-    changed_fields(@start, number).all(name => changes.any(change => change.field == name))
+// The cases that make these changes, whether or not they're valid.
+fn Program.attempts(self, changes: [Change]) -> List<Int> {
+  @grid.numbers().filter(number => {
+    @grid.changed_fields(@start, number).all(name => changes.any(change => change.field == name))
       and changes.all(change => {
-        value = values_of(number)[names.find(change.field) else panic("not a field")]
+        value = @grid.rows[number][@grid.names().find(change.field) else return false]
         match change.to {
           :exactly(wanted) => value == wanted
           :at_least(bound) => value is :number(n) and n >= bound
@@ -133,40 +215,61 @@ fn Program.following(self, changes: [Change]) -> List<Int> {
   })
 }
 
-// Expects all that the report says to be true. It may leave questions open.
-fn Program.expect_truth(self, report: Report<Int>) {
+fn Program.following(self, changes: [Change]) -> List<Int> {
+  @attempts(changes).filter(number => @valid[number])
+}
+
+fn Program.verdict(self) -> Verdict {
+  is_right = @suffices(@cited) and @cited.all(name => @is_cause(name)) and @advice.all(advice => {
+    ways = @following(advice.changes)
+    not ways.is_empty() and ways.all(way => @decisions[way] == advice.promise)
+  })
+
+  if is_right { :passed } else { :failed }
+}
+
+// Expects all that the report says to be true. It may leave open the questions that are over the
+// budget, and only those.
+fn Program.expect_truth(self, report: Report<Int>, budget: Int) {
   findings = report.explanation
+  cited = once_each(@cited)
   match findings.sufficiency {
     :proven(checked) => {
-      expect @suffices(@cited) and checked == @keeping(@cited).size
+      expect @suffices(cited) and checked == @keeping(cited).size
+      expect @variations(cited).size <= budget
     }
     :insufficient(found) => { expect findings.counterexamples.first() == found }
-    :unconfirmed(_) => { expect findings.counterexamples.is_empty() }
+    :unconfirmed(checked) => {
+      expect findings.counterexamples.is_empty()
+      expect checked <= budget < @variations(cited).size
+    }
   }
 
   for found in findings.counterexamples {
-    number = number_of(found.case)
-    expect @keeping(@cited).has(number) and found.changed == changed_fields(@start, number)
+    number = @grid.number_of(found.case)
+    expect @keeping(cited).has(number) and found.changed == @grid.changed_fields(@start, number)
     expect found.decision == @decisions[number] and found.decision != @decisions[@start]
   }
 
   expect findings.omitted == findings.counterexamples.flat_map(found => found.changed)
   expect findings.omitted.size == Set.of(findings.omitted).size
-  if findings.improved is some(improved) { expect @suffices(improved) and improved != @cited }
+  if findings.improved is some(improved) { expect @suffices(improved) and improved != cited }
 
-  expect findings.reasons.map(reason => reason.field) == @cited
+  expect findings.reasons.map(reason => reason.field) == cited
   for reason in findings.reasons {
-    others = (@cited + findings.omitted).filter(name => name != reason.field)
+    others = (cited + findings.omitted).filter(name => name != reason.field)
+    expect (reason.role is :unknown_field) == (reason.field == no_such_field)
     match reason.role {
       :needed(found) => {
-        expect @keeping(others).has(number_of(found.case)) and found.changed.has(reason.field)
-        expect @decisions[number_of(found.case)] != @decisions[@start]
+        number = @grid.number_of(found.case)
+        expect @keeping(others).has(number) and found.changed.has(reason.field)
+        expect @decisions[number] != @decisions[@start]
       }
       :redundant => { expect @suffices(others) and @is_cause(reason.field) }
       :irrelevant => { expect @suffices(others) and not @is_cause(reason.field) }
-      :droppable => { expect @suffices(others) }
-      :unconfirmed => {}
-      :unknown_field => panic("{reason.field} is a field")
+      :droppable => { expect @suffices(others) and @grid.rows.size > budget }
+      :unconfirmed => { expect @variations(others).size > budget }
+      :unknown_field => {}
     }
   }
 
@@ -176,28 +279,34 @@ fn Program.expect_truth(self, report: Report<Int>) {
     promise = followed.advice.promise
     match followed.result {
       :works(case) => {
-        expect ways.has(number_of(case)) and ways.all(way => @decisions[way] == promise)
+        expect ways.has(@grid.number_of(case)) and ways.all(way => @decisions[way] == promise)
       }
       :broken(found) => {
-        expect ways.has(number_of(found.case)) and @decisions[number_of(found.case)] != promise
+        number = @grid.number_of(found.case)
+        expect ways.has(number) and @decisions[number] != promise
       }
-      :impossible(_) => { expect ways.is_empty() }
-      :unconfirmed => {}
+      :impossible(obstacle) => {
+        expect ways.is_empty()
+        expect (obstacle is :no_valid_case) == (@attempts(followed.advice.changes).size > 0)
+      }
+      :unconfirmed => { expect @attempts(followed.advice.changes).size > budget }
     }
   }
+
+  expect report.verdict() == :unconfirmed or report.verdict() == @verdict()
 }
 
-type SmallBudget = Int where 1 <= it <= case_count
-
-test "whatever the budget, all that's reported is true" (seed: Int, budget: SmallBudget) {
+test "whatever the budget, all that's reported is true" (seed: Int, share: Size) {
   program = made_up(seed)
-  program.expect_truth(program.run(Options { max_variations: budget, seed }))
+  budget = 1 + share % program.grid.rows.size
+  program.expect_truth(program.run(Options { max_variations: budget, seed }), budget)
 }
 
 test "with a budget for the whole space, every question is settled" (seed: Int) {
   program = made_up(seed)
-  report = program.run(Options { max_variations: case_count })
-  program.expect_truth(report)
+  budget = program.grid.rows.size
+  report = program.run(Options { max_variations: budget })
+  program.expect_truth(report, budget)
 
   findings = report.explanation
   expect findings.sufficiency is not :unconfirmed(_)
@@ -205,4 +314,14 @@ test "with a budget for the whole space, every question is settled" (seed: Int) 
   expect report.advice.all(followed => followed.result is not :unconfirmed)
   expect findings.omitted.all(name => program.is_cause(name))
   expect program.is_minimal(findings.improved else program.cited)
+  expect report.verdict() == program.verdict()
+
+  // The better explanation drops added causes first, and then cited fields from the last.
+  var kept = once_each(program.cited) + findings.omitted
+  for name in (copy kept).reversed() {
+    rest = kept.filter(other => other != name)
+    if program.suffices(rest) { kept = rest }
+  }
+
+  expect (findings.improved else once_each(program.cited)) == kept
 }
