@@ -1,4 +1,4 @@
-import reasons { Advice, Answer, Change, Options, Target, check, check_all }
+import reasons { Advice, Answer, Change, Options, SetupError, Target, check, check_all }
 import ./lender { Decision, applicant, citing }
 
 fn to_approve(field: Str, to: Target) -> Advice<Decision> {
@@ -45,6 +45,67 @@ test "a report says which questions the budget left open" {
       reason region: can be dropped, and may be irrelevant (over max_variations)
       smaller explanation: income
     """
+}
+
+test "nothing that was only sampled is worded as proven" {
+  // Any debt is valid at this income, so the count doesn't depend on which one is sampled.
+  report = check(
+    applicant(60, 10),
+    _ => Answer {
+      decision: Decision.approve,
+      cited: ["income"],
+      advice: [to_approve("income", :at_least(10))],
+    },
+    Options { max_variations: 1 },
+  )
+
+  expect "{report}" == """
+    UNCONFIRMED: income = 60, debt = 10, region = "south"
+      decision: approve, citing income
+      sufficiency unconfirmed: over max_variations, and no counterexample in 1 valid variation
+      reason income: unconfirmed (over max_variations)
+      advice to get approve by income >= 10: unconfirmed (over max_variations)
+    """
+}
+
+test "a true reason that isn't needed isn't worded as a fault" {
+  report = check(applicant(60, 50), case => Answer {
+    decision: case.number("debt") > 20 or case.text("region") == "south",
+    cited: ["debt", "region"],
+  })
+
+  expect "{report}" == """
+    PASSED: income = 60, debt = 50, region = "south"
+      decision: true, citing debt, region
+      sufficient: proven over 1 valid variation
+      reason debt: a real cause, though others are enough without it
+      reason region: a real cause, though others are enough without it
+      smaller explanation: debt
+    """
+}
+
+test "each omitted cause gets a line" {
+  report = check(applicant(60, 10), case => citing(case, []))
+  expect "{report}" == """
+    FAILED: income = 60, debt = 10, region = "south"
+      decision: approve, citing nothing
+      insufficient: income = 10 gives reject
+      insufficient: debt = 50 gives reject
+      repaired explanation: income, debt
+    """
+}
+
+test "a mistake in the setup says what's wrong" {
+  (error, expected) = each(
+    (SetupError.no_values("age"), "age has no allowed values"),
+    (SetupError.repeated_field("age"), "age is given twice"),
+    (SetupError.unknown_field("age"), "there's no field called age"),
+    (SetupError.missing_field("age"), "the case has no value for age"),
+    (SetupError.not_allowed("age", :text("40")), `"40" isn't an allowed value of age`),
+    (SetupError.invalid_case, "the space's rule says that the case isn't valid"),
+  )
+
+  expect "{error}" == expected
 }
 
 test "an audit shows the cases that didn't pass, and counts them all" {
