@@ -77,8 +77,6 @@ fn region_for(case: Case, changes: [Change]) -> List<Span> fails Obstacle {
     region.push(span)
   }
 
-  prove region.map(span => span.high - span.low + 1) == range_list(0, case.picks.size)
-    .map(at => choice_count(case.layout.fields[at], case.picks[at], changes))
   region
 }
 

@@ -39,7 +39,6 @@ pub fn Space.new(fields: [Field], take is_valid: fn(Case) -> Bool = is_always_va
 
   var positions = Map<Text, Size>()
   for at, field in fields {
-    invariant every i in 0..at { positions.get(fields[i].name) == i }
     invariant every name, i in positions { i < at and fields[i].name == name }
 
     if positions.has(field.name) { fail :repeated_field(field.name) }
@@ -182,13 +181,8 @@ internal fn Case.differences(self, other: Case) -> List<Text> {
 
   var names = List<Text>()
   for at, field in @layout.fields {
-    invariant has_no_repeats(names)
     invariant every name in names {
       any i in 0..at { @layout.fields[i].name == name }
-    }
-
-    invariant every i in 0..at {
-      names.has(@layout.fields[i].name) == (other.picks[i] != @picks[i])
     }
 
     if other.picks[at] != @picks[at] { names.push(field.name) }

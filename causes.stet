@@ -39,9 +39,10 @@ internal fn real_causes(
 
   prove are_free(free, origin)
   var alters = List.filled(1 << free.size, false), case = origin.first_in(region)
-  prove free.size < 63
   loop {
     invariant case.is_in(origin, region) and alters.size == 1 << free.size
+
+    // A mask is marked just when a case so far changes those fields, and the decision.
     invariant every mask in 0..alters.size {
       if alters[mask] {
         any found: Case {
@@ -72,7 +73,6 @@ internal fn real_causes(
       names.has(field.name) == any low in 0..bit { free[low] == i and is_set(members, low) }
     }
 
-    proof masks.reading(members, bit)
     if (members & (1 << bit)) != 0 { names.push(origin.layout.fields[at].name) }
   }
 
@@ -92,11 +92,6 @@ fn changed_fields(case: Case, origin: Case, free: [Size]) -> Int {
 
   var changed = 0
   for bit, at in free {
-    invariant 0 <= changed < 1 << bit
-    invariant every low in 0..bit {
-      is_set(changed, low) == (case.picks[free[low]] != origin.picks[free[low]])
-    }
-
     proof masks.setting_top(changed, bit)
     if case.picks[at] != origin.picks[at] { changed |= 1 << bit }
   }

@@ -146,6 +146,9 @@ internal fn examine<D: Key + Copy + Owned>(
 
     classify_droppable(edit reasons, case, decide, options)
 
+    // Without this step, the proof takes a much longer search.
+    proof one_for_each_name(reasons, cited, given)
+
     var improved: List<Text>? = none
     if outcome is :proven(_) {
       smallest = shrink(case, held, decide, options)

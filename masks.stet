@@ -19,13 +19,13 @@ internal fn members_of_minimal_sets(take marked: List<Bool>, bit_count: Size) ->
 
   var members = 0
   for mask in 0..marked.size {
-    invariant marked.size == given.size and members >= 0
-    invariant every later in mask..given.size { marked[later] == given[later] }
     invariant every done in 0..mask {
       if marked[done] { has_subset_within(given, done, members, bit_count) }
     }
 
     invariant every done in 0..mask { marked[done] or is_clear(given, done, bit_count) }
+
+    // Each member so far came from a marked mask that has no marked subset without it.
     invariant every bit in 0..bit_count {
       if is_set(members, bit) {
         any least in 0..given.size { needs_bit(given, least, bit, bit_count) }

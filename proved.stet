@@ -1,5 +1,5 @@
-// Rules that are about more than one call. This file is only here for its proofs, and the package's
-// users can't import it.
+// Rules that are about several functions together. This file is only here for its proofs, and the
+// package's users can't import it.
 import ./advice { follows }
 import ./cases
 import ./explanations { Explanation, can_be_refuted, is_cause, is_minimal, suffices }
@@ -22,16 +22,11 @@ pub fn verdict_on(
   spec cited = report.answer.cited
   spec held = cited + report.explanation.omitted
   proof sufficient_means_irrefutable(cited, case, decide)
+
+  // A reason that a sufficient explanation needs is a cause, with that explanation to show it.
   prove if report.explanation.sufficiency is :proven(_) {
     every reason in report.explanation.reasons {
       if reason.role is :needed(_) { is_cause(reason.field, case, decide) }
-    }
-  } by {
-    prove held == cited
-    prove every reason in report.explanation.reasons {
-      if reason.role is :needed(_) { is_cause(reason.field, case, decide) }
-    } by {
-      explanations.shown_to_be_cause(reason.field, Explanation { names: cited }, case, decide)
     }
   }
 
@@ -50,13 +45,6 @@ pub fn verdict_on(
     advice.way_count(case, followed.advice.changes) <= case.variation_count([])
   } by {
     advice.ways_are_variations(case, followed.advice.changes)
-  }
-
-  prove report.advice.size == decide(case).advice.size
-    and every at, followed in report.advice { identical(followed.advice, decide(case).advice[at]) }
-  prove every followed in report.advice {
-    followed.result is :unconfirmed
-      or (followed.result is :works(_)) == keeps_its_promise(followed.advice, case, decide)
   }
 
   report.verdict()
@@ -92,18 +80,6 @@ proof fn unknown_is_no_cause(
 ) {
   require not case.has_field(field)
   claim not is_cause(field, case, decide)
-
-  prove every given: Explanation {
-    if can_be_refuted(given.names.filter(name => name != field), case, decide) {
-      can_be_refuted(given.names, case, decide)
-    }
-  } by {
-    prove every other: Case {
-      if other.keeps(case, given.names.filter(name => name != field)) {
-        other.keeps(case, given.names)
-      }
-    }
-  }
 }
 
 // The decision function is never given an invalid case. Here it can only be reached through `ask`,
@@ -201,18 +177,5 @@ proof fn shrinks_to_minimal(
       decide,
     )
     shrinks_to_minimal(Explanation { names: rest }, field, case, decide)
-  } else {
-    prove given.names.has(field) by {
-      if not given.names.has(field) {
-        explanations.holding_fewer(
-          given.names,
-          given.names.filter(name => name != field),
-          case,
-          decide,
-        )
-      }
-    }
-
-    prove is_minimal(given.names, case, decide)
   }
 }

@@ -50,11 +50,12 @@ internal fn advance(edit picks: List<Int>, region: [Span]) -> Bool {
   }
 
   for at, span in region {
-    // The wheels so far were at their ends and have rolled over, and the rest haven't moved.
+    // The wheels so far were at their ends and have rolled over.
     invariant every i in 0..at {
       picks[i] == region[i].low and (old picks)[i] == region[i].high
     }
 
+    // The rest haven't moved.
     invariant every i in at..region.size { picks[i] == (old picks)[i] }
 
     if picks[at] < span.high {
@@ -96,9 +97,6 @@ proof fn one_more_span(region: [Span], at: Int) {
   require 0 <= at < region.size
   claim combinations(region[..at + 1])
     == combinations(region[..at]) * (region[at].high - region[at].low + 1)
-
-  prove region[..at + 1].map(span => span.high - span.low + 1)[..at]
-    == region[..at].map(span => span.high - span.low + 1)
 }
 
 proof fn divide_twice(number: Int, first: Int, second: Int) {
@@ -114,6 +112,5 @@ internal proof fn larger_factors(smaller: [Int], larger: [Int]) {
   if not smaller.is_empty() {
     spec last = smaller.size - 1
     larger_factors(smaller[..last], larger[..last])
-    product_grows(product(smaller[..last]), smaller[last], product(larger[..last]), larger[last])
   }
 }

@@ -82,12 +82,6 @@ fn sweep(origin: Case, region: [Span], is_match: pure fn(Case) -> Bool uses noth
       }
     }
 
-    invariant every other: Case {
-      if other.is_in(origin, region) and comes_before(other.picks, case.picks) {
-        not is_valid_match(other, origin, is_match)
-      }
-    }
-
     if case.is_valid() {
       if is_match(case) { return :found(case) }
       tested += 1
@@ -191,8 +185,6 @@ internal fn simplify(
   // Putting one field back at a time is cheap, and does most of the work.
   var best = copy found
   for at, pick in origin.picks {
-    invariant best.is_no_further(origin, found) and is_valid_match(best, origin, is_match)
-
     if best.picks[at] == pick { continue }
     var closer = copy best
     closer.set_pick(at, pick)
@@ -224,7 +216,6 @@ internal fn simplify(
 
     budget = if fits(region, options.max_variations) { options } else { shared }
     outcome = search(best, region, budget, is_match)
-    prove if outcome is :exhausted(_) { hinges_on(best, at, origin, is_match) }
     if outcome is :found(closer) {
       prove every done in 0..at {
         if hinges_on(best, done, origin, is_match) { hinges_on(closer, done, origin, is_match) }

@@ -85,13 +85,6 @@ proof fn members_are_hinges(
           if other.is_no_further(origin, found) and is_valid_match(other, origin, is_different) {
             other.picks[at] != origin.picks[at]
           }
-        } by {
-          prove is_marked(other, origin, free, marked)
-          prove every smaller in 0..marked.size {
-            if marked[smaller] and has_mask(other, origin, free, smaller) { is_set(smaller, bit) }
-          } by {
-            subsets_are_no_further(other, smaller, found, mask, origin, free)
-          }
         }
       }
     }
@@ -102,7 +95,6 @@ proof fn members_are_hinges(
       any bit in 0..free.size { free[bit] == at and is_set(members, bit) }
     }
   } by {
-    prove is_marked(found, origin, free, marked)
     prove every mask in 0..marked.size {
       if marked[mask] and has_mask(found, origin, free, mask) {
         any bit in 0..free.size { free[bit] == at and is_set(members, bit) }
@@ -120,7 +112,6 @@ proof fn members_are_hinges(
           }
         } by {
           subsets_are_no_further(other, smaller, found, mask, origin, free)
-          prove other.picks[at] != origin.picks[at]
           prove free.has(at)
         }
       }

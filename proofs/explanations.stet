@@ -103,10 +103,6 @@ internal proof fn holding_fewer<D: Key + Copy + Owned>(
 ) {
   require every name in fewer { more.has(name) }
   claim if can_be_refuted(more, case, decide) { can_be_refuted(fewer, case, decide) }
-
-  prove every other: Case {
-    if other.keeps(case, more) { other.keeps(case, fewer) }
-  }
 }
 
 // Order and repeats make no difference to an explanation.
@@ -119,7 +115,6 @@ proof fn same_names<D: Key + Copy + Owned>(
   require every name in a { b.has(name) }, every name in b { a.has(name) }
   claim if is_minimal(a, case, decide) { is_minimal(b, case, decide) }
 
-  holding_fewer(a, b, case, decide)
   still_needed(a, b, case, decide)
 }
 
@@ -143,4 +138,11 @@ proof fn still_needed<D: Key + Copy + Owned>(
       decide,
     )
   }
+}
+
+proof fn one_for_each_name<D: Owned>(reasons: [Reason<D>], distinct: [Text], given: [Text]) {
+  require reasons.size == distinct.size, every at, name in distinct { reasons[at].field == name }
+  require has_no_repeats(distinct)
+  require every name in distinct { given.has(name) }, every name in given { distinct.has(name) }
+  claim has_one_for_each(reasons, given)
 }

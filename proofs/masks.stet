@@ -54,7 +54,6 @@ proof fn same_bits(a: Int, b: Int, bit_count: Int) {
     if is_set(a, top) {
       clearing(a, top)
       clearing(b, top)
-      prove cleared(a, top) == a - (1 << top) and cleared(b, top) == b - (1 << top)
       same_bits(cleared(a, top), cleared(b, top), top)
     } else {
       same_bits(a, b, top)
@@ -112,5 +111,4 @@ proof fn adding_members(marked: [Bool], mask: Int, members: Int, bit_count: Int)
   }
 
   joining(members, mask)
-  prove is_subset(mask, mask, bit_count) and is_subset(mask, members | mask, bit_count)
 }
