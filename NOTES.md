@@ -15,6 +15,8 @@
 4. A smaller or repaired explanation that I'm offered is itself proven sufficient.
 5. I'm never told that I can drop a reason unless the decision stands without it.
 6. My decision function is never given a case that I ruled out.
+7. My answer never passes if it's wrong, and never fails if it's right.
+8. A question is only left open if it's over my budget.
 
 ## Other rules
 - A case that the tester supplies is refused if it has a value that isn't allowed. It's never rounded.

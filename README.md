@@ -75,26 +75,59 @@ list the values that matter, such as those on each side of a threshold, in place
 build tries several million cases a second.
 
 ## What's proved
-These hold for any space, budget and decision function, whenever the check returns. The proofs are
-checked with Ints and the demo's variant as decisions.
+These hold for any space, budget and decision function, whenever the call returns. A question *fits*
+if it has at most `max_variations` variations, counting the invalid ones.
+
+**Verdicts**
+- An answer is right if its cited fields are sufficient, each is part of some minimal explanation,
+  and all its advice works. A wrong answer never passes, and a right one never fails. If the whole
+  space fits, the verdict is one or the other.
+- A report's verdict is the worst of its findings, by the table above. An audit fails exactly when
+  one of its reports does, and passes exactly when it has reports and they all pass.
+- Sufficiency, a reason or a piece of advice is only unconfirmed if its own question doesn't fit. A
+  reason is only left as droppable if the whole space doesn't.
+
+**Explanations**
 - An explanation is called insufficient only with a valid case that keeps all cited fields and
-  changes the decision.
+  changes the decision. A counterexample's `changed` names just the fields that it changes.
 - An explanation is called proven only if every valid case that keeps the cited fields gets the same
-  decision. The same goes for a smaller or repaired explanation.
+  decision. The same goes for a smaller or repaired explanation, which has only cited and omitted
+  fields. If the whole space fits, it's minimal, and if there's none, yours already is.
+- The omitted fields are those that the counterexamples change, once each, and none was cited. If
+  the question of sufficiency fits, each is part of some minimal explanation.
+- Each cited name gets one role, which is `:unknown_field` exactly when there's no such field.
 - A reason is called redundant, irrelevant or droppable only if the other reasons and the omitted
-  causes are sufficient without it, and needed only with a valid case that shows that they aren't.
+  causes are sufficient without it, and needed only with a valid case that changes it and shows that
+  they aren't. A redundant one is part of some minimal explanation, and an irrelevant one of none.
+
+**Advice**
 - Every piece of advice is followed. It works only if there's a valid way to follow it, and every
   valid way gets the promised decision. It's broken only with a valid case that follows it and gets
-  another, and impossible only if no valid case follows it.
-- A report passes exactly when all its findings are in the `:passed` column, and an audit when it
-  has reports and they all pass.
+  another, and impossible only if no valid case follows it. A field that's named as the obstacle is
+  really unknown, or has no allowed value that would do.
+
+**What you supply**
+- A field allows just the values that you gave, and is only refused if there are none. A space has
+  your fields and your rule, and is only refused if two fields share a name.
+- A case reads back the values that you gave. It's only refused if they don't give each field one
+  allowed value and name nothing else, or if your rule refuses them. To keep a field, change it or
+  follow advice means what `Case.get` shows.
+- The decision function is never given an invalid variation. That the case you pass in is valid is
+  checked on every call, and `Space.case` makes no other kind.
+
+**Where the proofs stop**
+- They're checked with Ints as decisions, and the claims of `check` with the demo's variant too.
+- In "minimal explanation", a case on which your own code would panic doesn't count as changing the
+  decision.
+- The claims are on `check`, `verdict`, the constructors and `Case.get`, and in proved.stet. They
+  share `Case.is_valid` with the code. That it asks your rule is only tested.
 
 ## What's only tested
-Most of these are compared with a plain model, on thousands of small made-up programs.
-- Fields and cases have the values that you gave, and reading one by name returns its value.
-- Every question is settled if the whole space fits in the budget. The better explanation is then
-  minimal, and the omitted fields are real causes.
-- Each cited field gets a role, and redundant reasons are told from irrelevant ones.
-- The decision function is never given an invalid case.
-- That a check ends, what sampling finds, a counterexample's list of changed fields, the counts of
-  variations, which verdict a report gets if it doesn't pass, and the wording.
+- That a check ends, and doesn't panic.
+- What sampling finds, that a search keeps to its budget, and that a seed repeats its report.
+- The counts of variations, the order of reasons and changed fields, and which of several minimal
+  explanations is offered.
+- Which error a mistake in the setup gets, and the wording.
+
+Reports are also compared with a plain model, on thousands of small made-up programs. Each has a
+space of its own, with up to six fields of any kinds.
