@@ -77,3 +77,24 @@ test "a score over a hundred fields is examined in good time" {
   // It takes 25 changes to alter the decision, and no counterexample has more.
   expect report.explanation.counterexamples.map(found => found.changed.size) == [25, 25, 25, 25]
 }
+
+fn adds_up(case: Case) -> Bool {
+  case.number("total") == case.number("salary") + case.number("bonus")
+}
+
+test "a sample that only ever meets the original case doesn't count it many times" {
+  fields = [
+    Field.range("salary", 1, 9_000_000),
+    Field.range("bonus", 1, 5_000_000),
+    Field.range("total", 0, 20_000_000),
+  ]
+
+  case = Space.new(fields, adds_up).case([
+    ("salary", :number(3_000_000)),
+    ("bonus", :number(500_000)),
+    ("total", :number(3_500_000)),
+  ])
+
+  report = check(case, _ => Answer { decision: true, cited: ["salary", "total"] }, small_budget)
+  expect report.explanation.sufficiency == :unconfirmed(1)
+}
