@@ -242,6 +242,7 @@ fn Program.expect_truth(self, report: Report<Int>, budget: Int) {
     :unconfirmed(checked) => {
       expect findings.counterexamples.is_empty()
       expect checked <= budget < @variations(cited).size
+      expect checked <= @keeping(cited).size
     }
   }
 
@@ -324,4 +325,19 @@ test "with a budget for the whole space, every question is settled" (seed: Int) 
   }
 
   expect (findings.improved else once_each(program.cited)) == kept
+}
+
+test "a sample counts just the cases in which it would catch another decision" (seed: Int) {
+  given = made_up(seed)
+  steady = Program { ..given, decisions: given.decisions.map(_ => 0), cited: [], advice: [] }
+  options = Options { max_variations: max(given.grid.rows.size / 2, 1), seed }
+  :unconfirmed(checked) = steady.run(options).explanation.sufficiency else return
+
+  caught = steady.keeping([]).count(odd => {
+    planted = Program { ..steady, decisions: steady.grid.numbers().map(at => Int(at == odd)) }
+    odd != steady.start and planted.run(options).verdict() == :failed
+  })
+
+  // The original case may have been tried too, and it can't differ from itself.
+  expect caught <= checked <= caught + 1
 }
