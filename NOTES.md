@@ -32,4 +32,5 @@
   when the budget allows, though not always the shortest.
 - Over the budget, an omitted field may only be one that changed along with a real cause.
 - Invalid variations count toward the budget, and the same seed gives the same report.
+- A sample's count of valid variations leaves out repeats, and stops at a million.
 - An audit of no cases is unconfirmed. Printing an audit leaves out the cases that passed.

@@ -12,7 +12,7 @@ import ./search { Options, Outcome, hinges_on, is_valid_match, search, simplify 
 // original.
 pub data Counterexample<D: Owned> { case: Case, decision: D, changed: List<Text> }
 
-// Each Int is the number of valid variations that were checked.
+// Each Int is the number of different valid variations that were checked.
 pub type Sufficiency<D: Owned> =
   // Every valid case that keeps the cited fields gets the same decision.
   | proven(Int)

@@ -1,6 +1,7 @@
 // Searches a region for a valid case that passes a test.
 
 import random
+import splitmix
 import ./cases { Case }
 import ./regions { Span, combinations, comes_before, fits, only }
 
@@ -14,7 +15,7 @@ pub data Options {
   seed: Int = 1,
 }
 
-// Each Int is the number of valid cases that were tested.
+// Each Int is the number of different valid cases that were tested.
 internal type Outcome = found(Case) | exhausted(Int) | gave_up(Int)
 
 // The region is part of origin's space. is_match is only given valid cases.
@@ -106,7 +107,7 @@ fn sample(
   }
 
   start = origin.nearest_in(region)
-  var left: Int = options.max_variations, tested = 0
+  var left: Int = options.max_variations, case = copy start, tested = Tally {}
 
   // The narrowest fields go first, so that a wide one can't use up their turn.
   var free = List<Size>()
@@ -116,18 +117,25 @@ fn sample(
 
   free.sort_by(at => region[at].size())
   for at in free {
+    invariant case.is_in(origin, region)
+
     if left - region[at].size() < options.max_variations / 2 { break }
     left -= Int(region[at].size())
 
-    var line = start.picks.map(pick => only(pick))
-    line[at] = region[at]
-    match sweep(origin, line, is_match) {
-      :found(case) => return :found(case)
-      :exhausted(count) | :gave_up(count) => tested += count
+    for pick in region[at].low..=region[at].high {
+      invariant case.is_in(origin, region)
+
+      case.set_pick(at, pick)
+      if case.is_valid() {
+        if is_match(case) { return :found(case) }
+        tested.add(case)
+      }
     }
+
+    case.set_pick(at, start.picks[at])
   }
 
-  var rng = random.new(options.seed), case = copy start
+  var rng = random.new(options.seed)
   for _ in 0..left {
     invariant case.is_in(origin, region)
 
@@ -146,12 +154,25 @@ fn sample(
 
     if case.is_valid() {
       if is_match(case) { return :found(case) }
-      tested += 1
+      tested.add(case)
     }
   }
 
-  :gave_up(tested)
+  :gave_up(tested.count())
 }
+
+// Counts the different cases in a sample, which meets some of them many times. It may count too
+// few, but never too many. It stops at its limit, or a large budget would fill the memory.
+type Tally { limit: Size = 1_000_000, fingerprints: Set<u64> = Set() }
+
+fn Tally.add(edit self, case: Case) {
+  if @count() == @limit { return }
+  var fingerprint = splitmix.increment
+  for pick in case.picks { fingerprint = splitmix.mix(fingerprint ^ u64.wrap(pick)) }
+  @fingerprints.add(fingerprint)
+}
+
+fn Tally.count(self) -> Int { @fingerprints.size }
 
 // Favors the span's two ends, since one of them is on the other side of any threshold. It avoids
 // the current pick, or a sample would seldom change more than half of a request's flags.

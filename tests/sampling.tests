@@ -12,7 +12,9 @@ fn wide_case() -> Case {
 
 test "a sample never proves anything" {
   report = check(wide_case(), _ => Answer { decision: true }, small_budget)
-  expect report.explanation.sufficiency is :unconfirmed(2000)
+
+  // The other 416 tries were repeats.
+  expect report.explanation.sufficiency is :unconfirmed(1584)
 }
 
 test "one odd value is found, whatever the seed" (seed: Int) {
