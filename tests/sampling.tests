@@ -100,3 +100,17 @@ test "a sample that only ever meets the original case doesn't count it many time
   report = check(case, _ => Answer { decision: true, cited: ["salary", "total"] }, small_budget)
   expect report.explanation.sufficiency == :unconfirmed(1)
 }
+
+fn amounts_agree(case: Case) -> Bool { case.number("billed") == case.number("paid") }
+
+test "two wide fields that are tied together aren't blamed for another's effect" {
+  fields = ["billed", "paid", "income"].map(name => Field.range(name, 0, 10_000_000))
+  case = Space.new(fields, amounts_agree).case(fields.map(field => (field.name, Value.number(77))))
+  findings = check(
+    case,
+    other => Answer { decision: other.number("income") >= 4_000_000 },
+    Options { seed: 0 },
+  ).explanation
+
+  expect findings.omitted == ["income"]
+}
