@@ -1,4 +1,5 @@
 // Spaces that are too large to check in full.
+import random
 import reasons { Answer, Case, Field, Options, Space, Value, check }
 
 const small_budget = Options { max_variations: 2000 }
@@ -113,4 +114,29 @@ test "two wide fields that are tied together aren't blamed for another's effect"
   ).explanation
 
   expect findings.omitted == ["income"]
+}
+
+fn groups_agree(case: Case, groups: [List<Text>]) -> Bool {
+  groups.all(group => group.all(name => case.get(name) == case.get(group[0])))
+}
+
+test "fields that are never read aren't blamed, whatever groups they're tied in" (seed: Int) {
+  var rng = random.new(seed)
+  groups = List.filled_by(
+    rng.between(1, 2),
+    group => List.filled_by(rng.between(2, 3), at => "tied {group}.{at}"),
+  )
+
+  causes = List.filled_by(rng.between(1, 3), at => "cause {at}")
+  var names = groups.flat_map(group => group) + causes
+  rng.shuffle(edit names)
+  space = Space.new(names.map(name => Field.range(name, 0, 1_000_000)), groups_agree(_, groups))
+  findings = check(
+    space.case(names.map(name => (name, Value.number(77)))),
+    other => Answer { decision: causes.all(name => other.number(name) > 500_000) },
+    Options { ..small_budget, seed },
+  ).explanation
+
+  expect findings.omitted.all(name => causes.has(name))
+  if causes.size == 1 { expect findings.omitted == causes }
 }
