@@ -30,7 +30,8 @@
   the validity rule ties it to one that it does read.
 - The better explanation drops added causes first, and then cited fields from the last. It's minimal
   when the budget allows, though not always the shortest.
-- Over the budget, an omitted field may only be one that changed along with a real cause.
+- A counterexample loses each group of changes that it can do without, as far as one search's budget
+  goes. Over the budget, an omitted field may still be one that only changed along with a real cause.
 - Invalid variations count toward the budget, and the same seed gives the same report.
 - A sample's count of valid variations leaves out repeats, and stops at a million.
 - An audit of no cases is unconfirmed. Printing an audit leaves out the cases that passed.

@@ -250,7 +250,71 @@ internal fn simplify(
     }
   }
 
-  best
+  // A sample seldom draws a wide field's old value, so it can't undo two that are tied together.
+  undo_spare_changes(origin, best, options.max_variations, is_match)
+}
+
+// Undoes each group of changes that a match can do without, trying the smaller groups first.
+fn undo_spare_changes(
+  origin: Case,
+  found: Case,
+  budget: Budget,
+  is_match: pure fn(Case) -> Bool uses nothing,
+) -> Case {
+  proved require is_valid_match(found, origin, is_match)
+  claim result.is_no_further(origin, found) and is_valid_match(result, origin, is_match)
+
+  var best = copy found, left: Int = budget, group_size = 1
+  loop {
+    invariant best.is_no_further(origin, found) and is_valid_match(best, origin, is_match)
+
+    var changed = List<Size>()
+    for at, pick in origin.picks {
+      if best.picks[at] != pick { changed.push(at) }
+    }
+
+    if left == 0 or group_size > changed.size { return best }
+    if undo_some(origin, best, changed, group_size, edit left, is_match) is some(closer) {
+      best = closer
+      group_size = 1
+    } else {
+      group_size += 1
+    }
+  }
+}
+
+// Looks for a match that puts back `count` of the fields at these positions. Each case that it
+// tries takes one from `left`, and it gives up when there are none.
+fn undo_some(
+  origin: Case,
+  case: Case,
+  positions: [Size],
+  count: Int,
+  edit left: Int,
+  is_match: pure fn(Case) -> Bool uses nothing,
+) -> Case? {
+  proved require identical(case.layout, origin.layout)
+  proved require every at in positions { at < origin.picks.size }
+  claim if result is some(closer) {
+    closer.is_no_further(origin, case) and is_valid_match(closer, origin, is_match)
+  }
+
+  if count == 0 {
+    left -= 1
+    return if case.is_valid() and is_match(case) { case } else { none }
+  }
+
+  for i in 0..=positions.size - count {
+    if left == 0 { break }
+    var closer = copy case
+    closer.set_pick(positions[i], origin.picks[positions[i]])
+    if undo_some(origin, closer, positions[i + 1..], count - 1, edit left, is_match)
+        is some(found) {
+      return found
+    }
+  }
+
+  none
 }
 
 // Whether a case is a valid match that owes that to one of its changes. Every valid match that
