@@ -1,4 +1,6 @@
-import reasons { Advice, AdviceResult, Answer, Case, Change, Field, Space, Target, Value, check }
+import reasons {
+  Advice, AdviceResult, Answer, Case, Change, Field, Options, Space, Target, Value, check,
+}
 import ./lender { Decision, applicant, decision_for }
 
 // Promises approval to an applicant who makes these changes.
@@ -81,4 +83,23 @@ test "advice that works on an uncited field refutes the explanation, however lar
 
   expect report.advice[0].result is :works(_)
   expect report.explanation.omitted == ["code"] and report.explanation.improved == ["code"]
+}
+
+test "advice with too many ways to confirm still refutes the explanation" {
+  advice = Advice {
+    changes: [
+      Change { field: "code", to: :at_least(1000) },
+      Change { field: "code", to: :at_most(500_000) },
+    ],
+    promise: true,
+  }
+
+  report = check(
+    any_code(),
+    case => Answer { decision: 1000 <= case.number("code") <= 500_000, advice: [advice] },
+    Options { max_variations: 2000 },
+  )
+
+  expect report.advice[0].result is :unconfirmed
+  expect report.explanation.omitted == ["code"] and report.verdict() == :failed
 }
