@@ -1,3 +1,4 @@
+import random
 import reasons {
   Advice, AdviceResult, Answer, Case, Change, Field, Options, Space, Target, Value, check,
 }
@@ -102,4 +103,32 @@ test "advice with too many ways to confirm still refutes the explanation" {
 
   expect report.advice[0].result is :unconfirmed
   expect report.explanation.omitted == ["code"] and report.verdict() == :failed
+}
+
+test "a way to follow advice refutes the explanation, however the advice fares" (seed: Int) {
+  var rng = random.new(seed)
+  fields = [Field.range("code", 0, Int.max_value()), Field.range("tier", 0, 3)]
+  case = Space.new(fields).case([("code", :number(0)), ("tier", :number(rng.below(4)))])
+
+  // The decision only changes in a window of codes, which a sample of all codes would miss.
+  low = rng.between(1000, 9000)
+  high = low + [0, 9, 100_000][rng.below(3)]
+  var changes: List<Change> = [
+    Change { field: "code", to: :at_least(low - rng.below(2)) },
+    Change { field: "code", to: :at_most(high + rng.below(2)) },
+  ]
+
+  if rng.chance(0.5) { changes.push(Change { field: "tier", to: :at_least(0) }) }
+  advice = Advice { changes, promise: rng.chance(0.8) }
+  report = check(
+    case,
+    other => Answer {
+      decision: low <= other.number("code") <= high,
+      cited: ["tier"],
+      advice: [advice],
+    },
+    Options { max_variations: 200, seed },
+  )
+
+  expect report.explanation.omitted == ["code"]
 }

@@ -278,6 +278,13 @@ fn Program.expect_truth(self, report: Report<Int>, budget: Int) {
   for followed in report.advice {
     ways = @following(followed.advice.changes)
     promise = followed.advice.promise
+
+    // Every way was tried, so any that refutes the explanation has been seen.
+    if @attempts(followed.advice.changes).size <= budget
+        and @keeping(cited).any(way => ways.has(way) and @decisions[way] != @decisions[@start]) {
+      expect findings.sufficiency is :insufficient(_)
+    }
+
     match followed.result {
       :works(case) => {
         expect ways.has(@grid.number_of(case)) and ways.all(way => @decisions[way] == promise)
