@@ -26,6 +26,8 @@
 - Only the decision is compared between cases. A variation's own reasons and advice are ignored.
 - Advice leaves alone the fields that it doesn't name, even if that makes the case invalid. Several
   changes to one field all apply.
+- The ways to follow each piece of advice are also searched for a counterexample to the explanation,
+  whether or not the advice works.
 - Reasons are judged by behavior. A field that the function never reads can still be sufficient, if
   the validity rule ties it to one that it does read.
 - The better explanation drops added causes first, and then cited fields from the last. It's minimal

@@ -47,6 +47,24 @@ internal fn follow<D: Key + Copy + Owned>(
   }
 }
 
+// Looks for a way to make these changes that keeps the cited fields and gets another decision.
+internal fn refuting_way<D: Key + Copy + Owned>(
+  case: Case,
+  changes: [Change],
+  decide: pure fn(Case) -> Answer<D> uses nothing,
+  options: Options,
+) -> Case? {
+  proved require case.is_valid()
+  claim if result is some(way) { way.keeps(case, []) }
+
+  answer = decide(case)
+  holds = answer.cited.filter_map(field => Change { field, to: :exactly(try case.get(field)) })
+  region = region_for(case, changes + holds) catch _ { return none }
+  :found(way) = search(case, region, options, other => decide(other).decision != answer.decision)
+    else return none
+  way
+}
+
 // The cases that make all of these changes and no others.
 fn region_for(case: Case, changes: [Change]) -> List<Span> fails Obstacle {
   claim if succeeds {

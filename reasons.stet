@@ -2,7 +2,7 @@
 
 pub module
 
-import ./advice { follow, is_borne_out, way_count }
+import ./advice { follow, is_borne_out, refuting_way, way_count }
 import ./answers
 import ./cases
 import ./explanations {
@@ -106,10 +106,11 @@ pub fn check<D: Key + Copy + Owned>(
   for suggestion in answer.advice {
     outcome = follow(case, suggestion, decide, options)
 
-    // Advice that works without touching a cited field refutes the explanation, and a sample of a
-    // large space could miss that.
+    // Advice points to cases that refute the explanation or need a reason, which a sample of a
+    // large space could miss.
     if outcome is :works(example) { leads.push(example) }
     if outcome is :broken(found) { leads.push(found.case) }
+    if refuting_way(case, suggestion.changes, decide, options) is some(way) { leads.push(way) }
     followed.push(FollowedAdvice { advice: suggestion, result: outcome })
   }
 
