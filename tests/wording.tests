@@ -1,4 +1,4 @@
-import reasons { Advice, Answer, Change, Options, SetupError, Target, check, check_all }
+import reasons { Advice, Answer, Change, Options, SetupError, Target, Value, check, check_all }
 import ./lender { Decision, applicant, citing }
 
 fn to_approve(field: Str, to: Target) -> Advice<Decision> {
@@ -111,4 +111,16 @@ test "a mistake in the setup says what's wrong" {
 test "an audit shows the cases that didn't pass, and counts them all" {
   audit = check_all([applicant(20, 10), applicant(60, 10)], case => citing(case, ["income"]))
   expect "{audit}" == "{audit.reports[1]}\n\n2 cases: 1 passed, 0 unconfirmed, 1 failed"
+}
+
+test "a text can't be mistaken for the report around it" {
+  (text, expected) = each(
+    (`27" screen`, `"27\" screen"`),
+    (`north", region = "south`, `"north\", region = \"south"`),
+    ("1 High St\nreason region: needed", `"1 High St\nreason region: needed"`),
+    (`a\nb`, `"a\\nb"`),
+    ("Zürich", `"Zürich"`),
+  )
+
+  expect "{Value.text(text)}" == expected
 }
