@@ -37,3 +37,4 @@
 - Invalid variations count toward the budget, and the same seed gives the same report.
 - A sample's count of valid variations leaves out repeats, and stops at a million.
 - An audit of no cases is unconfirmed. Printing an audit leaves out the cases that passed.
+- A text value prints as a JSON string. A field's name and a decision print as they are.

@@ -3,6 +3,7 @@
 // The checker handles a value by its *pick*, which is an Int. A field's picks are consecutive, and
 // a larger number has a larger pick, so that "at least 40" is just a narrower span of picks.
 
+import json
 import ./regions { Span, between, only }
 
 pub type Value = number(Int) | text(Text) | flag(Bool)
@@ -11,7 +12,7 @@ pub Value is Shown {
   fn text(self) -> Text {
     match self {
       :number(number) => "{number}"
-      :text(text) => "\"{text}\""
+      :text(text) => json.quote(text)
       :flag(flag) => "{flag}"
     }
   }
