@@ -256,6 +256,16 @@ fn Program.expect_truth(self, report: Report<Int>, budget: Int) {
   expect findings.omitted.size == Set.of(findings.omitted).size
   if findings.improved is some(improved) { expect @suffices(improved) and improved != cited }
 
+  // A repair is offered if it can be confirmed, and so is dropping a field.
+  if @variations(cited).size <= budget {
+    better = findings.improved else cited
+    expect @suffices(better)
+    for dropped in better {
+      rest = better.filter(name => name != dropped)
+      expect @variations(rest).size > budget or not @suffices(rest)
+    }
+  }
+
   expect findings.reasons.map(reason => reason.field) == cited
   for reason in findings.reasons {
     others = (cited + findings.omitted).filter(name => name != reason.field)
