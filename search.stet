@@ -264,57 +264,50 @@ fn undo_spare_changes(
   proved require is_valid_match(found, origin, is_match)
   claim result.is_no_further(origin, found) and is_valid_match(result, origin, is_match)
 
-  var best = copy found, left: Int = budget, group_size = 1
-  loop {
-    invariant best.is_no_further(origin, found) and is_valid_match(best, origin, is_match)
+  var changed = List<Size>()
+  for at, pick in origin.picks {
+    if found.picks[at] != pick { changed.push(at) }
+  }
 
-    var changed = List<Size>()
-    for at, pick in origin.picks {
-      if best.picks[at] != pick { changed.push(at) }
+  var best = copy found, group = List<Size>()
+  for _ in 0..budget {
+    invariant best.is_no_further(origin, found) and is_valid_match(best, origin, is_match)
+    invariant every at in changed { at < origin.picks.size }
+
+    if not next_group(edit group, changed.size) { break }
+    var closer = copy best
+    for member in group {
+      invariant closer.is_no_further(origin, found)
+
+      at = changed[member]
+      closer.set_pick(at, origin.picks[at])
     }
 
-    if left == 0 or group_size > changed.size { return best }
-    if undo_some(origin, best, changed, group_size, edit left, is_match) is some(closer) {
+    if closer.is_valid() and is_match(closer) {
       best = closer
-      group_size = 1
-    } else {
-      group_size += 1
+      changed.retain(at => best.picks[at] != origin.picks[at])
+      group.clear()
     }
   }
+
+  best
 }
 
-// Looks for a match that puts back `count` of the fields at these positions. Each case that it
-// tries takes one from `left`, and it gives up when there are none.
-fn undo_some(
-  origin: Case,
-  case: Case,
-  positions: [Size],
-  count: Int,
-  edit left: Int,
-  is_match: pure fn(Case) -> Bool uses nothing,
-) -> Case? {
-  proved require identical(case.layout, origin.layout)
-  proved require every at in positions { at < origin.picks.size }
-  claim if result is some(closer) {
-    closer.is_no_further(origin, case) and is_valid_match(closer, origin, is_match)
-  }
-
-  if count == 0 {
-    left -= 1
-    return if case.is_valid() and is_match(case) { case } else { none }
-  }
-
-  for i in 0..=positions.size - count {
-    if left == 0 { break }
-    var closer = copy case
-    closer.set_pick(positions[i], origin.picks[positions[i]])
-    if undo_some(origin, closer, positions[i + 1..], count - 1, edit left, is_match)
-        is some(found) {
-      return found
+// Steps through the groups of numbers below count, smallest first. For 3 those are [], [0], [1],
+// [2], [0, 1], [0, 2], [1, 2] and [0, 1, 2]. Returns false if this was the last.
+fn next_group(edit group: List<Size>, count: Size) -> Bool {
+  for at in 0..group.size {
+    if group[at] + 1 < (group.get(at + 1) else count) {
+      group[at] += 1
+      return true
     }
+
+    group[at] = at
   }
 
-  none
+  if group.size == count { return false }
+  group.push(group.size)
+  true
 }
 
 // Whether a case is a valid match that owes that to one of its changes. Every valid match that

@@ -39,3 +39,14 @@ test "undoing changes keeps to its budget" {
   )
   expect mask_of(left) == expected
 }
+
+test "each group comes once, and the smaller ones first" {
+  count = each(0..=8)
+  var group = List<Size>(), seen: List<List<Size>> = [[]]
+  while next_group(edit group, count) { seen.push(group) }
+  expect seen.size == 1 << count and Set.of(seen).size == seen.size
+  expect seen.map(members => members.size).is_sorted()
+  expect seen.all(
+    members => members == List.filled_by(count, at => Size(at)).filter(at => members.has(at))
+  )
+}
