@@ -6,6 +6,19 @@
   called redundant and passes. Only one that belongs to no minimal explanation is irrelevant.
 - **What does it mean to follow open-ended advice, such as "earn at least 40"?** Taken strictly:
   every valid way to follow it has to yield the promised outcome, and there has to be one.
+- **Should advice be tried on values that aren't listed?** It isn't. With incomes of 10, 20, 40 and
+  60 and a limit of 40, "at least 30" works, though 30 would be rejected, and "exactly 45" fails as
+  impossible. The alternative is to treat a list of numbers as a sample, and try the advice's own.
+- **Should a reason be judged by what the function reads?** It's judged by behavior among valid
+  cases. If the validity rule makes two fields equal, citing the one that's never read passes. If
+  two years of work imply being employed, a function that tests and cites both fails, as "employed"
+  is irrelevant. The alternative is to call such an implied reason redundant.
+- **Should a reason that can be dropped fail when the space is over the budget?** It's unconfirmed,
+  since it may be redundant. So one income from 0 to 200,000 keeps an irrelevant region from failing
+  at the default budget. The alternative is to fail it, and with it some right answers.
+- **Should an audit's cases be tried against each other?** Each is checked alone. Over the budget,
+  one may be unconfirmed though another keeps its cited fields and gets another decision. The
+  alternative finds more, but a report would then depend on the other cases.
 
 ## Rules that must always hold
 1. My explanation is called insufficient only with a valid case that keeps all cited fields and
@@ -28,8 +41,6 @@
   changes to one field all apply.
 - The ways to follow each piece of advice are also searched for a counterexample to the explanation,
   whether or not the advice works.
-- Reasons are judged by behavior. A field that the function never reads can still be sufficient, if
-  the validity rule ties it to one that it does read.
 - The better explanation drops added causes first, and then cited fields from the last. It's minimal
   when the budget allows, though not always the shortest.
 - A counterexample loses each group of changes that it can do without, as far as one search's budget

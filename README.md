@@ -67,12 +67,18 @@ have a `verdict()`, which is the worst of these findings.
   the whole space, and if that's over the budget, the reason is just *droppable*.
 
 ## The budget
-Each search tries at most `max_variations` cases, 100,000 by default, and a check makes a few
-searches for each field and each piece of advice. Pass `Options { max_variations, seed }` to change
-that. A larger question is sampled, which can find a counterexample but never proves anything. So
-list the values that matter, such as those on each side of a threshold, in place of a wide range.
-"Proven" only speaks of the values that you allowed. With a simple decision function, an optimized
-build tries several million cases a second.
+Each search tries at most `max_variations` cases, 100,000 by default. Pass
+`Options { max_variations, seed }` to change that. A larger question is sampled, which can find a
+counterexample but never proves anything. So list the values that matter, such as those on each side
+of a threshold, in place of a wide range.
+
+Every finding only speaks of valid cases with the values that you allowed. If the incomes are 20 and
+40, advice to earn at least 30 is only tried at 40, and advice to earn exactly 30 is impossible.
+
+A check makes a few searches for each field and each piece of advice, and one more for each field
+that a counterexample changes. With a simple decision function, an optimized build tries several
+million cases a second. Keep the budget to what you'd wait for: checking a whole space can also take
+a byte of memory for each of its cases.
 
 ## What's proved
 These hold for any space, budget and decision function, whenever the call returns. A question *fits*
@@ -125,6 +131,10 @@ if it has at most `max_variations` variations, counting the invalid ones.
 ## What's only tested
 - That a check ends, and doesn't panic.
 - What sampling finds, that a search keeps to its budget, and that a seed repeats its report.
+- That a better explanation differs from yours, and that one is offered where it can be confirmed
+  though the whole space doesn't fit.
+- Over the budget, that a counterexample loses the changes that it can do without, and that one is
+  found among the ways to follow advice.
 - The counts of variations, the order of reasons and changed fields, and which of several minimal
   explanations is offered.
 - Which error a mistake in the setup gets, and the wording.
