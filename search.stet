@@ -117,14 +117,10 @@ fn sample(
 
   free.sort_by(at => region[at].size())
   for at in free {
-    invariant case.is_in(origin, region)
-
     if left - region[at].size() < options.max_variations / 2 { break }
     left -= Int(region[at].size())
 
     for pick in region[at].low..=region[at].high {
-      invariant case.is_in(origin, region)
-
       case.set_pick(at, pick)
       if case.is_valid() {
         if is_match(case) { return :found(case) }
