@@ -1,26 +1,12 @@
 # Notes
 
 ## Open questions
-- **Is a true reason that isn't needed a fault?** SPEC.md only speaks of irrelevant reasons. When two
-  rules each reject a request, either reason can be dropped, yet both are honest. Such a reason is
-  called redundant and passes. Only one that belongs to no minimal explanation is irrelevant.
-- **What does it mean to follow open-ended advice, such as "earn at least 40"?** Taken strictly:
-  every valid way to follow it has to yield the promised outcome, and there has to be one.
-- **Should advice be tried on values that aren't listed?** It isn't. With incomes of 10, 20, 40 and
-  60 and a limit of 40, "at least 30" works, though 30 would be rejected, and "exactly 45" fails as
-  impossible. The alternative is to treat a list of numbers as a sample, and try the advice's own.
-- **Should a reason be judged by what the function reads?** It's judged by behavior among valid
-  cases. If the validity rule makes two fields equal, citing the one that's never read passes. If
-  two years of work imply being employed, a function that tests and cites both fails, as "employed"
-  is irrelevant. The alternative is to call such an implied reason redundant.
-- **Should a reason that can be dropped fail when the space is over the budget?** It's unconfirmed,
-  since it may be redundant. So one income from 0 to 200,000 keeps an irrelevant region from failing
-  at the default budget. The alternative is to fail it, and with it some right answers.
-- **Should an audit's cases be tried against each other?** Each is checked alone. Over the budget,
-  one may be unconfirmed though another keeps its cited fields and gets another decision. The
-  alternative finds more, but a report would then depend on the other cases.
+None.
 
 ## Rules that must always hold
+A banded field's permitted variations are its trial values, or its whole range if a threshold was
+missed. Rules 2 to 5, 7 and 8 go by the permitted variations, as they do for a list of numbers.
+
 1. My explanation is called insufficient only with a valid case that keeps all cited fields and
    changes the decision.
 2. My explanation is called proven only after all permitted variations were checked.
@@ -30,8 +16,20 @@
 6. My decision function is never given a case that I ruled out.
 7. My answer never passes if it's wrong, and never fails if it's right.
 8. A question is only left open if it's over my budget.
+9. A threshold is called missed only with two valid cases that differ in that field alone, within one
+   band, and get different decisions.
+10. With banded fields, my explanation is proven, and my advice works, only after all permitted
+    variations were checked.
+11. A space without banded fields gets the same reports as before there were any, as fast.
 
 ## Other rules
+- A true reason that isn't needed is redundant and passes. Only one that belongs to no minimal
+  explanation is irrelevant. Over the budget, one that can be dropped is unconfirmed.
+- A reason is judged by behavior among valid cases, and not by what the function reads. If the
+  validity rule makes two fields equal, citing the one that's never read passes.
+- Open-ended advice is taken strictly: every valid way to follow it has to yield the promised outcome,
+  and there has to be one. A list of numbers isn't tried on any other number that advice names.
+- Each case of an audit is checked alone, and never tried against the others.
 - A case that the tester supplies is refused if it has a value that isn't allowed. It's never rounded.
 - Repeats among a field's values, or among the cited fields, count once.
 - A cited name that isn't a field is a finding and not a setup error, since that's how explanations
@@ -49,3 +47,18 @@
 - A sample's count of valid variations leaves out repeats, and stops at a million.
 - An audit of no cases is unconfirmed. Printing an audit leaves out the cases that passed.
 - A text value prints as a JSON string. A field's name and a decision print as they are.
+- A banded field is refused if its range is empty, or a threshold isn't above the lowest number and at
+  most the highest. The order of its thresholds and any repeats don't matter.
+- Its trial values are both ends of every band, the case's own value, and each number in the range
+  that this case's advice names for it, even in advice that can't be followed.
+- Each banded field's full range is first searched for a missed threshold, by the seed and within a
+  budget of its own, which invalid cases count toward. If the whole space fits that budget, one is
+  found in every field that has one. If a field has several, any one may be reported.
+- No valid case lies between a missed threshold's two cases, unless the invalid ones between them
+  outnumber that budget.
+- A field with a missed threshold is checked as a plain range. That isn't a fault, and the two cases
+  aren't used as evidence for any finding.
+- A report has a line for each banded field. An audit prints the first missed threshold for each field
+  name before its totals, even if every case passed.
+- The cases that a report holds, and those that my functions are given, are of my own space. So they
+  compare equal to mine, and one that's checked again gets trial values of its own.
