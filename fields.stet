@@ -32,6 +32,7 @@ pub spec fn Target.accepts(self, value: Value) -> Bool {
 // A mistake in what the tester supplied. Each Text is a field's name.
 pub type SetupError =
   | no_values(Text)
+  | threshold_out_of_range(Text, Int)
   | repeated_field(Text)
   | unknown_field(Text)
   | missing_field(Text)
@@ -42,6 +43,7 @@ pub SetupError is Shown {
   fn text(self) -> Text {
     match self {
       :no_values(name) => "{name} has no allowed values"
+      :threshold_out_of_range(name, threshold) => "the threshold {threshold} of {name} has to be above its lowest number and at most its highest"
       :repeated_field(name) => "{name} is given twice"
       :unknown_field(name) => "there's no field called {name}"
       :missing_field(name) => "the case has no value for {name}"
@@ -51,13 +53,17 @@ pub SetupError is Shown {
   }
 }
 
-// In a range, a number is its own pick. In a list, a value's pick is its position.
-type Allowed = range | numbers(List<Int>) | texts(List<Text>) | flag
+// In a range, a number is its own pick. In a list, a value's pick is its position. A banded field
+// is a range with thresholds.
+type Allowed = range | banded(List<Int>) | numbers(List<Int>) | texts(List<Text>) | flag
 
 pub type Field { pub readonly name: Text, allowed: Allowed, internal readonly span: Span }
   // The span has one pick for each allowed value, and numbers are in rising order.
   claim match @allowed {
     :range => true
+    :banded(thresholds) => every j in 0..thresholds.size {
+      @span.low < thresholds[j] <= @span.high and every i in 0..j { thresholds[i] < thresholds[j] }
+    }
     :numbers(numbers) => @span.low == 0
       and @span.high == numbers.size - 1
       and every j in 0..numbers.size {
@@ -85,6 +91,27 @@ pub fn Field.range(name: Str, low: Int, high: Int) -> Field fails SetupError {
 
   if low > high { fail :no_values(name) }
   Field { name, allowed: :range, span: Span { low, high } }
+}
+
+// A field that may be any number from low to high, and is checked by its thresholds. A threshold of
+// 40 says that the decision may change between 39 and 40. Their order and repeats make no
+// difference.
+pub fn Field.banded(name: Str, low: Int, high: Int, thresholds: [Int]) -> Field fails SetupError {
+  claim succeeds == (low <= high and every threshold in thresholds { low < threshold <= high })
+  claim if succeeds {
+    result.name == name and every value: Value {
+      result.allows(value) == (value is :number(number) and low <= number <= high)
+    }
+  }
+
+  if low > high { fail :no_values(name) }
+  for threshold in thresholds {
+    if not (low < threshold <= high) { fail :threshold_out_of_range(name, threshold) }
+  }
+
+  var distinct = thresholds.sorted()
+  distinct.dedup()
+  Field { name, allowed: :banded(distinct), span: Span { low, high } }
 }
 
 // A field that may be any of these numbers. Their order and any repeats make no difference.
@@ -125,7 +152,7 @@ pub fn Field.flag(name: Str) -> Field {
 
 internal fn Field.value(self, pick: Int) -> Value {
   match @allowed {
-    :range => :number(pick)
+    :range | :banded(_) => :number(pick)
     :numbers(numbers) => :number(numbers[pick])
     :texts(texts) => :text(texts[pick])
     :flag => :flag(pick == 1)
@@ -138,7 +165,7 @@ internal fn Field.pick(self, value: Value) -> Int? {
   claim every pick in @span.low..=@span.high { (@value(pick) == value) == (result == pick) }
 
   match (@allowed, value) {
-    (:range, :number(number)) => if @span.has(number) { number } else { none }
+    (:range | :banded(_), :number(number)) => if @span.has(number) { number } else { none }
     (:numbers(numbers), :number(number)) => numbers.find(number)
     (:texts(texts), :text(text)) => texts.find(text)
     (:flag, :flag(flag)) => Int(flag)
@@ -154,8 +181,8 @@ internal fn Field.picks_meeting(self, target: Target) -> Span? {
 
   match (@allowed, target) {
     (_, :exactly(value)) => only(try @pick(value))
-    (:range, :at_least(bound)) => between(max(bound, @span.low), @span.high)
-    (:range, :at_most(bound)) => between(@span.low, min(bound, @span.high))
+    (:range | :banded(_), :at_least(bound)) => between(max(bound, @span.low), @span.high)
+    (:range | :banded(_), :at_most(bound)) => between(@span.low, min(bound, @span.high))
     (:numbers(numbers), :at_least(bound)) =>
       between(try numbers.find_where(number => number >= bound), @span.high)
     (:numbers(numbers), :at_most(bound)) =>

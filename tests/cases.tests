@@ -58,3 +58,24 @@ test "a list allows just its own numbers" (numbers: List<i8>, other: i8) {
     expect space.case([("n", :number(other))]) fails :not_allowed(_, _)
   }
 }
+
+test "a banded field needs a range, and thresholds that cut it" {
+  expect Field.banded("income", 1, 0, []) fails :no_values("income")
+  expect Field.banded("income", 0, 200_000, [0]) fails :threshold_out_of_range("income", 0)
+  expect Field.banded("income", 0, 200_000, [40_000, 200_001]) fails :threshold_out_of_range(
+    "income",
+    200_001,
+  )
+}
+
+test "the order of thresholds and their repeats don't matter" {
+  expect Field.banded("income", 0, 200_000, [200_000, 40_000, 40_000, 1])
+    == Field.banded("income", 0, 200_000, [1, 40_000, 200_000])
+}
+
+test "a banded field allows any number in its range, and no other" {
+  space = Space.new([Field.banded("income", 0, 200_000, [40_000])])
+  income = each(0, 25_317, 200_000)
+  expect space.case([("income", :number(income))]).number("income") == income
+  expect space.case([("income", :number(each(-1, 200_001)))]) fails :not_allowed("income", _)
+}

@@ -98,6 +98,10 @@ test "each omitted cause gets a line" {
 test "a mistake in the setup says what's wrong" {
   (error, expected) = each(
     (SetupError.no_values("age"), "age has no allowed values"),
+    (
+      SetupError.threshold_out_of_range("age", 18),
+      "the threshold 18 of age has to be above its lowest number and at most its highest",
+    ),
     (SetupError.repeated_field("age"), "age is given twice"),
     (SetupError.unknown_field("age"), "there's no field called age"),
     (SetupError.missing_field("age"), "the case has no value for age"),
