@@ -10,6 +10,8 @@ internal type Layout {
   internal readonly fields: List<Field>,
   positions: Map<Text, Size>,
   rule: fn(Case) -> Bool,
+  // In a space of trial values, this is the tester's own space, which has the banded fields.
+  full: Frozen<Layout>? = none,
 }
   // A name leads to its own field, so no two fields share one.
   claim every at, field in @fields { @positions.get(field.name) == at }
@@ -109,7 +111,29 @@ pub fn Space.case(self, values: [(Text, Value)]) -> Case fails SetupError {
   case
 }
 
-internal fn Case.is_valid(self) -> Bool { @layout.rule(self) }
+internal fn Case.is_valid(self) -> Bool {
+  if @layout.full is some(full) { full.rule(@restored()) } else { @layout.rule(self) }
+}
+
+// This case in a space of trial values, which has these fields in place of its own.
+internal fn Case.narrowed(self, take fields: List<Field>) -> Case {
+  picks = List.filled_by(fields.size, at => {
+    fields[at].pick(@layout.fields[at].value(@picks[at]))
+      else panic("a case's own value was left out")
+  })
+
+  layout = Layout { fields, positions: @layout.positions, rule: @layout.rule, full: @layout }
+  Case { layout: Frozen.of(layout), picks }
+}
+
+// The case with the same values in the tester's own space. The tester is never shown any other, as
+// it wouldn't equal their cases, and checking it again would leave out most of a banded field.
+internal fn Case.restored(self) -> Case {
+  full = @layout.full else return self
+  picks =
+    List.filled_by(@picks.size, at => full.fields[at].pick_from(@layout.fields[at], @picks[at]))
+  Case { layout: full, picks }
+}
 
 // Returns a field's value, or none if there's no such field.
 pub fn Case.get(self, name: Str) -> Value? {

@@ -190,3 +190,19 @@ internal fn Field.picks_meeting(self, target: Target) -> Span? {
     else => none
   }
 }
+
+internal fn Field.is_banded(self) -> Bool { @allowed is :banded(_) }
+
+// The spans that a banded field's thresholds cut its range into, from the lowest.
+internal fn Field.bands(self) -> List<Span> {
+  :banded(thresholds) = @allowed else return []
+  List.filled_by(thresholds.size + 1, at => Span {
+    low: if at == 0 { @span.low } else { thresholds[at - 1] },
+    high: if at == thresholds.size { @span.high } else { thresholds[at] - 1 },
+  })
+}
+
+// Given a pick of a field that stands in for this one, returns the pick that has its value here.
+internal fn Field.pick_from(self, stand_in: Field, pick: Int) -> Int {
+  if @is_banded() and stand_in.allowed is :numbers(numbers) { numbers[pick] } else { pick }
+}

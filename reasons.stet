@@ -12,6 +12,7 @@ import ./explanations {
 import ./fields
 import ./reports
 import ./search
+import ./trials { restored_advice, restored_findings, survey, trial_case }
 
 pub type Budget = search.Budget
 
@@ -31,6 +32,7 @@ pub type Options = search.Options
 pub type Report<D: Owned> = reports.Report<D>
 pub type Audit<D: Owned> = reports.Audit<D>
 pub type Verdict = reports.Verdict
+pub type BandedField = trials.BandedField
 pub type Findings<D: Owned> = explanations.Findings<D>
 pub type Sufficiency<D: Owned> = explanations.Sufficiency<D>
 pub type Reason<D: Owned> = explanations.Reason<D>
@@ -49,6 +51,30 @@ pub fn check<D: Key + Copy + Owned>(
 ) -> Report<D> {
   // Space.case only makes valid cases, but a space's rule is also shown the others.
   require case.is_valid()
+
+  if not case.layout.fields.any(field => field.is_banded()) {
+    return check_variations(case, decide, options)
+  }
+
+  answer = decide(case)
+  banded = survey(case, answer.advice)
+  report = check_variations(trial_case(case, banded), other => decide(other.restored()), options)
+  Report {
+    case,
+    answer,
+    banded,
+    explanation: restored_findings(report.explanation),
+    advice: report.advice.map(followed => restored_advice(followed)),
+  }
+}
+
+// Checks a case against every value that its space allows.
+internal fn check_variations<D: Key + Copy + Owned>(
+  case: Case,
+  decide: pure fn(Case) -> Answer<D> uses nothing,
+  options: Options,
+) -> Report<D> {
+  proved require case.is_valid()
   spec cited = decide(case).cited
 
   claim identical(result.case, case) and identical(result.answer, decide(case))

@@ -4,11 +4,14 @@ import ./advice { FollowedAdvice }
 import ./answers { Answer }
 import ./cases { Case }
 import ./explanations { Findings }
+import ./trials { BandedField }
 import ./wording { audit_text, report_text }
 
 pub data Report<D: Owned> {
   case: Case,
   answer: Answer<D>,
+  // One for each banded field, in the space's order.
+  banded: List<BandedField> = [],
   explanation: Findings<D>,
   advice: List<FollowedAdvice<D>>,
 }

@@ -4,6 +4,7 @@ import ./advice { FollowedAdvice }
 import ./answers { Change }
 import ./explanations { Counterexample, Findings, Reason }
 import ./reports { Audit, Report, Verdict }
+import ./trials { BandedField }
 
 const over_budget = "over max_variations"
 
@@ -27,9 +28,14 @@ internal fn report_text<D: Owned + Shown>(report: Report<D>) -> Text {
     "decision: {report.answer.decision}, citing {names_text(report.answer.cited)}",
   ]
 
+  for banded in report.banded { lines.push(banded_line(banded)) }
   lines.append(findings_lines(report.explanation))
   for followed in report.advice { lines.push(advice_line(followed)) }
   lines.join("\n  ")
+}
+
+fn banded_line(banded: BandedField) -> Text {
+  "{banded.field} tried at: {banded.trial_values.map(number => "{number}").join(", ")}"
 }
 
 fn findings_lines<D: Owned + Shown>(findings: Findings<D>) -> List<Text> {
