@@ -12,6 +12,7 @@ import ./explanations {
 import ./fields
 import ./reports
 import ./search
+import ./thresholds
 import ./trials { restored_advice, restored_findings, survey, trial_case }
 
 pub type Budget = search.Budget
@@ -32,7 +33,10 @@ pub type Options = search.Options
 pub type Report<D: Owned> = reports.Report<D>
 pub type Audit<D: Owned> = reports.Audit<D>
 pub type Verdict = reports.Verdict
-pub type BandedField = trials.BandedField
+pub type BandedField<D: Owned> = trials.BandedField<D>
+pub type Coverage<D: Owned> = trials.Coverage<D>
+pub type MissedThreshold<D: Owned> = thresholds.MissedThreshold<D>
+pub type Decided<D: Owned> = thresholds.Decided<D>
 pub type Findings<D: Owned> = explanations.Findings<D>
 pub type Sufficiency<D: Owned> = explanations.Sufficiency<D>
 pub type Reason<D: Owned> = explanations.Reason<D>
@@ -57,7 +61,7 @@ pub fn check<D: Key + Copy + Owned>(
   }
 
   answer = decide(case)
-  banded = survey(case, answer.advice)
+  banded = survey(case, answer.advice, decide, options)
   report = check_variations(trial_case(case, banded), other => decide(other.restored()), options)
   Report {
     case,

@@ -11,7 +11,7 @@ pub data Report<D: Owned> {
   case: Case,
   answer: Answer<D>,
   // One for each banded field, in the space's order.
-  banded: List<BandedField> = [],
+  banded: List<BandedField<D>> = [],
   explanation: Findings<D>,
   advice: List<FollowedAdvice<D>>,
 }

@@ -13,6 +13,9 @@ pub data Options {
   max_variations: Budget = 100_000,
   // Chooses the variations that are sampled in that event. The same seed gives the same report.
   seed: Int = 1,
+  // The most cases that the search for a missed threshold may try for each banded field, counting
+  // the invalid ones, besides those that bring the two numbers together.
+  max_threshold_cases: Budget = 10_000,
 }
 
 // Each Int is the number of different valid cases that were tested.

@@ -1,23 +1,40 @@
 // A case with banded fields is checked in a smaller space, which lists their trial values.
 
 import ./advice { AdviceResult, FollowedAdvice }
-import ./answers { Advice }
+import ./answers { Advice, Answer }
 import ./cases { Case }
 import ./explanations { Counterexample, Findings, Reason, Role, Sufficiency }
 import ./fields { Field, Target }
+import ./search { Options }
+import ./thresholds { MissedThreshold, missed_threshold }
 
 // How a banded field was checked.
-pub data BandedField { field: Text, trial_values: List<Int> }
+pub type Coverage<D: Owned> =
+  // By these trial values, which are in rising order.
+  | tried_at(List<Int>)
+  // As a plain range, since its thresholds leave this one out.
+  | missed(MissedThreshold<D>)
+
+pub data BandedField<D: Owned> { field: Text, coverage: Coverage<D> }
 
 // Settles how to check each banded field, in the space's order.
-internal fn survey<D: Owned>(case: Case, advice: [Advice<D>]) -> List<BandedField> {
-  var banded = List<BandedField>()
+internal fn survey<D: Key + Copy + Owned>(
+  case: Case,
+  advice: [Advice<D>],
+  decide: pure fn(Case) -> Answer<D> uses nothing,
+  options: Options,
+) -> List<BandedField<D>> {
+  var banded = List<BandedField<D>>()
   for at, field in case.layout.fields {
     if not field.is_banded() { continue }
-    banded.push(BandedField {
-      field: field.name,
-      trial_values: trial_values(field, case.picks[at], advice),
-    })
+    numbers = trial_values(field, case.picks[at], advice)
+    coverage: Coverage<D> = if missed_threshold(case, at, decide, options) is some(missed) {
+      :missed(missed)
+    } else {
+      :tried_at(numbers)
+    }
+
+    banded.push(BandedField { field: field.name, coverage })
   }
 
   banded
@@ -50,13 +67,20 @@ fn named_number(target: Target) -> Int? {
 }
 
 // The same case, in the space of its permitted variations.
-internal fn trial_case(case: Case, banded: [BandedField]) -> Case {
+internal fn trial_case<D: Owned>(case: Case, banded: [BandedField<D>]) -> Case {
   case.narrowed(case.layout.fields.map(field => stand_in_for(field, banded)))
 }
 
-fn stand_in_for(field: Field, banded: [BandedField]) -> Field {
+fn stand_in_for<D: Owned>(field: Field, banded: [BandedField<D>]) -> Field {
   entry = banded.first_where(entry => entry.field == field.name) else return field
-  Field.numbers(field.name, entry.trial_values) catch _ { panic("a field has no trial values") }
+  {
+    match entry.coverage {
+      :tried_at(numbers) => Field.numbers(field.name, numbers)
+      :missed(_) => Field.range(field.name, field.span.low, field.span.high)
+    }
+  } catch _ {
+    panic("a banded field has no values to try")
+  }
 }
 
 // The rest of this file puts the cases that were found back in the tester's own space.

@@ -4,22 +4,40 @@ import ./advice { FollowedAdvice }
 import ./answers { Change }
 import ./explanations { Counterexample, Findings, Reason }
 import ./reports { Audit, Report, Verdict }
+import ./thresholds { Decided }
 import ./trials { BandedField }
 
 const over_budget = "over max_variations"
 
-// Gives the reports that didn't pass, and then the totals.
+// Gives the reports that didn't pass, any missed thresholds, and then the totals.
 internal fn audit_text<D: Owned + Shown>(audit: Audit<D>) -> Text {
   var paragraphs = List<Text>()
   for report in audit.reports {
     if report.verdict() != :passed { paragraphs.push(report_text(report)) }
   }
 
+  missed = missed_lines(audit)
+  if not missed.is_empty() { paragraphs.push(missed.join("\n")) }
+
   totals = Verdict.all.map(
     verdict => "{audit.reports.count(report => report.verdict() == verdict)} {verdict.name}"
   )
   paragraphs.push("{audit.reports.size.with_noun("case", "cases")}: {totals.join(", ")}")
   paragraphs.join("\n\n")
+}
+
+// The first missed threshold for each field name, in the order met.
+fn missed_lines<D: Owned + Shown>(audit: Audit<D>) -> List<Text> {
+  var lines = Map<Text, Text>()
+  for report in audit.reports {
+    for banded in report.banded {
+      if banded.coverage is :missed(_) and not lines.has(banded.field) {
+        lines[banded.field] = banded_line(banded)
+      }
+    }
+  }
+
+  lines.values()
 }
 
 internal fn report_text<D: Owned + Shown>(report: Report<D>) -> Text {
@@ -34,8 +52,18 @@ internal fn report_text<D: Owned + Shown>(report: Report<D>) -> Text {
   lines.join("\n  ")
 }
 
-fn banded_line(banded: BandedField) -> Text {
-  "{banded.field} tried at: {banded.trial_values.map(number => "{number}").join(", ")}"
+fn banded_line<D: Owned + Shown>(banded: BandedField<D>) -> Text {
+  match banded.coverage {
+    :tried_at(numbers) => "{banded.field} tried at: {numbers.map(number => "{number}").join(", ")}"
+    :missed(missed) => {
+      lower = decided_text(missed.lower, banded.field)
+      "missed threshold: {banded.field} = {lower}, and {decided_text(missed.higher, banded.field)}"
+    }
+  }
+}
+
+fn decided_text<D: Owned + Shown>(decided: Decided<D>, field: Str) -> Text {
+  "{decided.case.number(field)} gives {decided.decision}"
 }
 
 fn findings_lines<D: Owned + Shown>(findings: Findings<D>) -> List<Text> {

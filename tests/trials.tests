@@ -11,7 +11,10 @@ fn stale_lender(case: Case) -> Answer<Decision> {
   income_lender(case, ["income", "region"], [:at_least(30_000)])
 }
 
-fn trial_values(report: Report<Decision>) -> List<Int> { report.banded[0].trial_values }
+fn trial_values(report: Report<Decision>) -> List<Int> {
+  :tried_at(numbers) = report.banded[0].coverage else panic("a threshold was called missed")
+  numbers
+}
 
 test "an honest rejection is proven over the trial values" {
   expect "{check(earning(25_317), honest_lender)}" == """
