@@ -175,16 +175,22 @@ fn Tally.count(self) -> Int { @fingerprints.size }
 
 // Favors the span's two ends, since one of them is on the other side of any threshold. It avoids
 // the current pick, or a sample would seldom change more than half of a request's flags.
-fn draw(edit rng: random.Rng, span: Span, current: Int) -> Int {
+internal fn draw(edit rng: random.Rng, span: Span, current: Int) -> Int {
   claim span.has(result)
 
   pick = match rng.below(4) {
     0 => span.low
     1 => span.high
-    else => Int(span.low + i128(rng.next()) % span.size())
+    else => draw_evenly(edit rng, span)
   }
 
   if pick != current { pick } else if current == span.low { span.high } else { span.low }
+}
+
+internal fn draw_evenly(edit rng: random.Rng, span: Span) -> Int {
+  claim span.has(result)
+
+  Int(span.low + i128(rng.next()) % span.size())
 }
 
 // Given a match, returns one that differs from origin in as few of the same fields as will do.

@@ -3,10 +3,11 @@
 // A *line* is the cases that differ from some case in that field alone. A threshold was missed if
 // the decision changes along a line, within one band.
 
+import random
 import ./answers { Answer }
 import ./cases { Case }
 import ./regions { Span, fits, only }
-import ./search { Options }
+import ./search { Budget, Options, draw, draw_evenly }
 
 // A valid case, and the decision that it gets.
 pub data Decided<D: Owned> { case: Case, decision: D }
@@ -18,11 +19,17 @@ pub data MissedThreshold<D: Owned> { lower: Decided<D>, higher: Decided<D> }
 internal fn missed_threshold<D: Key + Copy + Owned>(
   case: Case,
   at: Size,
+  trial_values: [Int],
   decide: pure fn(Case) -> Answer<D> uses nothing,
   options: Options,
 ) -> MissedThreshold<D>? {
-  if not fits(case.holding([]), options.max_threshold_cases) { return none }
-  sweep(case, at, decide)
+  found = if fits(case.holding([]), options.max_threshold_cases) {
+    sweep(case, at, decide)
+  } else {
+    sample(case, at, trial_values, decide, options)
+  }
+
+  close_in(try found, at, decide, options.max_threshold_cases)
 }
 
 // Tries every case in the space, a line at a time.
@@ -48,8 +55,92 @@ fn sweep_line<D: Key + Copy + Owned>(
   decide: pure fn(Case) -> Answer<D> uses nothing,
 ) -> MissedThreshold<D>? {
   for band in bands {
-    var last: Decided<D>? = none
-    for number in band.low..=band.high {
+    if walk(line, at, [band], decide) is some(missed) { return missed }
+  }
+
+  none
+}
+
+// Tries part of a space that's too large to sweep. The case's own line goes first, and then random
+// ones, since another field's value may hide a threshold from this case.
+fn sample<D: Key + Copy + Owned>(
+  origin: Case,
+  at: Size,
+  trial_values: [Int],
+  decide: pure fn(Case) -> Answer<D> uses nothing,
+  options: Options,
+) -> MissedThreshold<D>? {
+  field = origin.layout.fields[at]
+  var left: Int = options.max_threshold_cases
+  var bands = field.bands().filter(band => band.size() > 1)
+  if bands.is_empty() { return none }
+
+  // Chance would miss a single odd number, so up to half of the budget goes on trying them all.
+  if field.span.size() <= left / 2 {
+    if sweep_line(origin, at, bands, decide) is some(missed) { return missed }
+    left -= Int(field.span.size())
+  }
+
+  // The budget may not reach every band, and then it shouldn't always leave out the same ones.
+  var rng = random.new(options.seed), turn = 0
+  rng.shuffle(edit bands)
+  parts =
+    origin.layout.fields.map(each => if each.is_banded() { each.bands() } else { [each.span] })
+  while left > 0 {
+    line = if turn < bands.size { origin } else { draw_line(edit rng, origin, parts) }
+    numbers = draw_numbers(edit rng, bands[turn % bands.size], trial_values)
+    stops = numbers.first_items(left).map(number => only(number))
+    if walk(line, at, stops, decide) is some(missed) { return missed }
+    left -= stops.size
+    turn += 1
+  }
+
+  none
+}
+
+// Moves some of the fields, each to one of its parts. That way a narrow band is as likely as a wide
+// one. Moving few fields tends to keep a case valid, and moving many reaches distant rules.
+fn draw_line(edit rng: random.Rng, origin: Case, parts: [List<Span>]) -> Case {
+  var line = copy origin
+  density = rng.float()
+  for at, spans in parts {
+    if not rng.chance(density) { continue }
+    span = spans[rng.below(spans.size)]
+    line.set_pick(at, draw(edit rng, span, origin.picks[at]))
+  }
+
+  line
+}
+
+// A band's trial values and a few of its other numbers, rising. A band's ends aren't enough, as
+// they may be invalid, or the decision may change and change back.
+fn draw_numbers(edit rng: random.Rng, band: Span, trial_values: [Int]) -> List<Int> {
+  from = trial_values.partition_point(number => number < band.low)
+  to = trial_values.partition_point(number => number <= band.high)
+  var numbers = copy trial_values[from..to]
+
+  // One is near a trial value, at any scale, since real amounts may fill just a corner of the
+  // range.
+  center = i128(numbers[rng.below(numbers.size)])
+  reach = i128(1) << rng.below(64)
+  near = Span { low: Int(max(center - reach, band.low)), high: Int(min(center + reach, band.high)) }
+  for span in [near, band, band, band] { numbers.push(draw_evenly(edit rng, span)) }
+
+  numbers.sort()
+  numbers.dedup()
+  numbers
+}
+
+// Tries the numbers in these spans, which rise through one band, until the decision changes.
+fn walk<D: Key + Copy + Owned>(
+  line: Case,
+  at: Size,
+  spans: [Span],
+  decide: pure fn(Case) -> Answer<D> uses nothing,
+) -> MissedThreshold<D>? {
+  var last: Decided<D>? = none
+  for span in spans {
+    for number in span.low..=span.high {
       next = try_number(line, at, number, decide) else continue
       if last is some(lower) and lower.decision != next.decision {
         return MissedThreshold { lower, higher: next }
@@ -57,6 +148,44 @@ fn sweep_line<D: Key + Copy + Owned>(
 
       last = next
     }
+  }
+
+  none
+}
+
+// Brings the two numbers together, by halves.
+fn close_in<D: Key + Copy + Owned>(
+  take missed: MissedThreshold<D>,
+  at: Size,
+  decide: pure fn(Case) -> Answer<D> uses nothing,
+  budget: Budget,
+) -> MissedThreshold<D> {
+  while valid_between(missed, at, decide, budget) is some(middle) {
+    if middle.decision == missed.lower.decision {
+      missed.lower = middle
+    } else {
+      missed.higher = middle
+    }
+  }
+
+  missed
+}
+
+// Finds the valid case that's nearest to halfway between the two. It gives up once the invalid ones
+// outnumber the budget.
+fn valid_between<D: Key + Copy + Owned>(
+  missed: MissedThreshold<D>,
+  at: Size,
+  decide: pure fn(Case) -> Answer<D> uses nothing,
+  budget: Budget,
+) -> Decided<D>? {
+  low = missed.lower.case.picks[at]
+  distance = i128(missed.higher.case.picks[at]) - low
+  middle = low + distance / 2
+  for tried in 0..=budget {
+    if tried == distance - 1 { break }
+    number = if tried % 2 == 0 { middle - tried / 2 } else { middle + tried / 2 + 1 }
+    if try_number(missed.lower.case, at, Int(number), decide) is some(found) { return found }
   }
 
   none

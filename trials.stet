@@ -28,7 +28,8 @@ internal fn survey<D: Key + Copy + Owned>(
   for at, field in case.layout.fields {
     if not field.is_banded() { continue }
     numbers = trial_values(field, case.picks[at], advice)
-    coverage: Coverage<D> = if missed_threshold(case, at, decide, options) is some(missed) {
+    coverage: Coverage<D> = if missed_threshold(case, at, numbers, decide, options)
+        is some(missed) {
       :missed(missed)
     } else {
       :tried_at(numbers)

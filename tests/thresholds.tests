@@ -1,5 +1,6 @@
 // Banded fields whose thresholds have gone stale.
-import reasons { Answer, Case, Field, Options, Space, Value, check, check_all }
+import reasons { Answer, Case, Field, Options, Report, Space, Value, check, check_all }
+import ./amounts { earning, income_lender, mortgage_applicant, mortgage_lender }
 import ./lender { Decision }
 
 fn approving(is_approved: Bool, cited: [Text]) -> Answer<Decision> {
@@ -84,4 +85,102 @@ test "an audit gives the first missed threshold for each name, in the order met"
 
     2 cases: 1 passed, 0 unconfirmed, 1 failed
     """
+}
+
+test "a limit that has moved is pinned down, and its field is checked as a plain range" {
+  report = check(earning(25_317), case => income_lender(case, ["income", "region"], limit: 42_000))
+  expect "{report}" == """
+    UNCONFIRMED: income = 25317, region = "north"
+      decision: reject, citing income, region
+      missed threshold: income = 41999 gives reject, and 42000 gives approve
+      sufficient: proven over 1 valid variation
+      reason income: needed, since income = 159998 gives approve
+      reason region: can be dropped, and may be irrelevant (over max_variations)
+      smaller explanation: income
+    """
+}
+
+// The two numbers of each missed threshold.
+fn missed_numbers(report: Report<Decision>) -> List<(Text, Int, Int)> {
+  report.banded.filter_map(banded => {
+    :missed(missed) = banded.coverage else return none
+    (banded.field, missed.lower.case.number(banded.field), missed.higher.case.number(banded.field))
+  })
+}
+
+// The findings don't matter to the tests below, so they get the least budget.
+fn seeded(seed: Int) -> Options { Options { max_variations: 1, seed } }
+
+test "a threshold is found though this applicant is rejected on both sides of it" (seed: Int) {
+  report = check(mortgage_applicant(), case => mortgage_lender(case, [], 18_500), Options {
+    ..seeded(seed),
+    max_threshold_cases: 2000,
+  })
+
+  expect missed_numbers(report) == [("debt", 18_500, 18_501)]
+}
+
+test "a window inside a band is found" (seed: Int) {
+  report = check(
+    earning(25_317),
+    case => approving(100_000 <= case.number("income") < 102_000, []),
+    seeded(seed),
+  )
+
+  expect missed_numbers(report) is [("income", 99_999, 100_000)] | [("income", 101_999, 102_000)]
+}
+
+test "the case's own number is never overlooked" (seed: Int) {
+  report =
+    check(earning(25_317), case => approving(case.number("income") == 25_317, []), seeded(seed))
+  expect missed_numbers(report) is [("income", 25_316, 25_317)] | [("income", 25_317, 25_318)]
+}
+
+test "one odd number of a narrow field is found, whatever the seed" (seed: Int) {
+  fields = [Field.banded("branch", 0, 4999, []), Field.range("id", 0, 999_999)]
+  case = Space.new(fields).case([("branch", :number(0)), ("id", :number(5))])
+  report = check(
+    case,
+    other => approving(other.number("branch") == 617 and other.number("id") == 5, []),
+    seeded(seed),
+  )
+
+  expect missed_numbers(report) == [("branch", 616, 617)]
+}
+
+// A case of a field that may be any Int, and has no thresholds.
+fn any_int(own: Int, take is_valid: fn(Case) -> Bool) -> Case {
+  Space.new([Field.banded("n", Int.min_value(), Int.max_value(), [])], is_valid)
+    .case([("n", :number(own))])
+}
+
+fn is_outside(case: Case, low: Int, high: Int) -> Bool { not (low <= case.number("n") <= high) }
+
+test "a threshold is pinned down anywhere among the Ints" (own: Int, below: Int, seed: Int) {
+  limit = if below == Int.max_value() { below } else { below + 1 }
+  case = any_int(own, is_outside(_, 1, 0))
+  report = check(case, other => approving(other.number("n") >= limit, []), seeded(seed))
+  expect missed_numbers(report) == [("n", limit - 1, limit)]
+}
+
+test "the two numbers are brought up to a run of invalid cases that fits the budget" (seed: Int) {
+  case = any_int(0, is_outside(_, 5000, 5099))
+  options = Options { ..seeded(seed), max_threshold_cases: 100 }
+  report = check(case, other => approving(other.number("n") >= 5050, []), options)
+  expect missed_numbers(report) == [("n", 4999, 5100)]
+}
+
+test "a run of invalid cases that's far over the budget doesn't hold the search up" {
+  case = any_int(0, is_outside(_, 1, 1 << 60))
+  report = check(case, other => approving(other.number("n") >= 1, []), seeded(1))
+  [(_, lower, higher)] = missed_numbers(report) else panic("none is missed")
+  expect lower <= 0 and higher > 1 << 60
+}
+
+fn is_realistic(case: Case) -> Bool { 0 <= case.number("n") <= 1_000_000 }
+
+test "a threshold is found where just a corner of the range is valid" (seed: Int) {
+  case = any_int(25_317, is_realistic)
+  report = check(case, other => approving(other.number("n") >= 42_000, []), seeded(seed))
+  expect missed_numbers(report) == [("n", 41_999, 42_000)]
 }
