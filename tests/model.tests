@@ -8,19 +8,24 @@ import reasons {
 const max_cases = 96
 const no_such_field = "gone"
 
-// A field, and the model's own list of its values.
-data Column { name: Text, field: Field, values: List<Value> }
+// A field, and the model's own list of its values. Only a banded field has thresholds.
+data Column { name: Text, field: Field, values: List<Value>, thresholds: List<Int>? = none }
 
 // A case is a position in `rows`, which has every combination of the columns' values.
 data Grid { columns: List<Column>, rows: List<List<Value>> }
 
 // Up to six fields of any kinds, which may have just one value each.
-fn made_up_grid(edit rng: random.Rng) -> Grid {
+fn made_up_grid(edit rng: random.Rng, has_bands: Bool) -> Grid {
   var columns = List<Column>(), rows: List<List<Value>> = [[]]
   var names: List<Text> = ["a", "b", "c", "ab", "A", ""]
   rng.shuffle(edit names)
   for name in names.first_items([0, 1, 2, 3, 4, 4, 4, 5, 6, 6][rng.below(10)]) {
-    column = made_up_column(edit rng, name)
+    column = if has_bands and rng.chance(0.6) {
+      made_up_banded_column(edit rng, name)
+    } else {
+      made_up_column(edit rng, name)
+    }
+
     if rows.size * column.values.size > max_cases { continue }
     rows = rows.flat_map(row => column.values.map(value => row + [value]))
     columns.push(column)
@@ -57,6 +62,18 @@ fn made_up_column(edit rng: random.Rng, name: Text) -> Column {
   }
 }
 
+fn made_up_banded_column(edit rng: random.Rng, name: Text) -> Column {
+  size = [1, 2, 3, 5, 6, 8, 12, 30][rng.below(8)]
+  low = [-3, -1, 0, Int.min_value(), Int.max_value() - (size - 1)][rng.below(5)]
+  thresholds = List.filled_by(rng.below(min(size, 4)), _ => low + rng.between(1, size - 1))
+  Column {
+    name,
+    field: Field.banded(name, low, low + (size - 1), thresholds),
+    values: List.filled_by(size, at => Value.number(low + at)),
+    thresholds,
+  }
+}
+
 fn made_up_number(edit rng: random.Rng) -> Int {
   if rng.chance(0.2) {
     [Int.min_value(), Int.max_value()][rng.below(2)]
@@ -89,6 +106,22 @@ fn Grid.changed_fields(self, a: Int, b: Int) -> List<Text> {
     .map(at => @columns[at].name)
 }
 
+fn Grid.amount(self, number: Int, at: Int) -> Int {
+  :number(amount) = @rows[number][at] else panic("a banded field has a value that isn't a number")
+  amount
+}
+
+// The cases that differ from this one in no other field than a banded one, and are in the same band
+// of it. They're in rising order, and include this one.
+fn Grid.neighbors(self, number: Int, at: Int) -> List<Int> {
+  thresholds = @columns[at].thresholds else panic("the field isn't banded")
+  @numbers().filter(other => {
+    @rows[other][..at] == @rows[number][..at]
+      and @rows[other][at + 1..] == @rows[number][at + 1..]
+      and thresholds.all(limit => (@amount(other, at) >= limit) == (@amount(number, at) >= limit))
+  })
+}
+
 data Program {
   grid: Grid,
   valid: List<Bool>,
@@ -98,9 +131,9 @@ data Program {
   advice: List<Advice<Int>>,
 }
 
-fn made_up(seed: Int) -> Program {
+fn made_up(seed: Int, has_bands: Bool = false) -> Program {
   var rng = random.new(seed)
-  grid = made_up_grid(edit rng)
+  grid = made_up_grid(edit rng, has_bands)
   case_count = grid.rows.size
   start = rng.below(case_count)
   density = [1.0, 0.8, 0.3][rng.below(3)]
@@ -117,6 +150,13 @@ fn made_up(seed: Int) -> Program {
         decisions[number] = decision
       }
     }
+  }
+
+  // Some banded fields have the right thresholds, as each band gets the decisions of its lowest
+  // number.
+  for at, column in grid.columns {
+    if column.thresholds is none or rng.chance(0.4) { continue }
+    for number in 0..case_count { decisions[number] = decisions[grid.neighbors(number, at)[0]] }
   }
 
   var cited = grid.names().filter(_ => rng.chance(0.6))
@@ -357,4 +397,108 @@ test "a sample counts just the cases in which it would catch another decision" (
 
   // The original case may have been tried too, and it can't differ from itself.
   expect caught <= checked <= caught + 1
+}
+
+fn Program.has_missed_threshold(self, at: Int) -> Bool {
+  @grid.numbers().any(a => {
+    @valid[a] and @grid.neighbors(a, at).any(b => @valid[b] and @decisions[a] != @decisions[b])
+  })
+}
+
+fn Program.trial_values(self, at: Int) -> List<Int> {
+  name = @grid.columns[at].name
+  changes = @advice.flat_map(advice => advice.changes).filter(change => change.field == name)
+  once_each(@grid.numbers().filter_map(number => {
+    amount = @grid.amount(number, at)
+    band = @grid.neighbors(number, at)
+    targets: List<Target> = [:exactly(:number(amount)), :at_least(amount), :at_most(amount)]
+    is_tried = band.first() == number
+      or band.last() == number
+      or amount == @grid.amount(@start, at)
+      or changes.any(change => targets.has(change.to))
+    if is_tried { amount } else { none }
+  }))
+}
+
+// The same program, with a plain field in place of one of its columns.
+fn Program.listing(self, at: Int, field: Field, values: [Value]) -> Program {
+  kept = @grid.numbers().filter(number => values.has(@grid.rows[number][at]))
+  var columns = copy @grid.columns
+  columns[at] = Column { name: field.name, field, values: copy values }
+  Program {
+    ..self,
+    grid: Grid { columns, rows: kept.map(number => @grid.rows[number]) },
+    valid: kept.map(number => @valid[number]),
+    decisions: kept.map(number => @decisions[number]),
+    start: kept.find(@start) else panic("the case's own value isn't listed"),
+  }
+}
+
+// Expects all that the report says of the banded fields to be true, and returns the program that
+// lists their permitted variations.
+fn Program.expect_true_coverage(self, report: Report<Int>, budget: Int) -> Program {
+  expect report.banded.map(banded => banded.field)
+    == @grid.columns.filter(column => column.thresholds is not none).map(column => column.name)
+
+  var listed = copy self
+  for banded in report.banded {
+    at = @grid.names().find(banded.field) else panic("there's no such field")
+    match banded.coverage {
+      :tried_at(numbers) => {
+        expect numbers == @trial_values(at)
+        expect @grid.rows.size > budget or not @has_missed_threshold(at)
+        values = numbers.map(number => Value.number(number))
+        listed = listed.listing(at, Field.numbers(banded.field, numbers), values)
+      }
+      :missed(missed) => {
+        (a, b) = (@grid.number_of(missed.lower.case), @grid.number_of(missed.higher.case))
+        expect a < b and @valid[a] and @valid[b] and @grid.neighbors(a, at).has(b)
+        expect missed.lower.decision == @decisions[a] and missed.higher.decision == @decisions[b]
+        expect @decisions[a] != @decisions[b]
+        between = @grid.neighbors(a, at).filter(number => a < number < b)
+        expect between.all(number => not @valid[number])
+          or between.count(number => not @valid[number]) > budget
+
+        range =
+          Field.range(banded.field, @grid.amount(0, at), @grid.amount(@grid.rows.size - 1, at))
+        listed = listed.listing(at, range, @grid.columns[at].values)
+      }
+    }
+  }
+
+  listed
+}
+
+test "banded fields are checked as if their trial values were listed" (
+  seed: Int,
+  shares: (Size, Size),
+) {
+  program = made_up(seed, has_bands: true)
+  size = program.grid.rows.size
+  options = Options {
+    max_variations: each(size, 1 + shares.0 % size),
+    max_threshold_cases: each(size, 1 + shares.1 % size),
+    seed,
+  }
+
+  report = program.run(options)
+  listed = program.expect_true_coverage(report, options.max_threshold_cases)
+  listed.expect_truth(report, options.max_variations)
+  expect "{Report { ..report, banded: [] }}" == "{listed.run(options)}"
+  expect report == program.run(options)
+}
+
+test "the search for a missed threshold keeps to its budget" (seed: Int, share: Size) {
+  given = made_up(seed, has_bands: true)
+  steady = Program { ..given, cited: [], advice: [] }
+  budget = 1 + share % max(given.grid.rows.size / 2, 1)
+  options = Options { max_variations: 1, max_threshold_cases: budget, seed }
+
+  // A case that alone gets another decision can only be caught by trying it.
+  caught = steady.keeping([]).flat_map(odd => {
+    planted = Program { ..steady, decisions: steady.grid.numbers().map(at => Int(at == odd)) }
+    planted.run(options).banded.filter(banded => banded.coverage is :missed(_))
+  })
+
+  expect given.grid.names().all(name => caught.count(banded => banded.field == name) <= budget)
 }
