@@ -1,5 +1,7 @@
 // The space of possible requests, and the cases in it.
 
+part proofs/cases
+
 import ./fields { Field, SetupError, Value }
 import ./regions { Span, combinations, comes_before, contains, only, product }
 
@@ -11,11 +13,17 @@ internal type Layout {
   positions: Map<Text, Size>,
   rule: fn(Case) -> Bool,
   // In a space of trial values, this is the tester's own space, which has the banded fields.
-  full: Frozen<Layout>? = none,
+  internal readonly full: Frozen<Layout>? = none,
 }
   // A name leads to its own field, so no two fields share one.
   claim every at, field in @fields { @positions.get(field.name) == at }
   claim every name, at in @positions { at < @fields.size and @fields[at].name == name }
+  claim if @full is some(full) {
+    full.full is none
+      and identical(full.rule, @rule)
+      and full.fields.size == @fields.size
+      and every at, field in @fields { field.stands_in_for(full.fields[at]) }
+  }
 
 pub Layout is Equal
 
@@ -112,11 +120,18 @@ pub fn Space.case(self, values: [(Text, Value)]) -> Case fails SetupError {
 }
 
 internal fn Case.is_valid(self) -> Bool {
-  if @layout.full is some(full) { full.rule(@restored()) } else { @layout.rule(self) }
+  if @layout.full is none { @layout.rule(self) } else { @layout.rule(@restored()) }
 }
 
 // This case in a space of trial values, which has these fields in place of its own.
 internal fn Case.narrowed(self, take fields: List<Field>) -> Case {
+  proved require @layout.full is none and fields.size == @picks.size
+  proved require every at, field in fields { field.stands_in_for(@layout.fields[at]) }
+  claim identical(result.layout.fields, old fields)
+    and result.layout.full is some(full)
+    and identical(full, @layout)
+  claim result.stands_for(self)
+
   picks = List.filled_by(fields.size, at => {
     fields[at].pick(@layout.fields[at].value(@picks[at]))
       else panic("a case's own value was left out")
@@ -129,6 +144,8 @@ internal fn Case.narrowed(self, take fields: List<Field>) -> Case {
 // The case with the same values in the tester's own space. The tester is never shown any other, as
 // it wouldn't equal their cases, and checking it again would leave out most of a banded field.
 internal fn Case.restored(self) -> Case {
+  claim if @layout.full is none { identical(result, self) } else { @stands_for(result) }
+
   full = @layout.full else return self
   picks =
     List.filled_by(@picks.size, at => full.fields[at].pick_from(@layout.fields[at], @picks[at]))
@@ -319,6 +336,15 @@ pub spec fn has_no_repeats(names: [Text]) -> Bool {
   every j in 0..names.size {
     every i in 0..j { names[i] != names[j] }
   }
+}
+
+// Whether this case is of a space of trial values, and the other has its values in the full space.
+internal spec fn Case.stands_for(self, other: Case) -> Bool {
+  @layout.full is some(full)
+    and identical(full, other.layout)
+    and every at, field in @layout.fields {
+      field.value(@picks[at]) == other.layout.fields[at].value(other.picks[at])
+    }
 }
 
 // Whether this case differs from the origin only in fields where the other does too.

@@ -292,6 +292,12 @@ fn vary<D: Key + Copy + Owned>(
     :found(found) => {
       other = simplify(case, found, options, other => decide(other).decision != decision)
       proof cases.within_held(case, found, held)
+      prove found.keeps(case, held)
+      prove every at, field in case.layout.fields {
+        if held.has(field.name) { found.picks[at] == case.picks[at] }
+      }
+
+      prove other.keeps(case, held)
       prove every at, field in case.layout.fields {
         if case.variation_count(held) <= options.max_variations
             and other.picks[at] != case.picks[at] {

@@ -104,6 +104,11 @@ pub fn Field.banded(name: Str, low: Int, high: Int, thresholds: [Int]) -> Field 
     }
   }
 
+  claim if succeeds {
+    result.is_banded()
+      and every number: Int { result.has_threshold(number) == thresholds.has(number) }
+  }
+
   if low > high { fail :no_values(name) }
   for threshold in thresholds {
     if not (low < threshold <= high) { fail :threshold_out_of_range(name, threshold) }
@@ -195,6 +200,13 @@ internal fn Field.is_banded(self) -> Bool { @allowed is :banded(_) }
 
 // The spans that a banded field's thresholds cut its range into, from the lowest.
 internal fn Field.bands(self) -> List<Span> {
+  claim every band in result { @is_in_one_band(band.low, band.high) }
+  claim if @is_banded() {
+    every number: Int {
+      @ends_a_band(number) == any band in result { band.low == number or band.high == number }
+    }
+  }
+
   :banded(thresholds) = @allowed else return []
   List.filled_by(thresholds.size + 1, at => Span {
     low: if at == 0 { @span.low } else { thresholds[at - 1] },
@@ -205,4 +217,34 @@ internal fn Field.bands(self) -> List<Span> {
 // Given a pick of a field that stands in for this one, returns the pick that has its value here.
 internal fn Field.pick_from(self, stand_in: Field, pick: Int) -> Int {
   if @is_banded() and stand_in.allowed is :numbers(numbers) { numbers[pick] } else { pick }
+}
+
+pub spec fn Field.has_threshold(self, number: Int) -> Bool {
+  @allowed is :banded(thresholds) and any threshold in thresholds { threshold == number }
+}
+
+// Whether two numbers are in a banded field's range, with no threshold between them.
+pub spec fn Field.is_in_one_band(self, lower: Int, higher: Int) -> Bool {
+  @allowed is :banded(thresholds)
+    and @span.low <= lower <= higher <= @span.high
+    and every threshold in thresholds { not (lower < threshold <= higher) }
+}
+
+// Whether a number is the lowest or the highest of its band.
+pub spec fn Field.ends_a_band(self, number: Int) -> Bool {
+  number == @span.low
+    or number == @span.high
+    or @has_threshold(number)
+    or @has_threshold(number + 1)
+}
+
+// Whether this field can take another's place in a space of trial values. A banded field becomes a
+// plain range or a list of some of its numbers, and any other stays as it is.
+internal spec fn Field.stands_in_for(self, full: Field) -> Bool {
+  if full.allowed is not :banded(_) { return identical(self, full) }
+  @name == full.name and match @allowed {
+    :range => @span == full.span
+    :numbers(numbers) => every number in numbers { full.span.low <= number <= full.span.high }
+    else => false
+  }
 }

@@ -1,9 +1,16 @@
 // Rules that are about several functions together. This file is only here for its proofs, and the
 // package's users can't import it.
-import ./advice { follows }
+import ./advice { follows, is_borne_out }
 import ./cases
-import ./explanations { Explanation, can_be_refuted, is_cause, is_minimal, suffices }
-import ./reasons { Advice, Answer, Audit, Case, Change, Options, Verdict, check, check_all }
+import ./explanations {
+  Explanation, accounts_for_omitted, can_be_refuted, has_one_for_each, is_cause, is_fair,
+  is_minimal, is_settled_if_it_fits, refutes, suffices,
+}
+import ./reasons {
+  Advice, Answer, Audit, Case, Change, Options, Report, Verdict, check, check_all, check_trial,
+}
+import ./thresholds { MissedThreshold, is_really_missed }
+import ./trials { is_trial_of, trial_case }
 
 // What a tester relies on in the end, whatever the findings on the way.
 pub fn verdict_on(
@@ -11,6 +18,8 @@ pub fn verdict_on(
   decide: pure fn(Case) -> Answer<Int> uses nothing,
   options: Options,
 ) -> Verdict {
+  require not case.layout.fields.any(field => field.is_banded())
+
   // A wrong answer never passes, and a right one never fails.
   claim if result == :passed { is_right(case, decide) }
   claim if result == :failed { not is_right(case, decide) }
@@ -19,9 +28,74 @@ pub fn verdict_on(
   claim if case.variation_count([]) <= options.max_variations { result != :unconfirmed }
 
   report = check(case, decide, options)
-  spec cited = report.answer.cited
+  proof verdict_is_earned(report, case, decide, options)
+  report.verdict()
+}
+
+// With banded fields, the same is true in the space of the permitted variations. This also returns
+// the case in that space.
+pub fn verdict_on_banded(
+  case: Case,
+  decide: pure fn(Case) -> Answer<Int> uses nothing,
+  options: Options,
+) -> (Verdict, Case) {
+  require case.layout.fields.any(field => field.is_banded())
+  spec verdict = result.0
+  spec trial = result.1
+
+  claim is_trial_of(trial, case, check(case, decide, options).banded)
+  claim if verdict == :passed { is_right(trial, other => decide(other.restored())) }
+  claim if verdict == :failed { not is_right(trial, other => decide(other.restored())) }
+  claim if trial.variation_count([]) <= options.max_variations { verdict != :unconfirmed }
+
+  report = check(case, decide, options)
+  stand_in = trial_case(case, report.banded)
+  proof cases.restoring(stand_in, case)
+  tried = check_trial(stand_in, decide, options)
+  proof verdict_is_earned(tried, stand_in, other => decide(other.restored()), options)
+  (given, earned) = (report.verdict(), tried.verdict())
+  prove given == earned
+  (given, stand_in)
+}
+
+proof fn verdict_is_earned(
+  report: Report<Int>,
+  case: Case,
+  decide: pure fn(Case) -> Answer<Int> uses nothing,
+  options: Options,
+) {
+  spec cited = decide(case).cited
   spec held = cited + report.explanation.omitted
-  proof sufficient_means_irrefutable(cited, case, decide)
+
+  require case.is_valid() and match report.explanation.sufficiency {
+    :proven(_) => suffices(cited, case, decide)
+    :insufficient(found) => refutes(found, case, cited, decide)
+    :unconfirmed(_) => case.variation_count(cited) > options.max_variations
+  }
+
+  require accounts_for_omitted(report.explanation, cited),
+    has_one_for_each(report.explanation.reasons, cited)
+  require every reason in report.explanation.reasons {
+    is_fair(reason, case, held, decide) and is_settled_if_it_fits(reason, case, held, options)
+  }
+
+  require identical(report.advice.map(followed => followed.advice), decide(case).advice)
+  require every followed in report.advice {
+    is_borne_out(followed.result, followed.advice, case, decide)
+      and if followed.result is :unconfirmed {
+        advice.way_count(case, followed.advice.changes) > options.max_variations
+      } else {
+        true
+      }
+  }
+
+  claim if report.verdict() returns :passed { is_right(case, decide) }
+  claim if report.verdict() returns :failed { not is_right(case, decide) }
+  claim if report.verdict() returns :unconfirmed {
+    case.variation_count([]) > options.max_variations
+  }
+
+  sufficient_means_irrefutable(cited, case, decide)
 
   // A reason that a sufficient explanation needs is a cause, with that explanation to show it.
   prove if report.explanation.sufficiency is :proven(_) {
@@ -34,7 +108,7 @@ pub fn verdict_on(
     if not case.has_field(name) { unknown_is_no_cause(name, case, decide) }
   }
 
-  proof cases.holding_more(case, [], cited)
+  cases.holding_more(case, [], cited)
   prove every reason in report.explanation.reasons {
     case.variation_count(held.filter(name => name != reason.field)) <= case.variation_count([])
   } by {
@@ -46,8 +120,6 @@ pub fn verdict_on(
   } by {
     advice.ways_are_variations(case, followed.advice.changes)
   }
-
-  report.verdict()
 }
 
 // Whether the cited fields are sufficient, each is a real cause, and all the advice works.
@@ -121,6 +193,23 @@ pub proof fn following_is_what_get_shows(case: Case, original: Case, changes: [C
         (any change in changes { change.field == field.name })
           or case.get(field.name) == original.get(field.name)
       })
+}
+
+// The two cases of a missed threshold show it two numbers of one band, and no other difference.
+pub proof fn missing_is_what_get_shows(
+  missed: MissedThreshold<Int>,
+  at: Int,
+  case: Case,
+  decide: pure fn(Case) -> Answer<Int> uses nothing,
+) {
+  require is_really_missed(missed, at, case, decide)
+
+  spec field = case.layout.fields[at]
+  claim missed.higher.case.differs_in(missed.lower.case, [field.name])
+  claim missed.lower.case.get(field.name) is some(:number(lower))
+    and missed.higher.case.get(field.name) is some(:number(higher))
+    and lower < higher
+    and every number in lower + 1..=higher { not field.has_threshold(number) }
 }
 
 pub proof fn sufficient_means_irrefutable(

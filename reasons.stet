@@ -13,7 +13,10 @@ import ./fields
 import ./reports
 import ./search
 import ./thresholds
-import ./trials { restored_advice, restored_findings, survey, trial_case }
+import ./trials {
+  is_borne_out_as_tried, is_fair_as_tried, is_true_survey, restored_advice, restored_findings,
+  suffices_as_tried, survey, trial_case,
+}
 
 pub type Budget = search.Budget
 
@@ -55,6 +58,40 @@ pub fn check<D: Key + Copy + Owned>(
 ) -> Report<D> {
   // Space.case only makes valid cases, but a space's rule is also shown the others.
   require case.is_valid()
+  spec cited = decide(case).cited
+
+  claim identical(result.case, case) and identical(result.answer, decide(case))
+  claim is_true_survey(result.banded, case, decide(case).advice, decide)
+  claim if result.explanation.sufficiency is :insufficient(found) {
+    refutes(found, case, cited, decide)
+  }
+
+  claim every found in result.explanation.counterexamples { refutes(found, case, cited, decide) }
+  claim if result.explanation.sufficiency is :proven(_) {
+    suffices_as_tried(cited, case, result.banded, decide)
+  }
+
+  claim if result.explanation.improved is some(names) {
+    suffices_as_tried(names, case, result.banded, decide)
+  }
+
+  claim every reason in result.explanation.reasons {
+    is_fair_as_tried(reason, case, cited + result.explanation.omitted, result.banded, decide)
+  }
+
+  claim identical(result.advice.map(followed => followed.advice), decide(case).advice)
+  claim every followed in result.advice {
+    is_borne_out_as_tried(followed, case, result.banded, decide)
+  }
+
+  // All that check_variations claims is true of the case itself, or else of its trial values.
+  claim if result.banded.is_empty() {
+    identical(result, check_variations(case, decide, options))
+  } else {
+    tried = check_trial(trial_case(case, result.banded), decide, options)
+    identical(result.explanation, restored_findings(tried.explanation))
+      and identical(result.advice, tried.advice.map(followed => restored_advice(followed)))
+  }
 
   if not case.layout.fields.any(field => field.is_banded()) {
     return check_variations(case, decide, options)
@@ -62,7 +99,16 @@ pub fn check<D: Key + Copy + Owned>(
 
   answer = decide(case)
   banded = survey(case, answer.advice, decide, options)
-  report = check_variations(trial_case(case, banded), other => decide(other.restored()), options)
+  trial = trial_case(case, banded)
+  proof cases.restoring(trial, case)
+  report = check_trial(trial, decide, options)
+  proof trials.findings_carry_over(report.explanation, cited, trial, case, banded, decide)
+  prove every followed in report.advice {
+    is_borne_out_as_tried(restored_advice(followed), case, banded, decide)
+  } by {
+    trials.advice_carries_over(followed, trial, case, banded, decide)
+  }
+
   Report {
     case,
     answer,
@@ -70,6 +116,17 @@ pub fn check<D: Key + Copy + Owned>(
     explanation: restored_findings(report.explanation),
     advice: report.advice.map(followed => restored_advice(followed)),
   }
+}
+
+// Checks a case of a space of trial values, and only shows decide the tester's own space.
+internal fn check_trial<D: Key + Copy + Owned>(
+  trial: Case,
+  decide: pure fn(Case) -> Answer<D> uses nothing,
+  options: Options,
+) -> Report<D> {
+  proved require trial.is_valid()
+
+  check_variations(trial, other => decide(other.restored()), options)
 }
 
 // Checks a case against every value that its space allows.
@@ -82,6 +139,7 @@ internal fn check_variations<D: Key + Copy + Owned>(
   spec cited = decide(case).cited
 
   claim identical(result.case, case) and identical(result.answer, decide(case))
+  claim result.banded.is_empty()
   claim if result.explanation.sufficiency is :insufficient(found) {
     refutes(found, case, cited, decide)
   }

@@ -23,6 +23,9 @@ internal fn missed_threshold<D: Key + Copy + Owned>(
   decide: pure fn(Case) -> Answer<D> uses nothing,
   options: Options,
 ) -> MissedThreshold<D>? {
+  proved require at < case.picks.size and case.layout.fields[at].is_banded()
+  claim if result is some(missed) { is_really_missed(missed, at, case, decide) }
+
   found = if fits(case.holding([]), options.max_threshold_cases) {
     sweep(case, at, decide)
   } else {
@@ -38,11 +41,16 @@ fn sweep<D: Key + Copy + Owned>(
   at: Size,
   decide: pure fn(Case) -> Answer<D> uses nothing,
 ) -> MissedThreshold<D>? {
+  proved require at < origin.picks.size
+  claim if result is some(missed) { is_really_missed(missed, at, origin, decide) }
+
   bands = origin.layout.fields[at].bands()
   var region = origin.holding([])
   region[at] = only(origin.picks[at])
   var line = origin.first_in(region)
   loop {
+    invariant line.is_in(origin, region)
+
     if sweep_line(line, at, bands, decide) is some(missed) { return missed }
     if not line.advance(region) { return none }
   }
@@ -54,6 +62,10 @@ fn sweep_line<D: Key + Copy + Owned>(
   bands: [Span],
   decide: pure fn(Case) -> Answer<D> uses nothing,
 ) -> MissedThreshold<D>? {
+  proved require at < line.picks.size
+  proved require every band in bands { line.layout.fields[at].is_in_one_band(band.low, band.high) }
+  claim if result is some(missed) { is_really_missed(missed, at, line, decide) }
+
   for band in bands {
     if walk(line, at, [band], decide) is some(missed) { return missed }
   }
@@ -70,6 +82,9 @@ fn sample<D: Key + Copy + Owned>(
   decide: pure fn(Case) -> Answer<D> uses nothing,
   options: Options,
 ) -> MissedThreshold<D>? {
+  proved require at < origin.picks.size
+  claim if result is some(missed) { is_really_missed(missed, at, origin, decide) }
+
   field = origin.layout.fields[at]
   var left: Int = options.max_threshold_cases
   var bands = field.bands().filter(band => band.size() > 1)
@@ -101,6 +116,12 @@ fn sample<D: Key + Copy + Owned>(
 // Moves some of the fields, each to one of its parts. That way a narrow band is as likely as a wide
 // one. Moving few fields tends to keep a case valid, and moving many reaches distant rules.
 fn draw_line(edit rng: random.Rng, origin: Case, parts: [List<Span>]) -> Case {
+  proved require parts.size == origin.picks.size and every at, field in origin.layout.fields {
+    every span in parts[at] { field.span.has(span.low) and field.span.has(span.high) }
+  }
+
+  claim identical(result.layout, origin.layout)
+
   var line = copy origin
   density = rng.float()
   for at, spans in parts {
@@ -115,9 +136,12 @@ fn draw_line(edit rng: random.Rng, origin: Case, parts: [List<Span>]) -> Case {
 // A band's trial values and a few of its other numbers, rising. A band's ends aren't enough, as
 // they may be invalid, or the decision may change and change back.
 fn draw_numbers(edit rng: random.Rng, band: Span, trial_values: [Int]) -> List<Int> {
-  from = trial_values.partition_point(number => number < band.low)
-  to = trial_values.partition_point(number => number <= band.high)
-  var numbers = copy trial_values[from..to]
+  claim every number in result { band.has(number) }
+  claim every j in 0..result.size {
+    every i in 0..j { result[i] < result[j] }
+  }
+
+  var numbers = trial_values.filter(number => band.has(number))
 
   // One is near a trial value, at any scale, since real amounts may fill just a corner of the
   // range.
@@ -138,9 +162,29 @@ fn walk<D: Key + Copy + Owned>(
   spans: [Span],
   decide: pure fn(Case) -> Answer<D> uses nothing,
 ) -> MissedThreshold<D>? {
+  proved require at < line.picks.size
+  proved require every j in 0..spans.size {
+    every i in 0..=j {
+      line.layout.fields[at].is_in_one_band(spans[i].low, spans[j].high)
+    } and every i in 0..j { spans[i].high < spans[j].low }
+  }
+
+  claim if result is some(missed) { is_really_missed(missed, at, line, decide) }
+
   var last: Decided<D>? = none
-  for span in spans {
+  for done, span in spans {
+    invariant if last is some(lower) {
+      is_on_line(lower, at, line, decide)
+        and any i in 0..done { spans[i].has(lower.case.picks[at]) }
+    }
+
     for number in span.low..=span.high {
+      invariant if last is some(lower) {
+        is_on_line(lower, at, line, decide)
+          and lower.case.picks[at] < number
+          and any i in 0..=done { spans[i].has(lower.case.picks[at]) }
+      }
+
       next = try_number(line, at, number, decide) else continue
       if last is some(lower) and lower.decision != next.decision {
         return MissedThreshold { lower, higher: next }
@@ -160,7 +204,14 @@ fn close_in<D: Key + Copy + Owned>(
   decide: pure fn(Case) -> Answer<D> uses nothing,
   budget: Budget,
 ) -> MissedThreshold<D> {
+  spec origin = (old missed).lower.case
+
+  proved require is_really_missed(missed, at, missed.lower.case, decide)
+  claim is_really_missed(result, at, origin, decide)
+
   while valid_between(missed, at, decide, budget) is some(middle) {
+    invariant is_really_missed(missed, at, origin, decide)
+
     if middle.decision == missed.lower.decision {
       missed.lower = middle
     } else {
@@ -179,11 +230,17 @@ fn valid_between<D: Key + Copy + Owned>(
   decide: pure fn(Case) -> Answer<D> uses nothing,
   budget: Budget,
 ) -> Decided<D>? {
+  proved require is_really_missed(missed, at, missed.lower.case, decide)
+  claim if result is some(found) {
+    is_on_line(found, at, missed.lower.case, decide)
+      and missed.lower.case.picks[at] < found.case.picks[at] < missed.higher.case.picks[at]
+  }
+
   low = missed.lower.case.picks[at]
   distance = i128(missed.higher.case.picks[at]) - low
   middle = low + distance / 2
   for tried in 0..=budget {
-    if tried == distance - 1 { break }
+    if tried >= distance - 1 { break }
     number = if tried % 2 == 0 { middle - tried / 2 } else { middle + tried / 2 + 1 }
     if try_number(missed.lower.case, at, Int(number), decide) is some(found) { return found }
   }
@@ -198,8 +255,46 @@ fn try_number<D: Key + Copy + Owned>(
   number: Int,
   decide: pure fn(Case) -> Answer<D> uses nothing,
 ) -> Decided<D>? {
+  proved require at < line.picks.size and line.layout.fields[at].span.has(number)
+  claim if result is some(found) {
+    is_on_line(found, at, line, decide) and found.case.picks[at] == number
+  }
+
   var case = copy line
   case.set_pick(at, number)
   if not case.is_valid() { return none }
   Decided { decision: decide(case).decision, case }
+}
+
+// Whether these are two valid cases of the origin's space that differ in the banded field at this
+// position alone, within one band, and get different decisions. The lower has the lower number.
+pub spec fn is_really_missed<D: Key + Copy + Owned>(
+  missed: MissedThreshold<D>,
+  at: Int,
+  origin: Case,
+  decide: pure fn(Case) -> Answer<D> uses nothing,
+) -> Bool {
+  0 <= at < origin.picks.size
+    and identical(missed.lower.case.layout, origin.layout)
+    and is_on_line(missed.lower, at, missed.lower.case, decide)
+    and is_on_line(missed.higher, at, missed.lower.case, decide)
+    and missed.lower.case.picks[at] < missed.higher.case.picks[at]
+    and origin.layout.fields[at].is_in_one_band(
+      missed.lower.case.picks[at],
+      missed.higher.case.picks[at],
+    )
+    and missed.lower.decision != missed.higher.decision
+}
+
+// Whether a case is valid, really gets its decision, and differs from the line's in no other field.
+spec fn is_on_line<D: Key + Copy + Owned>(
+  decided: Decided<D>,
+  at: Int,
+  line: Case,
+  decide: pure fn(Case) -> Answer<D> uses nothing,
+) -> Bool {
+  identical(decided.case.layout, line.layout)
+    and (every i, pick in line.picks { i == at or decided.case.picks[i] == pick })
+    and decided.case.is_valid()
+    and identical(decided.decision, decide(decided.case).decision)
 }

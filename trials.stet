@@ -1,12 +1,16 @@
 // A case with banded fields is checked in a smaller space, which lists their trial values.
 
-import ./advice { AdviceResult, FollowedAdvice }
-import ./answers { Advice, Answer }
-import ./cases { Case }
-import ./explanations { Counterexample, Findings, Reason, Role, Sufficiency }
-import ./fields { Field, Target }
+part trial_meanings, proofs/trials
+
+import ./advice { AdviceResult, FollowedAdvice, follows, is_borne_out }
+import ./answers { Advice, Answer, Change }
+import ./cases { Case, has_no_repeats }
+import ./explanations {
+  Counterexample, Findings, Reason, Role, Sufficiency, is_fair, refutes, suffices,
+}
+import ./fields { Field, Value }
 import ./search { Options }
-import ./thresholds { MissedThreshold, missed_threshold }
+import ./thresholds { MissedThreshold, is_really_missed, missed_threshold }
 
 // How a banded field was checked.
 pub type Coverage<D: Owned> =
@@ -24,8 +28,30 @@ internal fn survey<D: Key + Copy + Owned>(
   decide: pure fn(Case) -> Answer<D> uses nothing,
   options: Options,
 ) -> List<BandedField<D>> {
+  claim is_true_survey(result, case, advice, decide)
+
   var banded = List<BandedField<D>>()
   for at, field in case.layout.fields {
+    invariant banded.map(entry => entry.field)
+      == case.layout.fields[..at].filter(each => each.is_banded()).map(each => each.name)
+    invariant every i in 0..at {
+      if case.layout.fields[i].is_banded() {
+        any entry in banded { entry.field == case.layout.fields[i].name }
+      }
+    }
+
+    invariant every entry in banded {
+      any i in 0..at { is_true_of(entry, i, case, advice, decide) }
+    }
+
+    invariant every entry in banded {
+      any i in 0..at {
+        case.layout.fields[i].name == entry.field and fits_field(entry, case.layout.fields[i])
+      }
+    }
+
+    invariant has_no_repeats(banded.map(entry => entry.field))
+
     if not field.is_banded() { continue }
     numbers = trial_values(field, case.picks[at], advice)
     coverage: Coverage<D> = if missed_threshold(case, at, numbers, decide, options)
@@ -43,36 +69,77 @@ internal fn survey<D: Key + Copy + Owned>(
 
 // Both ends of every band, the case's own number and those that the advice names, rising.
 fn trial_values<D: Owned>(field: Field, own: Int, advice: [Advice<D>]) -> List<Int> {
+  proved require field.is_banded()
+  claim are_trial_values(result, field, own, advice)
+
   var numbers: List<Int> = [own]
-  for band in field.bands() { numbers.extend([band.low, band.high]) }
-  for suggestion in advice {
-    for change in suggestion.changes {
-      if change.field == field.name
-          and named_number(change.to) is some(number)
-          and field.span.has(number) {
-        numbers.push(number)
-      }
+  for done, band in field.bands() {
+    invariant every number: Int {
+      numbers.has(number)
+        == (number == own or any i in 0..done {
+          field.bands()[i].low == number or field.bands()[i].high == number
+        })
     }
+
+    numbers.extend([band.low, band.high])
   }
 
+  numbers.extend(named_numbers(field.name, advice).filter(number => field.span.has(number)))
   numbers.sort()
   numbers.dedup()
   numbers
 }
 
-fn named_number(target: Target) -> Int? {
-  match target {
-    :exactly(:number(number)) | :at_least(number) | :at_most(number) => number
-    :exactly(_) => none
+fn named_numbers<D: Owned>(field: Text, advice: [Advice<D>]) -> List<Int> {
+  claim every number: Int { result.has(number) == is_named(number, field, advice) }
+
+  var numbers = List<Int>()
+  for done, suggestion in advice {
+    invariant every number: Int {
+      numbers.has(number) == is_named(number, field, advice[..done])
+    }
+
+    for at, change in suggestion.changes {
+      invariant every number: Int {
+        numbers.has(number)
+          == (is_named(number, field, advice[..done])
+            or any i in 0..at { names(suggestion.changes[i], field, number) })
+      }
+
+      if change.field != field { continue }
+      match change.to {
+        :exactly(:number(number)) | :at_least(number) | :at_most(number) => numbers.push(number)
+        :exactly(_) => {}
+      }
+    }
   }
+
+  numbers
 }
 
 // The same case, in the space of its permitted variations.
 internal fn trial_case<D: Owned>(case: Case, banded: [BandedField<D>]) -> Case {
+  proved require case.layout.full is none and fits_space(banded, case)
+  claim is_trial_of(result, case, banded)
+
   case.narrowed(case.layout.fields.map(field => stand_in_for(field, banded)))
 }
 
 fn stand_in_for<D: Owned>(field: Field, banded: [BandedField<D>]) -> Field {
+  proved require every entry in banded {
+    if entry.field == field.name { fits_field(entry, field) }
+  }
+
+  proved require if field.is_banded() {
+    any entry in banded { entry.field == field.name }
+  }
+
+  proved require has_no_repeats(banded.map(entry => entry.field))
+  claim result.stands_in_for(field)
+  claim every value: Value {
+    result.allows(value) == (field.allows(value) and permits(banded, field.name, value))
+  }
+
   entry = banded.first_where(entry => entry.field == field.name) else return field
   {
     match entry.coverage {

@@ -1,0 +1,207 @@
+part of trials
+
+proof fn keeping_carries_over(
+  other_trial: Case,
+  other: Case,
+  trial: Case,
+  case: Case,
+  held: [Text],
+) {
+  require trial.stands_for(case),
+    other_trial.stands_for(other),
+    identical(other_trial.layout, trial.layout)
+  claim other_trial.keeps(trial, held) == other.keeps(case, held)
+  claim other_trial.differs_in(trial, held) == other.differs_in(case, held)
+}
+
+proof fn following_carries_over(
+  other_trial: Case,
+  other: Case,
+  trial: Case,
+  case: Case,
+  changes: [Change],
+) {
+  require trial.stands_for(case),
+    other_trial.stands_for(other),
+    identical(other_trial.layout, trial.layout)
+  claim follows(other_trial, trial, changes) == follows(other, case, changes)
+}
+
+proof fn permitted_is_tried<D: Owned>(
+  other: Case,
+  trial: Case,
+  case: Case,
+  banded: [BandedField<D>],
+) {
+  require is_trial_of(trial, case, banded),
+    identical(other.layout, case.layout),
+    is_permitted(other, banded)
+  claim any stand_in: Case {
+    identical(stand_in.layout, trial.layout) and stand_in.stands_for(other)
+  }
+
+  cases.has_stand_in(other, trial)
+}
+
+proof fn refuting_carries_over<D: Key + Copy + Owned>(
+  found: Counterexample<D>,
+  held: [Text],
+  trial: Case,
+  case: Case,
+  decide: pure fn(Case) -> Answer<D> uses nothing,
+) {
+  require trial.stands_for(case), refutes(found, trial, held, other => decide(other.restored()))
+  claim refutes(restored_counterexample(found), case, held, decide)
+
+  cases.restoring(trial, case)
+  keeping_carries_over(found.case, found.case.restored(), trial, case, held)
+  keeping_carries_over(found.case, found.case.restored(), trial, case, found.changed)
+}
+
+proof fn sufficiency_carries_over<D: Key + Copy + Owned>(
+  held: [Text],
+  trial: Case,
+  case: Case,
+  banded: [BandedField<D>],
+  decide: pure fn(Case) -> Answer<D> uses nothing,
+) {
+  require is_trial_of(trial, case, banded), suffices(held, trial, other => decide(other.restored()))
+  claim suffices_as_tried(held, case, banded, decide)
+
+  cases.restoring(trial, case)
+  prove every other: Case {
+    if other.keeps(case, held) and is_permitted(other, banded) and other.is_valid() {
+      decide(other).decision == decide(case).decision
+    }
+  } by {
+    permitted_is_tried(other, trial, case, banded)
+    prove every stand_in: Case {
+      if identical(stand_in.layout, trial.layout) and stand_in.stands_for(other) {
+        decide(other).decision == decide(case).decision
+      }
+    } by {
+      cases.restoring(stand_in, other)
+      keeping_carries_over(stand_in, other, trial, case, held)
+    }
+  }
+}
+
+proof fn fairness_carries_over<D: Key + Copy + Owned>(
+  reason: Reason<D>,
+  held: [Text],
+  trial: Case,
+  case: Case,
+  banded: [BandedField<D>],
+  decide: pure fn(Case) -> Answer<D> uses nothing,
+) {
+  require is_trial_of(trial, case, banded),
+    is_fair(reason, trial, held, other => decide(other.restored()))
+  claim is_fair_as_tried(restored_reason(reason), case, held, banded, decide)
+
+  spec others = held.filter(name => name != reason.field)
+  if reason.role is :needed(found) { refuting_carries_over(found, others, trial, case, decide) }
+  if reason.role is :redundant | :irrelevant | :droppable {
+    sufficiency_carries_over(others, trial, case, banded, decide)
+  }
+}
+
+internal proof fn findings_carry_over<D: Key + Copy + Owned>(
+  findings: Findings<D>,
+  cited: [Text],
+  trial: Case,
+  case: Case,
+  banded: [BandedField<D>],
+  decide: pure fn(Case) -> Answer<D> uses nothing,
+) {
+  require is_trial_of(trial, case, banded)
+  require every found in findings.counterexamples {
+    refutes(found, trial, cited, other => decide(other.restored()))
+  }
+
+  require if findings.sufficiency is :insufficient(found) {
+    refutes(found, trial, cited, other => decide(other.restored()))
+  }
+
+  require if findings.sufficiency is :proven(_) {
+    suffices(cited, trial, other => decide(other.restored()))
+  }
+
+  require if findings.improved is some(better) {
+    suffices(better, trial, other => decide(other.restored()))
+  }
+
+  require every reason in findings.reasons {
+    is_fair(reason, trial, cited + findings.omitted, other => decide(other.restored()))
+  }
+
+  claim every found in findings.counterexamples {
+    refutes(restored_counterexample(found), case, cited, decide)
+  } by {
+    refuting_carries_over(found, cited, trial, case, decide)
+  }
+
+  claim every reason in findings.reasons {
+    is_fair_as_tried(restored_reason(reason), case, cited + findings.omitted, banded, decide)
+  } by {
+    fairness_carries_over(reason, cited + findings.omitted, trial, case, banded, decide)
+  }
+
+  claim if findings.sufficiency is :insufficient(found) {
+    refutes(restored_counterexample(found), case, cited, decide)
+  }
+
+  claim if findings.sufficiency is :proven(_) { suffices_as_tried(cited, case, banded, decide) }
+  claim if findings.improved is some(better) { suffices_as_tried(better, case, banded, decide) }
+
+  if findings.sufficiency is :insufficient(found) {
+    refuting_carries_over(found, cited, trial, case, decide)
+  }
+
+  if findings.sufficiency is :proven(_) {
+    sufficiency_carries_over(cited, trial, case, banded, decide)
+  }
+
+  if findings.improved is some(better) {
+    sufficiency_carries_over(better, trial, case, banded, decide)
+  }
+}
+
+internal proof fn advice_carries_over<D: Key + Copy + Owned>(
+  followed: FollowedAdvice<D>,
+  trial: Case,
+  case: Case,
+  banded: [BandedField<D>],
+  decide: pure fn(Case) -> Answer<D> uses nothing,
+) {
+  require is_trial_of(trial, case, banded)
+  require is_borne_out(followed.result, followed.advice, trial, other => decide(other.restored()))
+  claim is_borne_out_as_tried(restored_advice(followed), case, banded, decide)
+
+  spec changes = followed.advice.changes
+  if followed.result is :works(example) {
+    following_carries_over(example, example.restored(), trial, case, changes)
+  }
+
+  if followed.result is :broken(found) {
+    following_carries_over(found.case, found.case.restored(), trial, case, changes)
+    keeping_carries_over(found.case, found.case.restored(), trial, case, found.changed)
+  }
+
+  prove every other: Case {
+    if follows(other, case, changes) and is_permitted(other, banded) {
+      any stand_in: Case {
+        follows(stand_in, trial, changes) and identical(stand_in.restored(), other)
+      }
+    }
+  } by {
+    permitted_is_tried(other, trial, case, banded)
+    prove every stand_in: Case {
+      if identical(stand_in.layout, trial.layout) and stand_in.stands_for(other) {
+        follows(stand_in, trial, changes) and identical(stand_in.restored(), other)
+      }
+    } by {
+      cases.restoring(stand_in, other)
+      following_carries_over(stand_in, other, trial, case, changes)
+    }
+  }
+}
