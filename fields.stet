@@ -201,6 +201,14 @@ internal fn Field.is_banded(self) -> Bool { @allowed is :banded(_) }
 // The spans that a banded field's thresholds cut its range into, from the lowest.
 internal fn Field.bands(self) -> List<Span> {
   claim every band in result { @is_in_one_band(band.low, band.high) }
+  claim every lower: Int {
+    every higher: Int {
+      if @is_in_one_band(lower, higher) {
+        any band in result { band.has(lower) and band.has(higher) }
+      }
+    }
+  }
+
   claim if @is_banded() {
     every number: Int {
       @ends_a_band(number) == any band in result { band.low == number or band.high == number }
@@ -208,10 +216,23 @@ internal fn Field.bands(self) -> List<Span> {
   }
 
   :banded(thresholds) = @allowed else return []
-  List.filled_by(thresholds.size + 1, at => Span {
+  bands = List.filled_by(thresholds.size + 1, at => Span {
     low: if at == 0 { @span.low } else { thresholds[at - 1] },
     high: if at == thresholds.size { @span.high } else { thresholds[at] - 1 },
   })
+
+  prove every lower: Int {
+    every higher: Int {
+      if @is_in_one_band(lower, higher) {
+        any band in bands { band.has(lower) and band.has(higher) }
+      }
+    }
+  } by {
+    spec at = thresholds.find_where(threshold => threshold > higher) else thresholds.size
+    prove bands[at].has(lower) and bands[at].has(higher)
+  }
+
+  bands
 }
 
 // Given a pick of a field that stands in for this one, returns the pick that has its value here.

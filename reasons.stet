@@ -61,7 +61,7 @@ pub fn check<D: Key + Copy + Owned>(
   spec cited = decide(case).cited
 
   claim identical(result.case, case) and identical(result.answer, decide(case))
-  claim is_true_survey(result.banded, case, decide(case).advice, decide)
+  claim is_true_survey(result.banded, case, decide(case).advice, decide, options)
   claim if result.explanation.sufficiency is :insufficient(found) {
     refutes(found, case, cited, decide)
   }

@@ -6,7 +6,7 @@
 import random
 import ./answers { Answer }
 import ./cases { Case }
-import ./regions { Span, fits, only }
+import ./regions { Span, comes_before, contains, fits, only }
 import ./search { Budget, Options, draw, draw_evenly }
 
 // A valid case, and the decision that it gets.
@@ -25,6 +25,13 @@ internal fn missed_threshold<D: Key + Copy + Owned>(
 ) -> MissedThreshold<D>? {
   proved require at < case.picks.size and case.layout.fields[at].is_banded()
   claim if result is some(missed) { is_really_missed(missed, at, case, decide) }
+  claim if result is some(missed) {
+    is_closed_in(missed, at, options.max_threshold_cases, decide)
+  }
+
+  claim if result is none and case.variation_count([]) <= options.max_threshold_cases {
+    has_none_missed(at, case, decide)
+  }
 
   found = if fits(case.holding([]), options.max_threshold_cases) {
     sweep(case, at, decide)
@@ -43,6 +50,7 @@ fn sweep<D: Key + Copy + Owned>(
 ) -> MissedThreshold<D>? {
   proved require at < origin.picks.size
   claim if result is some(missed) { is_really_missed(missed, at, origin, decide) }
+  claim if result is none { has_none_missed(at, origin, decide) }
 
   bands = origin.layout.fields[at].bands()
   var region = origin.holding([])
@@ -50,8 +58,27 @@ fn sweep<D: Key + Copy + Owned>(
   var line = origin.first_in(region)
   loop {
     invariant line.is_in(origin, region)
+    invariant every missed: MissedThreshold<D> {
+      if is_really_missed(missed, at, origin, decide) {
+        not comes_before(missed.lower.case.picks.with_item_at(at, origin.picks[at]), line.picks)
+      }
+    }
 
     if sweep_line(line, at, bands, decide) is some(missed) { return missed }
+    prove every missed: MissedThreshold<D> {
+      if is_really_missed(missed, at, origin, decide) {
+        contains(region, missed.lower.case.picks.with_item_at(at, origin.picks[at]))
+          and missed.lower.case.picks.with_item_at(at, origin.picks[at]) != line.picks
+      }
+    } by {
+      prove any band in bands {
+        band.has(missed.lower.case.picks[at]) and band.has(missed.higher.case.picks[at])
+      }
+
+      prove not (is_on_line(missed.lower, at, line, decide)
+        and is_on_line(missed.higher, at, line, decide))
+    }
+
     if not line.advance(region) { return none }
   }
 }
@@ -65,8 +92,13 @@ fn sweep_line<D: Key + Copy + Owned>(
   proved require at < line.picks.size
   proved require every band in bands { line.layout.fields[at].is_in_one_band(band.low, band.high) }
   claim if result is some(missed) { is_really_missed(missed, at, line, decide) }
+  claim if result is none {
+    every band in bands { is_steady(line, at, band, decide) }
+  }
 
-  for band in bands {
+  for done, band in bands {
+    invariant every i in 0..done { is_steady(line, at, bands[i], decide) }
+
     if walk(line, at, [band], decide) is some(missed) { return missed }
   }
 
@@ -170,9 +202,19 @@ fn walk<D: Key + Copy + Owned>(
   }
 
   claim if result is some(missed) { is_really_missed(missed, at, line, decide) }
+  claim if result is none {
+    every span in spans { is_steady(line, at, span, decide) }
+  }
 
   var last: Decided<D>? = none
   for done, span in spans {
+    invariant every other: Decided<D> {
+      if is_on_line(other, at, line, decide)
+          and any i in 0..done { spans[i].has(other.case.picks[at]) } {
+        last is some(lower) and lower.decision == other.decision
+      }
+    }
+
     invariant if last is some(lower) {
       is_on_line(lower, at, line, decide)
         and any i in 0..done { spans[i].has(lower.case.picks[at]) }
@@ -183,6 +225,14 @@ fn walk<D: Key + Copy + Owned>(
         is_on_line(lower, at, line, decide)
           and lower.case.picks[at] < number
           and any i in 0..=done { spans[i].has(lower.case.picks[at]) }
+      }
+
+      invariant every other: Decided<D> {
+        if is_on_line(other, at, line, decide)
+            and (span.low <= other.case.picks[at] < number
+              or any i in 0..done { spans[i].has(other.case.picks[at]) }) {
+          last is some(lower) and lower.decision == other.decision
+        }
       }
 
       next = try_number(line, at, number, decide) else continue
@@ -207,7 +257,7 @@ fn close_in<D: Key + Copy + Owned>(
   spec origin = (old missed).lower.case
 
   proved require is_really_missed(missed, at, missed.lower.case, decide)
-  claim is_really_missed(result, at, origin, decide)
+  claim is_really_missed(result, at, origin, decide) and is_closed_in(result, at, budget, decide)
 
   while valid_between(missed, at, decide, budget) is some(middle) {
     invariant is_really_missed(missed, at, origin, decide)
@@ -236,11 +286,21 @@ fn valid_between<D: Key + Copy + Owned>(
       and missed.lower.case.picks[at] < found.case.picks[at] < missed.higher.case.picks[at]
   }
 
+  claim if result is none { is_closed_in(missed, at, budget, decide) }
+
   low = missed.lower.case.picks[at]
   distance = i128(missed.higher.case.picks[at]) - low
   middle = low + distance / 2
-  for tried in 0..=budget {
-    if tried >= distance - 1 { break }
+  count = min(distance - 1, i128(budget) + 1)
+  for tried in 0..count {
+    invariant are_invalid(
+      missed.lower.case,
+      at,
+      middle + 1 - (tried + 1) / 2,
+      middle + tried / 2,
+      decide,
+    )
+
     number = if tried % 2 == 0 { middle - tried / 2 } else { middle + tried / 2 + 1 }
     if try_number(missed.lower.case, at, Int(number), decide) is some(found) { return found }
   }
@@ -260,8 +320,22 @@ fn try_number<D: Key + Copy + Owned>(
     is_on_line(found, at, line, decide) and found.case.picks[at] == number
   }
 
+  claim every other: Decided<D> {
+    if is_on_line(other, at, line, decide) and other.case.picks[at] == number {
+      result is some(found) and found.decision == other.decision
+    }
+  }
+
   var case = copy line
   case.set_pick(at, number)
+  prove every other: Decided<D> {
+    if is_on_line(other, at, line, decide) and other.case.picks[at] == number {
+      identical(other.case, case)
+    }
+  } by {
+    prove other.case.picks == case.picks
+  }
+
   if not case.is_valid() { return none }
   Decided { decision: decide(case).decision, case }
 }
@@ -284,6 +358,63 @@ pub spec fn is_really_missed<D: Key + Copy + Owned>(
       missed.higher.case.picks[at],
     )
     and missed.lower.decision != missed.higher.decision
+}
+
+// Whether the banded field at this position has all the thresholds that it should.
+pub spec fn has_none_missed<D: Key + Copy + Owned>(
+  at: Int,
+  origin: Case,
+  decide: pure fn(Case) -> Answer<D> uses nothing,
+) -> Bool {
+  every missed: MissedThreshold<D> { not is_really_missed(missed, at, origin, decide) }
+}
+
+// Whether no valid case lies between the two, or the invalid ones around halfway outnumber the
+// budget.
+pub spec fn is_closed_in<D: Key + Copy + Owned>(
+  missed: MissedThreshold<D>,
+  at: Int,
+  budget: Int,
+  decide: pure fn(Case) -> Answer<D> uses nothing,
+) -> Bool {
+  (low, high) = (missed.lower.case.picks[at], missed.higher.case.picks[at])
+  first = low + (high - low) / 2 - budget / 2
+  are_invalid(missed.lower.case, at, low + 1, high - 1, decide)
+    or (low < first
+      and first + budget < high
+      and are_invalid(missed.lower.case, at, first, first + budget, decide))
+}
+
+// Whether a line has no valid case, that gets a decision, with a number from low to high.
+spec fn are_invalid<D: Key + Copy + Owned>(
+  line: Case,
+  at: Int,
+  low: Int,
+  high: Int,
+  decide: pure fn(Case) -> Answer<D> uses nothing,
+) -> Bool {
+  every other: Decided<D> {
+    not (is_on_line(other, at, line, decide) and low <= other.case.picks[at] <= high)
+  }
+}
+
+// Whether the valid cases on a line that are in this span all get one decision.
+spec fn is_steady<D: Key + Copy + Owned>(
+  line: Case,
+  at: Int,
+  span: Span,
+  decide: pure fn(Case) -> Answer<D> uses nothing,
+) -> Bool {
+  every a: Decided<D> {
+    every b: Decided<D> {
+      if is_on_line(a, at, line, decide)
+          and span.has(a.case.picks[at])
+          and is_on_line(b, at, line, decide)
+          and span.has(b.case.picks[at]) {
+        a.decision == b.decision
+      }
+    }
+  }
 }
 
 // Whether a case is valid, really gets its decision, and differs from the line's in no other field.

@@ -8,12 +8,13 @@ pub spec fn is_true_survey<D: Key + Copy + Owned>(
   case: Case,
   advice: [Advice<D>],
   decide: pure fn(Case) -> Answer<D> uses nothing,
+  options: Options,
 ) -> Bool {
   banded.map(entry => entry.field)
       == case.layout.fields.filter(each => each.is_banded()).map(each => each.name)
     and fits_space(banded, case)
     and every entry in banded {
-      any at in 0..case.picks.size { is_true_of(entry, at, case, advice, decide) }
+      any at in 0..case.picks.size { is_true_of(entry, at, case, advice, decide, options) }
     }
 }
 
@@ -24,11 +25,15 @@ spec fn is_true_of<D: Key + Copy + Owned>(
   case: Case,
   advice: [Advice<D>],
   decide: pure fn(Case) -> Answer<D> uses nothing,
+  options: Options,
 ) -> Bool {
   field = case.layout.fields[at]
   field.name == entry.field and field.is_banded() and match entry.coverage {
     :tried_at(numbers) => are_trial_values(numbers, field, case.picks[at], advice)
+      and (case.variation_count([]) > options.max_threshold_cases
+        or has_none_missed(at, case, decide))
     :missed(missed) => is_really_missed(missed, at, case, decide)
+      and is_closed_in(missed, at, options.max_threshold_cases, decide)
   }
 }
 

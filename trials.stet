@@ -10,7 +10,9 @@ import ./explanations {
 }
 import ./fields { Field, Value }
 import ./search { Options }
-import ./thresholds { MissedThreshold, is_really_missed, missed_threshold }
+import ./thresholds {
+  MissedThreshold, has_none_missed, is_closed_in, is_really_missed, missed_threshold,
+}
 
 // How a banded field was checked.
 pub type Coverage<D: Owned> =
@@ -28,7 +30,7 @@ internal fn survey<D: Key + Copy + Owned>(
   decide: pure fn(Case) -> Answer<D> uses nothing,
   options: Options,
 ) -> List<BandedField<D>> {
-  claim is_true_survey(result, case, advice, decide)
+  claim is_true_survey(result, case, advice, decide, options)
 
   var banded = List<BandedField<D>>()
   for at, field in case.layout.fields {
@@ -41,7 +43,7 @@ internal fn survey<D: Key + Copy + Owned>(
     }
 
     invariant every entry in banded {
-      any i in 0..at { is_true_of(entry, i, case, advice, decide) }
+      any i in 0..at { is_true_of(entry, i, case, advice, decide, options) }
     }
 
     invariant every entry in banded {
