@@ -116,8 +116,7 @@ internal fn examine<D: Key + Copy + Owned>(
     proof cases.holding_more(case, given, held)
     proof cases.holding_more(case, [], held)
     if outcome is :insufficient(found) {
-      prove found.case.keeps(case, given)
-      prove refutes(found, case, given, decide)
+      proof refutes_fewer(found, case, given, held, decide)
       proof changes_are_not_held(found.case, case, found.changed, held)
       held.extend(found.changed)
       omitted.extend(found.changed)

@@ -78,6 +78,17 @@ proof fn hinge_is_cause<D: Key + Copy + Owned>(
   shown_to_be_cause(field, Explanation { names }, case, decide)
 }
 
+proof fn refutes_fewer<D: Key + Copy + Owned>(
+  found: Counterexample<D>,
+  case: Case,
+  fewer: [Text],
+  more: [Text],
+  decide: pure fn(Case) -> Answer<D> uses nothing,
+) {
+  require refutes(found, case, more, decide), every name in fewer { more.has(name) }
+  claim refutes(found, case, fewer, decide)
+}
+
 proof fn changes_are_not_held(other: Case, case: Case, changed: [Text], held: [Text]) {
   require other.keeps(case, held), other.differs_in(case, changed)
   claim every name in changed { not held.has(name) }
