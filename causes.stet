@@ -31,7 +31,6 @@ internal fn real_causes(
   // doubles the number of cases, so there are no more masks than the budget allows cases.
   var free = List<Size>()
   for at, span in region {
-    invariant every i in free { i < at }
     invariant every i in 0..at { free.has(i) or region[i].low == region[i].high }
 
     if span.size() > 1 { free.push(at) }

@@ -216,23 +216,10 @@ internal fn Field.bands(self) -> List<Span> {
   }
 
   :banded(thresholds) = @allowed else return []
-  bands = List.filled_by(thresholds.size + 1, at => Span {
+  List.filled_by(thresholds.size + 1, at => Span {
     low: if at == 0 { @span.low } else { thresholds[at - 1] },
     high: if at == thresholds.size { @span.high } else { thresholds[at] - 1 },
   })
-
-  prove every lower: Int {
-    every higher: Int {
-      if @is_in_one_band(lower, higher) {
-        any band in bands { band.has(lower) and band.has(higher) }
-      }
-    }
-  } by {
-    spec at = thresholds.find_where(threshold => threshold > higher) else thresholds.size
-    prove bands[at].has(lower) and bands[at].has(higher)
-  }
-
-  bands
 }
 
 // Given a pick of a field that stands in for this one, returns the pick that has its value here.

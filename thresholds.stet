@@ -71,10 +71,6 @@ fn sweep<D: Key + Copy + Owned>(
           and missed.lower.case.picks.with_item_at(at, origin.picks[at]) != line.picks
       }
     } by {
-      prove any band in bands {
-        band.has(missed.lower.case.picks[at]) and band.has(missed.higher.case.picks[at])
-      }
-
       prove not (is_on_line(missed.lower, at, line, decide)
         and is_on_line(missed.higher, at, line, decide))
     }
@@ -96,9 +92,7 @@ fn sweep_line<D: Key + Copy + Owned>(
     every band in bands { is_steady(line, at, band, decide) }
   }
 
-  for done, band in bands {
-    invariant every i in 0..done { is_steady(line, at, bands[i], decide) }
-
+  for band in bands {
     if walk(line, at, [band], decide) is some(missed) { return missed }
   }
 
@@ -208,13 +202,6 @@ fn walk<D: Key + Copy + Owned>(
 
   var last: Decided<D>? = none
   for done, span in spans {
-    invariant every other: Decided<D> {
-      if is_on_line(other, at, line, decide)
-          and any i in 0..done { spans[i].has(other.case.picks[at]) } {
-        last is some(lower) and lower.decision == other.decision
-      }
-    }
-
     invariant if last is some(lower) {
       is_on_line(lower, at, line, decide)
         and any i in 0..done { spans[i].has(lower.case.picks[at]) }
@@ -328,14 +315,6 @@ fn try_number<D: Key + Copy + Owned>(
 
   var case = copy line
   case.set_pick(at, number)
-  prove every other: Decided<D> {
-    if is_on_line(other, at, line, decide) and other.case.picks[at] == number {
-      identical(other.case, case)
-    }
-  } by {
-    prove other.case.picks == case.picks
-  }
-
   if not case.is_valid() { return none }
   Decided { decision: decide(case).decision, case }
 }

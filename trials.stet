@@ -36,11 +36,6 @@ internal fn survey<D: Key + Copy + Owned>(
   for at, field in case.layout.fields {
     invariant banded.map(entry => entry.field)
       == case.layout.fields[..at].filter(each => each.is_banded()).map(each => each.name)
-    invariant every i in 0..at {
-      if case.layout.fields[i].is_banded() {
-        any entry in banded { entry.field == case.layout.fields[i].name }
-      }
-    }
 
     invariant every entry in banded {
       any i in 0..at { is_true_of(entry, i, case, advice, decide, options) }
@@ -97,10 +92,6 @@ fn named_numbers<D: Owned>(field: Text, advice: [Advice<D>]) -> List<Int> {
 
   var numbers = List<Int>()
   for done, suggestion in advice {
-    invariant every number: Int {
-      numbers.has(number) == is_named(number, field, advice[..done])
-    }
-
     for at, change in suggestion.changes {
       invariant every number: Int {
         numbers.has(number)

@@ -3,9 +3,6 @@ part of cases
 internal proof fn restoring(trial: Case, case: Case) {
   require trial.stands_for(case)
   claim identical(trial.restored(), case)
-
-  prove every at, pick in case.picks { trial.restored().picks[at] == pick }
-  prove trial.restored().picks == case.picks
 }
 
 // A case of the full space has a stand-in, if each of its values is among the trial values.

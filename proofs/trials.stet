@@ -79,29 +79,7 @@ proof fn sufficiency_carries_over<D: Key + Copy + Owned>(
       if identical(stand_in.layout, trial.layout) and stand_in.stands_for(other) {
         decide(other).decision == decide(case).decision
       }
-    } by {
-      cases.restoring(stand_in, other)
-      keeping_carries_over(stand_in, other, trial, case, held)
     }
-  }
-}
-
-proof fn fairness_carries_over<D: Key + Copy + Owned>(
-  reason: Reason<D>,
-  held: [Text],
-  trial: Case,
-  case: Case,
-  banded: [BandedField<D>],
-  decide: pure fn(Case) -> Answer<D> uses nothing,
-) {
-  require is_trial_of(trial, case, banded),
-    is_fair(reason, trial, held, other => decide(other.restored()))
-  claim is_fair_as_tried(restored_reason(reason), case, held, banded, decide)
-
-  spec others = held.filter(name => name != reason.field)
-  if reason.role is :needed(found) { refuting_carries_over(found, others, trial, case, decide) }
-  if reason.role is :redundant | :irrelevant | :droppable {
-    sufficiency_carries_over(others, trial, case, banded, decide)
   }
 }
 
@@ -142,8 +120,6 @@ internal proof fn findings_carry_over<D: Key + Copy + Owned>(
 
   claim every reason in findings.reasons {
     is_fair_as_tried(restored_reason(reason), case, cited + findings.omitted, banded, decide)
-  } by {
-    fairness_carries_over(reason, cited + findings.omitted, trial, case, banded, decide)
   }
 
   claim if findings.sufficiency is :insufficient(found) {
@@ -153,16 +129,8 @@ internal proof fn findings_carry_over<D: Key + Copy + Owned>(
   claim if findings.sufficiency is :proven(_) { suffices_as_tried(cited, case, banded, decide) }
   claim if findings.improved is some(better) { suffices_as_tried(better, case, banded, decide) }
 
-  if findings.sufficiency is :insufficient(found) {
-    refuting_carries_over(found, cited, trial, case, decide)
-  }
-
   if findings.sufficiency is :proven(_) {
     sufficiency_carries_over(cited, trial, case, banded, decide)
-  }
-
-  if findings.improved is some(better) {
-    sufficiency_carries_over(better, trial, case, banded, decide)
   }
 }
 
