@@ -123,6 +123,12 @@ internal fn Case.is_valid(self) -> Bool {
   if @layout.full is none { @layout.rule(self) } else { @layout.rule(@restored()) }
 }
 
+// The same, for the loops that try many cases. is_valid is too large to be inlined in them, and the
+// call would slow down a space that has no banded fields.
+internal inline fn Case.is_valid_inlined(self) -> Bool {
+  if @layout.full is none { @layout.rule(self) } else { @is_valid() }
+}
+
 // This case in a space of trial values, which has these fields in place of its own.
 internal fn Case.narrowed(self, take fields: List<Field>) -> Case {
   proved require @layout.full is none and fields.size == @picks.size

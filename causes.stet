@@ -56,7 +56,10 @@ internal fn real_causes(
       }
     }
 
-    if case.is_valid() and is_different(case) { alters[changed_fields(case, origin, free)] = true }
+    if case.is_valid_inlined() and is_different(case) {
+      alters[changed_fields(case, origin, free)] = true
+    }
+
     if not case.advance(region) { break }
   }
 

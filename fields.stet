@@ -54,14 +54,14 @@ pub SetupError is Shown {
 }
 
 // In a range, a number is its own pick. In a list, a value's pick is its position. A banded field
-// is a range with thresholds.
-type Allowed = range | banded(List<Int>) | numbers(List<Int>) | texts(List<Text>) | flag
+// is a range with thresholds, and not a fifth case, which would slow down reading any field.
+type Allowed = range(List<Int>?) | numbers(List<Int>) | texts(List<Text>) | flag
 
 pub type Field { pub readonly name: Text, allowed: Allowed, internal readonly span: Span }
   // The span has one pick for each allowed value, and numbers are in rising order.
   claim match @allowed {
-    :range => true
-    :banded(thresholds) => every j in 0..thresholds.size {
+    :range(none) => true
+    :range(some(thresholds)) => every j in 0..thresholds.size {
       @span.low < thresholds[j] <= @span.high and every i in 0..j { thresholds[i] < thresholds[j] }
     }
     :numbers(numbers) => @span.low == 0
@@ -90,7 +90,7 @@ pub fn Field.range(name: Str, low: Int, high: Int) -> Field fails SetupError {
   }
 
   if low > high { fail :no_values(name) }
-  Field { name, allowed: :range, span: Span { low, high } }
+  Field { name, allowed: :range(none), span: Span { low, high } }
 }
 
 // A field that may be any number from low to high, and is checked by its thresholds. A threshold of
@@ -116,7 +116,7 @@ pub fn Field.banded(name: Str, low: Int, high: Int, thresholds: [Int]) -> Field 
 
   var distinct = thresholds.sorted()
   distinct.dedup()
-  Field { name, allowed: :banded(distinct), span: Span { low, high } }
+  Field { name, allowed: :range(distinct), span: Span { low, high } }
 }
 
 // A field that may be any of these numbers. Their order and any repeats make no difference.
@@ -157,7 +157,7 @@ pub fn Field.flag(name: Str) -> Field {
 
 internal fn Field.value(self, pick: Int) -> Value {
   match @allowed {
-    :range | :banded(_) => :number(pick)
+    :range(_) => :number(pick)
     :numbers(numbers) => :number(numbers[pick])
     :texts(texts) => :text(texts[pick])
     :flag => :flag(pick == 1)
@@ -170,7 +170,7 @@ internal fn Field.pick(self, value: Value) -> Int? {
   claim every pick in @span.low..=@span.high { (@value(pick) == value) == (result == pick) }
 
   match (@allowed, value) {
-    (:range | :banded(_), :number(number)) => if @span.has(number) { number } else { none }
+    (:range(_), :number(number)) => if @span.has(number) { number } else { none }
     (:numbers(numbers), :number(number)) => numbers.find(number)
     (:texts(texts), :text(text)) => texts.find(text)
     (:flag, :flag(flag)) => Int(flag)
@@ -186,8 +186,8 @@ internal fn Field.picks_meeting(self, target: Target) -> Span? {
 
   match (@allowed, target) {
     (_, :exactly(value)) => only(try @pick(value))
-    (:range | :banded(_), :at_least(bound)) => between(max(bound, @span.low), @span.high)
-    (:range | :banded(_), :at_most(bound)) => between(@span.low, min(bound, @span.high))
+    (:range(_), :at_least(bound)) => between(max(bound, @span.low), @span.high)
+    (:range(_), :at_most(bound)) => between(@span.low, min(bound, @span.high))
     (:numbers(numbers), :at_least(bound)) =>
       between(try numbers.find_where(number => number >= bound), @span.high)
     (:numbers(numbers), :at_most(bound)) =>
@@ -196,7 +196,7 @@ internal fn Field.picks_meeting(self, target: Target) -> Span? {
   }
 }
 
-internal fn Field.is_banded(self) -> Bool { @allowed is :banded(_) }
+internal fn Field.is_banded(self) -> Bool { @allowed is :range(some(_)) }
 
 // The spans that a banded field's thresholds cut its range into, from the lowest.
 internal fn Field.bands(self) -> List<Span> {
@@ -215,7 +215,7 @@ internal fn Field.bands(self) -> List<Span> {
     }
   }
 
-  :banded(thresholds) = @allowed else return []
+  :range(some(thresholds)) = @allowed else return []
   List.filled_by(thresholds.size + 1, at => Span {
     low: if at == 0 { @span.low } else { thresholds[at - 1] },
     high: if at == thresholds.size { @span.high } else { thresholds[at] - 1 },
@@ -228,12 +228,12 @@ internal fn Field.pick_from(self, stand_in: Field, pick: Int) -> Int {
 }
 
 pub spec fn Field.has_threshold(self, number: Int) -> Bool {
-  @allowed is :banded(thresholds) and any threshold in thresholds { threshold == number }
+  @allowed is :range(some(thresholds)) and any threshold in thresholds { threshold == number }
 }
 
 // Whether two numbers are in a banded field's range, with no threshold between them.
 pub spec fn Field.is_in_one_band(self, lower: Int, higher: Int) -> Bool {
-  @allowed is :banded(thresholds)
+  @allowed is :range(some(thresholds))
     and @span.low <= lower <= higher <= @span.high
     and every threshold in thresholds { not (lower < threshold <= higher) }
 }
@@ -249,9 +249,9 @@ pub spec fn Field.ends_a_band(self, number: Int) -> Bool {
 // Whether this field can take another's place in a space of trial values. A banded field becomes a
 // plain range or a list of some of its numbers, and any other stays as it is.
 internal spec fn Field.stands_in_for(self, full: Field) -> Bool {
-  if full.allowed is not :banded(_) { return identical(self, full) }
+  if full.allowed is not :range(some(_)) { return identical(self, full) }
   @name == full.name and match @allowed {
-    :range => @span == full.span
+    :range(none) => @span == full.span
     :numbers(numbers) => every number in numbers { full.span.low <= number <= full.span.high }
     else => false
   }

@@ -86,7 +86,7 @@ fn sweep(origin: Case, region: [Span], is_match: pure fn(Case) -> Bool uses noth
       }
     }
 
-    if case.is_valid() {
+    if case.is_valid_inlined() {
       if is_match(case) { return :found(case) }
       tested += 1
     }
@@ -125,7 +125,7 @@ fn sample(
 
     for pick in region[at].low..=region[at].high {
       case.set_pick(at, pick)
-      if case.is_valid() {
+      if case.is_valid_inlined() {
         if is_match(case) { return :found(case) }
         tested.add(case)
       }
@@ -151,7 +151,7 @@ fn sample(
       )
     }
 
-    if case.is_valid() {
+    if case.is_valid_inlined() {
       if is_match(case) { return :found(case) }
       tested.add(case)
     }
