@@ -83,6 +83,7 @@ pub spec fn Field.allows(self, value: Value) -> Bool { @pick(value) is not none 
 // A field that may be any number from low to high, including both.
 pub fn Field.range(name: Str, low: Int, high: Int) -> Field fails SetupError {
   claim fails == (low > high)
+  claim if succeeds { not result.is_banded() }
   claim if succeeds {
     result.name == name and every value: Value {
       result.allows(value) == (value is :number(number) and low <= number <= high)
@@ -122,6 +123,7 @@ pub fn Field.banded(name: Str, low: Int, high: Int, thresholds: [Int]) -> Field 
 // A field that may be any of these numbers. Their order and any repeats make no difference.
 pub fn Field.numbers(name: Str, numbers: [Int]) -> Field fails SetupError {
   claim fails == numbers.is_empty()
+  claim if succeeds { not result.is_banded() }
   claim if succeeds {
     result.name == name and every value: Value {
       result.allows(value) == (value is :number(number) and numbers.has(number))
@@ -137,6 +139,7 @@ pub fn Field.numbers(name: Str, numbers: [Int]) -> Field fails SetupError {
 // A field that may be any of these texts. Repeats make no difference.
 pub fn Field.texts(name: Str, texts: [Text]) -> Field fails SetupError {
   claim fails == texts.is_empty()
+  claim if succeeds { not result.is_banded() }
   claim if succeeds {
     result.name == name and every value: Value {
       result.allows(value) == (value is :text(text) and texts.has(text))
@@ -151,6 +154,7 @@ pub fn Field.texts(name: Str, texts: [Text]) -> Field fails SetupError {
 // A field that may be false or true.
 pub fn Field.flag(name: Str) -> Field {
   claim result.name == name and every value: Value { result.allows(value) == (value is :flag(_)) }
+  claim not result.is_banded()
 
   Field { name, allowed: :flag, span: Span { low: 0, high: 1 } }
 }
