@@ -16,8 +16,8 @@ missed. Rules 2 to 5, 7 and 8 go by the permitted variations, as they do for a l
 6. My decision function is never given a case that I ruled out.
 7. My answer never passes if it's wrong, and never fails if it's right.
 8. A question is only left open if it's over my budget.
-9. A threshold is called missed only with two valid cases that differ in that field alone, within one
-   band, and get different decisions.
+9. A threshold is called missed only with two valid cases that differ in that field alone, within
+   one band, and get different decisions.
 10. With banded fields, my explanation is proven, and my advice works, only after all permitted
     variations were checked.
 11. A space without banded fields gets the same reports as before there were any, as fast.
@@ -27,10 +27,12 @@ missed. Rules 2 to 5, 7 and 8 go by the permitted variations, as they do for a l
   explanation is irrelevant. Over the budget, one that can be dropped is unconfirmed.
 - A reason is judged by behavior among valid cases, and not by what the function reads. If the
   validity rule makes two fields equal, citing the one that's never read passes.
-- Open-ended advice is taken strictly: every valid way to follow it has to yield the promised outcome,
-  and there has to be one. A list of numbers isn't tried on any other number that advice names.
+- Open-ended advice is taken strictly: every valid way to follow it has to yield the promised
+  outcome, and there has to be one. A list of numbers isn't tried on any other number that advice
+  names.
 - Each case of an audit is checked alone, and never tried against the others.
-- A case that the tester supplies is refused if it has a value that isn't allowed. It's never rounded.
+- A case that the tester supplies is refused if it has a value that isn't allowed. It's never
+  rounded.
 - Repeats among a field's values, or among the cited fields, count once.
 - A cited name that isn't a field is a finding and not a setup error, since that's how explanations
   drift. It holds nothing fixed.
@@ -42,13 +44,14 @@ missed. Rules 2 to 5, 7 and 8 go by the permitted variations, as they do for a l
 - The better explanation drops added causes first, and then cited fields from the last. It's minimal
   when the budget allows, though not always the shortest.
 - A counterexample loses each group of changes that it can do without, as far as one search's budget
-  goes. Over the budget, an omitted field may still be one that only changed along with a real cause.
+  goes. Over the budget, an omitted field may still be one that only changed along with a real
+  cause.
 - Invalid variations count toward the budget, and the same seed gives the same report.
 - A sample's count of valid variations leaves out repeats, and stops at a million.
 - An audit of no cases is unconfirmed. Printing an audit leaves out the cases that passed.
 - A text value prints as a JSON string. A field's name and a decision print as they are.
-- A banded field is refused if its range is empty, or a threshold isn't above the lowest number and at
-  most the highest. The order of its thresholds and any repeats don't matter.
+- A banded field is refused if its range is empty, or a threshold isn't above the lowest number and
+  at most the highest. The order of its thresholds and any repeats don't matter.
 - Its trial values are both ends of every band, the case's own value, and each number in the range
   that this case's advice names for it, even in advice that can't be followed.
 - Each banded field's full range is first searched for a missed threshold, by the seed and within a
@@ -58,7 +61,7 @@ missed. Rules 2 to 5, 7 and 8 go by the permitted variations, as they do for a l
   outnumber that budget.
 - A field with a missed threshold is checked as a plain range. That isn't a fault, and the two cases
   aren't used as evidence for any finding.
-- A report has a line for each banded field. An audit prints the first missed threshold for each field
-  name before its totals, even if every case passed.
+- A report has a line for each banded field. An audit prints the first missed threshold for each
+  field name before its totals, even if every case passed.
 - The cases that a report holds, and those that my functions are given, are of my own space. So they
   compare equal to mine, and one that's checked again gets trial values of its own.

@@ -40,7 +40,7 @@ program that has a record type of its own, and a rule about which cases are vali
 ## What you supply
 | | |
 |-|-|
-| Fields | `Field.range(name, low, high)`, `Field.numbers(name, list)`, `Field.texts(name, list)` and `Field.flag(name)`. Numbers are Ints, so count money in cents. |
+| Fields | `Field.range(name, low, high)`, `Field.banded(name, low, high, thresholds)`, `Field.numbers(name, list)`, `Field.texts(name, list)` and `Field.flag(name)`. Numbers are Ints, so count money in cents. |
 | A space | `Space.new(fields)`, or `Space.new(fields, is_valid)` to rule out some combinations. |
 | Cases | `space.case(values)`, which fails unless each field has an allowed value and the case is valid. |
 | A decision function | It reads a case by `number`, `text` and `flag`, which panic on a wrong name, or by `get`. It returns a decision of your own type, the cited fields and any advice. |
@@ -65,15 +65,71 @@ have a `verdict()`, which is the worst of these findings.
   decision stands without is *redundant* if it's part of some minimal explanation, as when two rules
   each reject a request, and *irrelevant* if it's part of none. Telling those apart takes a check of
   the whole space, and if that's over the budget, the reason is just *droppable*.
+- **A cited field that your validity rule implies is called irrelevant,** even if your function
+  tests it. If two years of work imply being employed, an approval that cites both fails on
+  "employed".
+
+## Banded fields
+A realistic range of income is too wide to check in full. Make it a *banded field*, and give its
+thresholds. A threshold of 40000 says that the decision may change between 39999 and 40000, so the
+thresholds cut the range into bands. Each has to be above the lowest number and at most the highest.
+A case may have any number in the range.
+
+```stet
+import local/reasons { Answer, Case, Field, Space, check }
+
+type Decision = approve | reject
+
+fn lender(case: Case) -> Answer<Decision> {
+  if case.number("income") < 40_000 { return Answer { decision: :reject, cited: ["income"] } }
+  if not (21 <= case.number("age") <= 65) { return Answer { decision: :reject, cited: ["age"] } }
+  Answer { decision: :approve, cited: ["income", "age"] }
+}
+
+fn main() {
+  fields = [Field.banded("income", 0, 200_000, [40_000]), Field.banded("age", 18, 90, [21])]
+  case = Space.new(fields).case([("income", :number(25_317)), ("age", :number(34))])
+  Console.print("{check(case, lender)}")
+}
+```
+```text
+PASSED: income = 25317, age = 34
+  decision: reject, citing income
+  income tried at: 0, 25317, 39999, 40000, 200000
+  missed threshold: age = 65 gives approve, and 66 gives reject
+  sufficient: proven over 73 valid variations
+  reason income: needed, since income = 40000 gives approve
+```
+- **Trial values.** A banded field is tried at both ends of every band, at the case's own value, and
+  at each number in the range that this case's advice names for it. The budget, the counts and every
+  finding go by those, as if you had listed them.
+- **Missed thresholds.** First its full range is searched for two valid cases that differ in that
+  field alone, within one band, and get different decisions. If some are found, the field is checked
+  as a plain range. That isn't a fault, but an audit prints it even if every case passed. No valid
+  case lies between the two, unless the invalid ones between them outnumber the search's budget.
+- **That search's budget** is `Options { max_threshold_cases }`, which is 10,000 for each banded
+  field by default, besides the cases that bring the two numbers together. If the whole space, with
+  its full ranges, has no more cases than that, it's searched in full. Otherwise it's sampled, by
+  `seed`.
+- **As data,** `report.banded` has each such `field` and its `coverage`, which is
+  `:tried_at(numbers)` or `:missed(found)`. `found.lower` and `found.higher` each have a `case` and
+  its `decision`.
+
+**With banded fields, the proofs cover only the trial values.** "Proven" and "works" say nothing of
+the numbers between them, which are only as safe as your thresholds are right.
+- A sample can overlook a narrow window, such as a rule for incomes from 70000 to 70010.
+- A rule on a ratio, such as debt to income, has no fixed thresholds, so bands don't suit it.
+- A validity rule that ties fields, such as that salary and bonus add up to the total, can rule out
+  most trials. An explanation may then be proven over very few variations, a real reason be called
+  irrelevant, or advice impossible. Look at the count of valid variations.
 
 ## The budget
 Each search tries at most `max_variations` cases, 100,000 by default. Pass
 `Options { max_variations, seed }` to change that. A larger question is sampled, which can find a
-counterexample but never proves anything. So list the values that matter, such as those on each side
-of a threshold, in place of a wide range.
+counterexample but never proves anything. So use a banded field in place of a wide range.
 
-Every finding only speaks of valid cases with the values that you allowed. If the incomes are 20 and
-40, advice to earn at least 30 is only tried at 40, and advice to earn exactly 30 is impossible.
+Every finding only speaks of valid cases with the values that you allowed. If you list incomes of 20
+and 40, advice to earn at least 30 is only tried at 40, and advice to earn exactly 30 is impossible.
 
 A check makes a few searches for each field and each piece of advice, and one more for each field
 that a counterexample changes. With a simple decision function, an optimized build tries several
@@ -82,7 +138,8 @@ a byte of memory for each of its cases.
 
 ## What's proved
 These hold for any space, budget and decision function, whenever the call returns. A question *fits*
-if it has at most `max_variations` variations, counting the invalid ones.
+if it has at most `max_variations` variations, counting the invalid ones. In verdicts,
+explanations and advice, a banded field only has its trial values, unless a threshold was missed.
 
 **Verdicts**
 - An answer is right if its cited fields are sufficient, each is part of some minimal explanation,
@@ -112,9 +169,21 @@ if it has at most `max_variations` variations, counting the invalid ones.
   another, and impossible only if no valid case follows it. A field that's named as the obstacle is
   really unknown, or has no allowed value that would do.
 
+**Banded fields**
+- A report has an entry for each, in the space's order. Its trial values are just those described
+  above, rising, and the space that's checked has just those values.
+- A threshold is called missed only with two valid cases that differ in that field alone, within one
+  band, and get the different decisions that are reported. No valid case lies between them, unless
+  more than `max_threshold_cases` invalid ones do.
+- If the whole space has at most `max_threshold_cases` cases, a missed threshold is found in every
+  field that has one.
+- An explanation is proven, and advice works, only if that holds for every valid case of your own
+  space whose banded fields have trial values, or any value where a threshold was missed.
+
 **What you supply**
-- A field allows just the values that you gave, and is only refused if there are none. A space has
-  your fields and your rule, and is only refused if two fields share a name.
+- A field allows just the values that you gave, and is only refused if there are none, or a
+  threshold is out of range. A banded field has just the thresholds that you gave. A space has your
+  fields and your rule, and is only refused if two fields share a name.
 - A case reads back the values that you gave. It's only refused if they don't give each field one
   allowed value and name nothing else, or if your rule refuses them. To keep a field, change it or
   follow advice means what `Case.get` shows.
@@ -124,9 +193,13 @@ if it has at most `max_variations` variations, counting the invalid ones.
 **Where the proofs stop**
 - They're checked with Ints as decisions, and the claims of `check` with the demo's variant too.
 - In "minimal explanation", a case on which your own code would panic doesn't count as changing the
-  decision.
-- The claims are on `check`, `verdict`, the constructors and `Case.get`, and in proved.stet. They
-  share `Case.is_valid` with the code. That it asks your rule is only tested.
+  decision. Nor does it count in the search for a missed threshold.
+- The claims are on `check`, `check_variations`, `verdict`, the constructors and `Case.get`, and in
+  proved.stet. They share `Case.is_valid` with the code. That it asks your rule is only tested.
+- With banded fields, the claims about minimal explanations, omitted fields, obstacles and open
+  questions are about a report on the space of trial values. The step that copies it into your own
+  space is proved to keep the verdict, and to leave true the counterexamples and all that's said of
+  sufficiency and of following advice. That it keeps the rest is only tested.
 
 ## What's only tested
 - That a check ends, and doesn't panic.
@@ -140,4 +213,5 @@ if it has at most `max_variations` variations, counting the invalid ones.
 - Which error a mistake in the setup gets, and the wording.
 
 Reports are also compared with a plain model, on thousands of small made-up programs. Each has a
-space of its own, with up to six fields of any kinds.
+space of its own, with up to six fields of any kinds. One with banded fields also has to get the
+same findings as it does with its trial values listed.
