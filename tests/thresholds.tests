@@ -112,11 +112,7 @@ fn missed_numbers(report: Report<Decision>) -> List<(Text, Int, Int)> {
 fn seeded(seed: Int) -> Options { Options { max_variations: 1, seed } }
 
 test "a threshold is found though this applicant is rejected on both sides of it" (seed: Int) {
-  report = check(mortgage_applicant(), case => mortgage_lender(case, [], 18_500), Options {
-    ..seeded(seed),
-    max_threshold_cases: 2000,
-  })
-
+  report = check(mortgage_applicant(), case => mortgage_lender(case, [], 18_500), seeded(seed))
   expect missed_numbers(report) == [("debt", 18_500, 18_501)]
 }
 
