@@ -20,7 +20,11 @@ missed. Rules 2 to 5, 7 and 8 go by the permitted variations, as they do for a l
    one band, and get different decisions.
 10. With banded fields, my explanation is proven, and my advice works, only after all permitted
     variations were checked.
-11. A space without banded fields gets the same reports as before there were any, as fast.
+11. A space without banded fields gets the same reports as before there were any, as fast, apart
+    from bringing its counterexamples near.
+12. Bringing counterexamples near changes no verdict, finding, count, omitted field or better
+    explanation.
+13. A counterexample's number only moves toward the case's own value, and never past it.
 
 ## Other rules
 - A true reason that isn't needed is redundant and passes. Only one that belongs to no minimal
@@ -46,6 +50,14 @@ missed. Rules 2 to 5, 7 and 8 go by the permitted variations, as they do for a l
 - A counterexample loses each group of changes that it can do without, as far as one search's budget
   goes. Over the budget, an omitted field may still be one that only changed along with a real
   cause.
+- After that, the numbers of every counterexample are brought near the case, until no single step
+  would leave it a counterexample to the same thing. A step moves one changed number to its field's
+  next permitted value toward the case's own. The decision that's reported is the one it ends with.
+- A number stops short of the case's own value. Only for broken advice may it reach that value, and
+  then the field is no longer listed as changed.
+- Texts, flags, the example of advice that works and a missed threshold's two cases are never moved.
+- The cases that are tried on the way count toward no budget and no count of variations, and aren't
+  used as evidence for any finding. With a simple limit, it's quick on a range of any width.
 - Invalid variations count toward the budget, and the same seed gives the same report.
 - A sample's count of valid variations leaves out repeats, and stops at a million.
 - An audit of no cases is unconfirmed. Printing an audit leaves out the cases that passed.
