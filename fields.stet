@@ -200,6 +200,8 @@ internal fn Field.picks_meeting(self, target: Target) -> Span? {
   }
 }
 
+internal fn Field.has_numbers(self) -> Bool { @allowed is :range(_) | :numbers(_) }
+
 internal fn Field.is_banded(self) -> Bool { @allowed is :range(some(_)) }
 
 // The spans that a banded field's thresholds cut its range into, from the lowest.

@@ -10,6 +10,7 @@ import ./explanations {
   refutes, shows_own_change, suffices,
 }
 import ./fields
+import ./nearness { near_findings }
 import ./reports
 import ./search
 import ./thresholds
@@ -202,8 +203,8 @@ internal fn check_variations<D: Key + Copy + Owned>(
     followed.push(FollowedAdvice { advice: suggestion, result: outcome })
   }
 
-  explanation = explanations.examine(case, answer.cited, leads, decide, options)
-  Report { case, answer, explanation, advice: followed }
+  findings = explanations.examine(case, answer.cited, leads, decide, options)
+  Report { case, answer, explanation: near_findings(findings, case, decide), advice: followed }
 }
 
 // Checks each of the cases.

@@ -94,7 +94,7 @@ test "a limit that has moved is pinned down, and its field is checked as a plain
       decision: reject, citing income, region
       missed threshold: income = 41999 gives reject, and 42000 gives approve
       sufficient: proven over 1 valid variation
-      reason income: needed, since income = 159998 gives approve
+      reason income: needed, since income = 42000 gives approve
       reason region: can be dropped, and may be irrelevant (over max_variations)
       smaller explanation: income
     """

@@ -89,7 +89,7 @@ test "each omitted cause gets a line" {
   expect "{report}" == """
     FAILED: income = 60, debt = 10, region = "south"
       decision: approve, citing nothing
-      insufficient: income = 10 gives reject
+      insufficient: income = 20 gives reject
       insufficient: debt = 50 gives reject
       repaired explanation: income, debt
     """

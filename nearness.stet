@@ -1,0 +1,105 @@
+// Brings the numbers of a counterexample near the case that's being checked.
+//
+// A *step* moves one number to its field's next value toward the case's own, which is the next
+// pick. This is only done once all the findings are made, so that it can't affect them.
+
+import ./answers { Answer }
+import ./cases { Case }
+import ./explanations { Counterexample, Findings, Reason, Sufficiency }
+
+internal fn near_findings<D: Key + Copy + Owned>(
+  findings: Findings<D>,
+  case: Case,
+  decide: pure fn(Case) -> Answer<D> uses nothing,
+) -> Findings<D> {
+  counterexamples = findings.counterexamples.map(found => near_refutation(found, case, decide))
+  sufficiency: Sufficiency<D> = if counterexamples.first() is some(found) {
+    :insufficient(found)
+  } else {
+    findings.sufficiency
+  }
+
+  reasons = findings.reasons.map(reason => near_reason(reason, case, decide))
+  Findings { ..findings, sufficiency, counterexamples, reasons }
+}
+
+fn near_reason<D: Key + Copy + Owned>(
+  reason: Reason<D>,
+  case: Case,
+  decide: pure fn(Case) -> Answer<D> uses nothing,
+) -> Reason<D> {
+  :needed(found) = reason.role else return reason
+  Reason { ..reason, role: :needed(near_refutation(found, case, decide)) }
+}
+
+// Brings near a case that changes the decision. Each number stops short of the case's own, so the
+// same fields are changed.
+fn near_refutation<D: Key + Copy + Owned>(
+  found: Counterexample<D>,
+  case: Case,
+  decide: pure fn(Case) -> Answer<D> uses nothing,
+) -> Counterexample<D> {
+  var goal = copy found.case
+  for at, own in case.picks {
+    if not case.layout.fields[at].has_numbers() { continue }
+    if found.case.picks[at] < own { goal.set_pick(at, own - 1) }
+    if found.case.picks[at] > own { goal.set_pick(at, own + 1) }
+  }
+
+  decision = decide(case).decision
+  near = approach(found.case, goal, other => decide(other).decision != decision)
+  Counterexample { ..found, case: near, decision: decide(near).decision }
+}
+
+// Moves a valid match toward the goal, until no step would leave it one. is_match is only given
+// valid cases.
+fn approach(found: Case, goal: Case, is_match: pure fn(Case) -> Bool uses nothing) -> Case {
+  var near = copy found
+
+  // Moving one number may make room for another to move again.
+  loop {
+    var has_moved = false
+    for at, pick in goal.picks {
+      if slide(edit near, at, pick, is_match) { has_moved = true }
+    }
+
+    if not has_moved { return near }
+  }
+}
+
+// Moves one number of a valid match toward a pick, by halves. Returns false if it can't take a
+// step.
+fn slide(
+  edit near: Case,
+  at: Size,
+  goal: Int,
+  is_match: pure fn(Case) -> Bool uses nothing,
+) -> Bool {
+  start = near.picks[at]
+  if start == goal { return false }
+  step = if start < goal { 1 } else { -1 }
+  if not try_move(edit near, at, start + step, is_match) { return false }
+
+  // This pick is out of reach, as it's past the goal or has been tried.
+  var barrier = i128(goal) + step
+  while (barrier - near.picks[at]).abs() > 1 {
+    middle = Int((barrier + near.picks[at]) / 2)
+    if not try_move(edit near, at, middle, is_match) { barrier = middle }
+  }
+
+  true
+}
+
+// Moves one number, if that gives a valid match.
+fn try_move(
+  edit near: Case,
+  at: Size,
+  pick: Int,
+  is_match: pure fn(Case) -> Bool uses nothing,
+) -> Bool {
+  before = near.picks[at]
+  near.set_pick(at, pick)
+  if near.is_valid() and is_match(near) { return true }
+  near.set_pick(at, before)
+  false
+}

@@ -1,0 +1,118 @@
+// Counterexamples are shown near the applicant.
+import reasons { Answer, Case, Counterexample, Field, Options, Report, Space, Value, check }
+import ./amounts { income_lender }
+import ./lender { Decision }
+
+fn applicant(income: Int, field: Field = Field.range("income", 0, 200_000)) -> Case {
+  Space.new([field, Field.texts("region", ["north", "south"])])
+    .case([("income", :number(income)), ("region", :text("north"))])
+}
+
+fn prints<D: Owned + Shown>(report: Report<D>, line: Str) -> Bool {
+  "{report}".lines().any(printed => printed.trim() == line)
+}
+
+// The case that shows the first reason to be needed.
+fn need<D: Copy + Owned>(report: Report<D>) -> Counterexample<D> {
+  :needed(found) = report.explanation.reasons[0].role else panic("the reason isn't needed")
+  found
+}
+
+test "a needed reason is shown at the lender's limit" {
+  options = Options { seed: each(1..=5) }
+  report = check(applicant(25_317), case => income_lender(case, ["income"]), options)
+  expect prints(report, "reason income: needed, since income = 40000 gives approve")
+  expect need(report).case == applicant(40_000) and report.verdict() == :passed
+}
+
+test "an insufficient explanation is shown at the lender's limit" {
+  options = Options { seed: each(1..=5) }
+  report = check(applicant(25_317), case => income_lender(case, ["region"]), options)
+  expect prints(report, "insufficient: income = 40000 gives approve")
+  expect prints(report, "repaired explanation: income")
+  expect report.explanation.sufficiency is :insufficient(found) and found.case == applicant(40_000)
+}
+
+test "a list steps by size, and a banded field by its trial values" {
+  (field, nearest) = each(
+    (Field.numbers("income", [50_000, 0, 90_000, 20_000, 10_000]), 20_000),
+    (Field.banded("income", 0, 200_000, [40_000]), 39_999),
+  )
+
+  report = check(applicant(90_000, field), case => income_lender(case, ["income"]))
+  expect prints(report, "reason income: needed, since income = {nearest} gives reject")
+  expect need(report).case == applicant(nearest, field)
+}
+
+type Routing = approve | refer | reject
+
+fn referring_lender(case: Case) -> Answer<Routing> {
+  decision: Routing = match case.number("income") {
+    0..=29_999 => :reject
+    30_000..=39_999 => :refer
+    else => :approve
+  }
+
+  Answer { decision, cited: ["income"] }
+}
+
+test "the decision is the one that a counterexample ends with" {
+  report = check(applicant(25_317), referring_lender)
+  expect prints(report, "reason income: needed, since income = 30000 gives refer")
+}
+
+fn debtor(income: Int) -> Case {
+  fields = [
+    Field.range("income", 0, 200_000),
+    Field.texts("region", ["north", "south"]),
+    Field.range("debt", 0, 100_000),
+  ]
+
+  Space.new(fields)
+    .case([("income", :number(income)), ("region", :text("north")), ("debt", :number(23_784))])
+}
+
+fn minding_debt(case: Case, answer: Answer<Decision>) -> Answer<Decision> {
+  if case.number("debt") <= 20_000 { answer } else { Answer { ..answer, decision: :reject } }
+}
+
+test "each changed number is brought near" {
+  report = check(debtor(25_317), case => minding_debt(case, income_lender(case, ["income"])))
+  expect prints(
+    report,
+    "reason income: needed, since income = 40000 and debt = 20000 gives approve",
+  )
+  expect report.explanation.sufficiency is :unconfirmed(_)
+}
+
+fn any_income() -> Field { Field.range("income", Int.min_value(), Int.max_value()) }
+
+test "the widest range is no obstacle" {
+  report = check(applicant(25_317, any_income()), case => income_lender(case, ["income"]))
+  expect prints(report, "reason income: needed, since income = 40000 gives approve")
+}
+
+test "a limit is reached from either side, anywhere among the Ints" (
+  own: Int,
+  below: Int,
+  seed: Int,
+) {
+  limit = if below == Int.max_value() { below } else { below + 1 }
+  report = check(
+    applicant(own, any_income()),
+    case => income_lender(case, ["income"], limit: limit),
+    Options { max_variations: 1000, seed },
+  )
+
+  expect need(report).case.number("income") == if own < limit { limit } else { limit - 1 }
+}
+
+test "texts and flags stay as they were found" {
+  fields = [Field.texts("region", ["north", "west", "south"]), Field.range("floor", 0, 2)]
+  case = Space.new(fields).case([("region", :text("south")), ("floor", :number(2))])
+  report = check(case, other => Answer {
+    decision: other.text("region") == "south" or other.number("floor") == 2,
+  })
+
+  expect prints(report, `insufficient: region = "north" and floor = 1 gives false`)
+}
