@@ -66,7 +66,7 @@ internal fn refuting_way<D: Key + Copy + Owned>(
 }
 
 // The cases that make all of these changes and no others.
-fn region_for(case: Case, changes: [Change]) -> List<Span> fails Obstacle {
+internal fn region_for(case: Case, changes: [Change]) -> List<Span> fails Obstacle {
   claim if succeeds {
     case.allows(result)
       and every other: Case { other.is_in(case, result) == follows(other, case, changes) }

@@ -3,6 +3,7 @@
 // A *step* moves one number to its field's next value toward the case's own, which is the next
 // pick. This is only done once all the findings are made, so that it can't affect them.
 
+import ./advice { FollowedAdvice, region_for }
 import ./answers { Answer }
 import ./cases { Case }
 import ./explanations { Counterexample, Findings, Reason, Sufficiency }
@@ -49,6 +50,29 @@ fn near_refutation<D: Key + Copy + Owned>(
   decision = decide(case).decision
   near = approach(found.case, goal, other => decide(other).decision != decision)
   Counterexample { ..found, case: near, decision: decide(near).decision }
+}
+
+// A way to break advice may come all the way back to the case's own numbers, if the advice allows.
+internal fn near_advice<D: Key + Copy + Owned>(
+  followed: FollowedAdvice<D>,
+  case: Case,
+  decide: pure fn(Case) -> Answer<D> uses nothing,
+) -> FollowedAdvice<D> {
+  :broken(found) = followed.result else return followed
+  ways = region_for(case, followed.advice.changes) catch _ {
+    panic("broken advice can't be followed")
+  }
+
+  // Advice leaves no choice of a text or a flag, so only numbers differ from the goal.
+  goal = case.nearest_in(ways)
+  near = approach(found.case, goal, other => decide(other).decision != followed.advice.promise)
+  nearer = Counterexample {
+    case: near,
+    decision: decide(near).decision,
+    changed: case.differences(near),
+  }
+
+  FollowedAdvice { ..followed, result: :broken(nearer) }
 }
 
 // Moves a valid match toward the goal, until no step would leave it one. is_match is only given

@@ -10,7 +10,7 @@ import ./explanations {
   refutes, shows_own_change, suffices,
 }
 import ./fields
-import ./nearness { near_findings }
+import ./nearness { near_advice, near_findings }
 import ./reports
 import ./search
 import ./thresholds
@@ -204,7 +204,12 @@ internal fn check_variations<D: Key + Copy + Owned>(
   }
 
   findings = explanations.examine(case, answer.cited, leads, decide, options)
-  Report { case, answer, explanation: near_findings(findings, case, decide), advice: followed }
+  Report {
+    case,
+    answer,
+    explanation: near_findings(findings, case, decide),
+    advice: followed.map(each => near_advice(each, case, decide)),
+  }
 }
 
 // Checks each of the cases.

@@ -1,5 +1,7 @@
 // Counterexamples are shown near the applicant.
-import reasons { Answer, Case, Counterexample, Field, Options, Report, Space, Value, check }
+import reasons {
+  Advice, Answer, Case, Change, Counterexample, Field, Options, Report, Space, check,
+}
 import ./amounts { income_lender }
 import ./lender { Decision }
 
@@ -115,4 +117,59 @@ test "texts and flags stay as they were found" {
   })
 
   expect prints(report, `insufficient: region = "north" and floor = 1 gives false`)
+}
+
+test "broken advice is shown at the lender's limit" {
+  report = check(applicant(90_000), case => income_lender(case, ["income"], [:at_least(30_000)]))
+  expect prints(report, "reason income: needed, since income = 39999 gives reject")
+  expect prints(
+    report,
+    "advice to get approve by income >= 30000: broken, since income = 39999 gives reject",
+  )
+}
+
+test "broken advice may come back to the case's own number" {
+  report = check(
+    debtor(52_000),
+    case => minding_debt(case, income_lender(case, ["debt"], [:at_least(30_000)])),
+  )
+  expect prints(report, "reason debt: needed, since debt = 20000 gives approve")
+  expect prints(
+    report,
+    "advice to get approve by income >= 30000: broken, since no change gives reject",
+  )
+  expect report.advice[0].result is :broken(found)
+    and found.changed.is_empty()
+    and found.case == debtor(52_000)
+}
+
+test "broken advice is still followed, and the example of advice that works isn't moved" {
+  report = check(applicant(90_000), case => income_lender(case, ["income"], [:at_most(20_000)]))
+  expect report.advice[0].result is :broken(found) and found.case == applicant(20_000)
+
+  working = check(
+    applicant(90_000, Field.range("income", 0, 100_000)),
+    case => income_lender(case, ["income"], [:at_least(50_000)]),
+  )
+
+  expect working.advice[0].result is :works(example) and example.number("income") == 50_000
+}
+
+test "the findings go by the way to break advice that was found, and not by the nearer one" {
+  changes: List<Change> = [
+    Change { field: "income", to: :at_least(1000) },
+    Change { field: "income", to: :at_most(1010) },
+  ]
+
+  // A sample would miss the one income that's referred.
+  report = check(applicant(2000, any_income()), case => Answer {
+    decision: if case.number("income") == 1000 { Routing.refer } else { Routing.reject },
+    cited: ["income"],
+    advice: [Advice { changes, promise: Routing.approve }],
+  })
+
+  expect need(report).case.number("income") == 1000
+  expect report.advice[0].result is :broken(found)
+    and found.case.number("income") == 1010
+    and found.decision == :reject
 }
