@@ -259,6 +259,36 @@ fn Program.following(self, changes: [Change]) -> List<Int> {
   @attempts(changes).filter(number => @valid[number])
 }
 
+// The cases that move one number of this one to its field's next value toward the start's.
+fn Program.steps(self, number: Int) -> List<Int> {
+  var steps = List<Int>()
+  for at, column in @grid.columns {
+    :number(from) = @grid.rows[number][at] else continue
+    own = @grid.amount(@start, at)
+    amounts = column.values.filter_map(value => if value is :number(n) { n } else { none })
+    next = if from < own {
+      amounts.filter(amount => from < amount <= own).min()
+    } else {
+      amounts.filter(amount => own <= amount < from).max()
+    }
+
+    var row = copy @grid.rows[number]
+    row[at] = :number(next else continue)
+    steps.push(@grid.rows.find(row) else panic("a step left the grid"))
+  }
+
+  steps
+}
+
+// Whether no step leaves a valid case that changes the same fields, and the decision.
+fn Program.is_near(self, number: Int) -> Bool {
+  not @steps(number).any(step => {
+    @valid[step]
+      and @grid.changed_fields(@start, step) == @grid.changed_fields(@start, number)
+      and @decisions[step] != @decisions[@start]
+  })
+}
+
 fn Program.verdict(self) -> Verdict {
   is_right = @suffices(@cited) and @cited.all(name => @is_cause(name)) and @advice.all(advice => {
     ways = @following(advice.changes)
@@ -290,6 +320,7 @@ fn Program.expect_truth(self, report: Report<Int>, budget: Int) {
     number = @grid.number_of(found.case)
     expect @keeping(cited).has(number) and found.changed == @grid.changed_fields(@start, number)
     expect found.decision == @decisions[number] and found.decision != @decisions[@start]
+    expect @is_near(number)
   }
 
   expect findings.omitted == findings.counterexamples.flat_map(found => found.changed)
@@ -314,7 +345,8 @@ fn Program.expect_truth(self, report: Report<Int>, budget: Int) {
       :needed(found) => {
         number = @grid.number_of(found.case)
         expect @keeping(others).has(number) and found.changed.has(reason.field)
-        expect @decisions[number] != @decisions[@start]
+        expect @decisions[number] != @decisions[@start] and found.decision == @decisions[number]
+        expect found.changed == @grid.changed_fields(@start, number) and @is_near(number)
       }
       :redundant => { expect @suffices(others) and @is_cause(reason.field) }
       :irrelevant => { expect @suffices(others) and not @is_cause(reason.field) }
@@ -342,6 +374,9 @@ fn Program.expect_truth(self, report: Report<Int>, budget: Int) {
       :broken(found) => {
         number = @grid.number_of(found.case)
         expect ways.has(number) and @decisions[number] != promise
+        expect found.decision == @decisions[number]
+        expect found.changed == @grid.changed_fields(@start, number)
+        expect not @steps(number).any(step => ways.has(step) and @decisions[step] != promise)
       }
       :impossible(obstacle) => {
         expect ways.is_empty()
