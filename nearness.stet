@@ -78,17 +78,44 @@ internal fn near_advice<D: Key + Copy + Owned>(
 // Moves a valid match toward the goal, until no step would leave it one. is_match is only given
 // valid cases.
 fn approach(found: Case, goal: Case, is_match: pure fn(Case) -> Bool uses nothing) -> Case {
-  var near = copy found
+  var near = copy found, marks = List<Case>(), round = 0
 
   // Moving one number may make room for another to move again.
   loop {
+    // The marks are where some earlier rounds began. The first is replaced in every other round,
+    // the second in every fourth, and so on, so there's always one of about any age.
+    round += 1
+    slot = round.trailing_zeros()
+    if slot < marks.size { marks[slot] = near } else { marks.push(near) }
+
     var has_moved = false
     for at, pick in goal.picks {
       if slide(edit near, at, pick, is_match) { has_moved = true }
     }
 
     if not has_moved { return near }
+
+    // Numbers that have to stay close to each other only inch along by turns, which would take
+    // forever in a wide range. So the way that they've come is repeated, twice as far each time.
+    for mark in marks {
+      while leap(mark, near, goal) is some(next) and next.is_valid() and is_match(next) {
+        near = next
+      }
+    }
   }
+}
+
+// Moves each number as far again as it has come from the mark. Returns none if that would take one
+// past the goal.
+fn leap(mark: Case, near: Case, goal: Case) -> Case? {
+  var next = copy near
+  for at, pick in near.picks {
+    onward = 2 * i128(pick) - mark.picks[at]
+    if not (min(pick, goal.picks[at]) <= onward <= max(pick, goal.picks[at])) { return none }
+    next.set_pick(at, Int(onward))
+  }
+
+  next
 }
 
 // Moves one number of a valid match toward a pick, by halves. Returns false if it can't take a

@@ -1,4 +1,5 @@
 // Counterexamples are shown near the applicant.
+import random
 import reasons {
   Advice, Answer, Case, Change, Counterexample, Field, Options, Report, Space, check,
 }
@@ -172,4 +173,51 @@ test "the findings go by the way to break advice that was found, and not by the 
   expect report.advice[0].result is :broken(found)
     and found.case.number("income") == 1010
     and found.decision == :reject
+}
+
+// Whether the tax is within some slack of the income at a rate, which is in millionths.
+fn is_taxed(case: Case, rate: Int, slack: Int) -> Bool {
+  (case.number("tax") - tax_on(case.number("income"), rate)).abs() <= slack
+}
+
+fn tax_on(income: Int, rate: Int) -> Int { Int(i128(income) * rate / 1_000_000) }
+
+test "numbers that can only inch along by turns cross the widest range" (seed: Int) {
+  var rng = random.new(seed)
+  rate = [1_000_000, 999_999, 500_000, rng.between(10_000, 1_000_000)][rng.below(4)]
+  slack = [1, 2, 1000][rng.below(3)]
+  fields = [
+    Field.range("income", 0, Int.max_value()),
+    Field.range("tax", 0, tax_on(Int.max_value(), rate)),
+  ]
+
+  case = Space.new(fields, is_taxed(_, rate, slack))
+    .case([("income", :number(25_317)), ("tax", :number(tax_on(25_317, rate)))])
+  report = check(
+    case,
+    other => {
+      if not is_taxed(other, rate, slack) { panic("the lender got an invalid case") }
+      income_lender(other, [], limit: 4_000_000)
+    },
+    Options { max_variations: 2000, seed },
+  )
+
+  found = report.explanation.counterexamples[0].case
+  expect found.number("income") == 4_000_000
+  expect found.number("tax") == tax_on(4_000_000, rate) - slack
+}
+
+test "numbers that the decision ties together cross it too" {
+  names: List<Text> = ["stated", "verified", "declared"]
+  case = Space.new(names.map(name => Field.range(name, 0, Int.max_value())))
+    .case([("stated", :number(25_317)), ("verified", :number(900)), ("declared", :number(7))])
+  report = check(case, other => {
+    amounts = names.map(name => other.number(name)).sorted()
+    Answer { decision: other.number("stated") >= 40_000 and amounts[2] - amounts[0] <= 5 }
+  })
+
+  expect prints(
+    report,
+    "insufficient: stated = 40000 and verified = 39995 and declared = 39995 gives true",
+  )
 }
