@@ -263,6 +263,9 @@ internal fn Case.first_in(self, region: [Span]) -> Case {
 internal fn Case.nearest_in(self, region: [Span]) -> Case {
   proved require @allows(region)
   claim result.is_in(self, region)
+  claim every at, span in region {
+    result.picks[at] == min(max(@picks[at], span.low), span.high)
+  }
 
   picks = List.filled_by(region.size, at => @picks[at].clamp(region[at].low, region[at].high))
   Case { layout: @layout, picks }

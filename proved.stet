@@ -7,7 +7,8 @@ import ./explanations {
   is_minimal, is_settled_if_it_fits, refutes, suffices,
 }
 import ./reasons {
-  Advice, Answer, Audit, Case, Change, Options, Report, Verdict, check, check_all, check_trial,
+  Advice, Answer, Audit, Case, Change, Field, Options, Report, Verdict, check, check_all,
+  check_trial,
 }
 import ./thresholds { MissedThreshold, is_really_missed }
 import ./trials { is_trial_of, trial_case }
@@ -210,6 +211,17 @@ pub proof fn missing_is_what_get_shows(
     and missed.higher.case.get(field.name) is some(:number(higher))
     and lower < higher
     and every number in lower + 1..=higher { not field.has_threshold(number) }
+}
+
+// A step's next pick is the next number by size that the field allows.
+pub proof fn picks_go_by_size(field: Field, pick: Int) {
+  require field.span.low <= pick < field.span.high and field.value(pick) is :number(_)
+  claim field.value(pick) is :number(lower)
+    and field.value(pick + 1) is :number(higher)
+    and lower < higher
+    and every number: Int {
+      not (lower < number < higher and field.allows(:number(number)))
+    }
 }
 
 pub proof fn sufficient_means_irrefutable(

@@ -10,7 +10,7 @@ import ./explanations {
   refutes, shows_own_change, suffices,
 }
 import ./fields
-import ./nearness { near_advice, near_findings }
+import ./nearness { are_near_enough, is_broken_near_enough, near_advice, near_findings }
 import ./reports
 import ./search
 import ./thresholds
@@ -174,6 +174,9 @@ internal fn check_variations<D: Key + Copy + Owned>(
   claim every followed in result.advice {
     is_borne_out(followed.result, followed.advice, case, decide)
   }
+
+  claim are_near_enough(result.explanation, case, decide)
+  claim every followed in result.advice { is_broken_near_enough(followed, case, decide) }
 
   // A question is only left open if it's over the budget.
   claim if result.explanation.sufficiency is :unconfirmed(_) {

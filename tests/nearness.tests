@@ -110,7 +110,7 @@ test "a limit is reached from either side, anywhere among the Ints" (
   expect need(report).case.number("income") == if own < limit { limit } else { limit - 1 }
 }
 
-test "texts and flags stay as they were found" {
+test "a text stays as it was found, and a number stops short of the case's own" {
   fields = [Field.texts("region", ["north", "west", "south"]), Field.range("floor", 0, 2)]
   case = Space.new(fields).case([("region", :text("south")), ("floor", :number(2))])
   report = check(case, other => Answer {
