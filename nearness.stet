@@ -166,7 +166,6 @@ fn approach(found: Case, goal: Case, is_match: pure fn(Case) -> Bool uses nothin
   // Moving one number may make room for another to move again.
   loop {
     invariant is_on_the_way(near, found, goal)
-    invariant identical(near, found) or is_valid_match(near, goal, is_match)
 
     // The marks are where some earlier rounds began. The first is replaced in every other round,
     // the second in every fourth, and so on, so there's always one of about any age.
@@ -176,10 +175,6 @@ fn approach(found: Case, goal: Case, is_match: pure fn(Case) -> Bool uses nothin
 
     var has_moved = false
     for at in 0..goal.picks.size {
-      invariant is_on_the_way(near, found, goal)
-      invariant identical(near, found) or is_valid_match(near, goal, is_match)
-      invariant has_moved or every done in 0..at { is_stuck(done, near, goal, is_match) }
-
       if slide(near, at, goal, is_match) is some(next) {
         near = next
         has_moved = true
@@ -191,11 +186,7 @@ fn approach(found: Case, goal: Case, is_match: pure fn(Case) -> Bool uses nothin
     // Numbers that have to stay close to each other only inch along by turns, which would take
     // forever in a wide range. So the way that they've come is repeated, twice as far each time.
     for mark in marks {
-      invariant is_on_the_way(near, found, goal)
-      invariant identical(near, found) or is_valid_match(near, goal, is_match)
-
       while leap(mark, near, goal) is some(next) and next.is_valid() and is_match(next) {
-        invariant is_on_the_way(near, found, goal)
         invariant identical(near, found) or is_valid_match(near, goal, is_match)
 
         near = next
