@@ -69,6 +69,28 @@ have a `verdict()`, which is the worst of these findings.
   tests it. If two years of work imply being employed, an approval that cites both fails on
   "employed".
 
+## Near counterexamples
+The numbers of every counterexample are brought near the case being checked, in the data and in
+print. So for an income of 25317 and a limit of 40000, you read "income = 40000 gives approve".
+
+- A *step* moves one changed number to its field's next value toward the case's own. That's the next
+  whole number in a range, and the next by size in a list. In a banded field it's the next trial
+  value, or the next whole number if a threshold was missed.
+- A counterexample is near enough when no single step would leave it a counterexample to the same
+  thing. Its decision may change on the way, and you get the one that it ends with.
+- A number stops short of the case's own value. Only for broken advice may it reach that value, and
+  then the field is no longer listed as changed.
+- Texts, flags, the example of advice that works and a missed threshold's two cases aren't moved.
+
+**Another counterexample may be nearer still, if the decision changes back and forth.** The same
+goes if your validity rule forbids the next step, as when incomes have to be whole hundreds, or two
+fields have to be equal.
+
+The cases that this tries count toward no budget and no count of variations. With a simple limit,
+it takes at most about 65 for a number, however wide its range. It's also quick if numbers have to
+stay close to each other, or to a fixed ratio. It can be very slow if they have to keep to a narrow
+curve in a huge range, as when one is about the square of another.
+
 ## Banded fields
 A realistic range of income is too wide to check in full. Make it a *banded field*, and give its
 thresholds. A threshold of 40000 says that the decision may change between 39999 and 40000, so the
@@ -169,6 +191,13 @@ explanations and advice, a banded field only has its trial values, unless a thre
   another, and impossible only if no valid case follows it. A field that's named as the obstacle is
   really unknown, or has no allowed value that would do.
 
+**Near counterexamples**
+- No single step leaves a counterexample to the same thing, for an insufficient explanation, a
+  needed reason or broken advice.
+- Bringing one near only moves numbers toward the case's own, and never past them. For an
+  explanation or a reason, it changes the same fields as before. It leaves the rest of the findings
+  and of the advice's results as they were, apart from each counterexample's decision.
+
 **Banded fields**
 - A report has an entry for each, in the space's order. Its trial values are just those described
   above, rising, and the space that's checked has just those values.
@@ -194,12 +223,13 @@ explanations and advice, a banded field only has its trial values, unless a thre
 - They're checked with Ints as decisions, and the claims of `check` with the demo's variant too.
 - In "minimal explanation", a case on which your own code would panic doesn't count as changing the
   decision. Nor does it count in the search for a missed threshold.
-- The claims are on `check`, `check_variations`, `verdict`, the constructors and `Case.get`, and in
-  proved.stet. They share `Case.is_valid` with the code. That it asks your rule is only tested.
-- With banded fields, the claims about minimal explanations, omitted fields, obstacles and open
-  questions are about a report on the space of trial values. The step that copies it into your own
-  space is proved to keep the verdict, and to leave true the counterexamples and all that's said of
-  sufficiency and of following advice. That it keeps the rest is only tested.
+- The claims are on `check`, `check_variations`, `near_findings`, `near_advice`, `verdict`, the
+  constructors and `Case.get`, and in proved.stet. They share `Case.is_valid` with the code. That it
+  asks your rule is only tested.
+- With banded fields, the claims about minimal explanations, omitted fields, obstacles, nearness and
+  open questions are about a report on the space of trial values. The step that copies it into your
+  own space is proved to keep the verdict, and to leave true the counterexamples and all that's said
+  of sufficiency and of following advice. That it keeps the rest is only tested.
 
 ## What's only tested
 - That a check ends, and doesn't panic.
@@ -208,6 +238,8 @@ explanations and advice, a banded field only has its trial values, unless a thre
   though the whole space doesn't fit.
 - Over the budget, that a counterexample loses the changes that it can do without, and that one is
   found among the ways to follow advice.
+- That counterexamples are brought near quickly, and that the nearer ones are never used to make a
+  finding.
 - The counts of variations, the order of reasons and changed fields, and which of several minimal
   explanations is offered.
 - Which error a mistake in the setup gets, and the wording.
