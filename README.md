@@ -138,9 +138,12 @@ PASSED: income = 25317, age = 34
   its `decision`.
 
 **With banded fields, the proofs cover only the trial values.** "Proven" and "works" say nothing of
-the numbers between them, which are only as safe as your thresholds are right.
+the numbers between them, so a wrong answer can pass, and a right one can fail.
 - A sample can overlook a narrow window, such as a rule for incomes from 70000 to 70010.
 - A rule on a ratio, such as debt to income, has no fixed thresholds, so bands don't suit it.
+- A trial value that your validity rule forbids is skipped, and no other is tried in its place. That
+  can mislead you even if your thresholds are right. If incomes have to be whole hundreds and the
+  limit is 40000, advice to earn at least 30001 "works", since 30001 and 39999 are both skipped.
 - A validity rule that ties fields, such as that salary and bonus add up to the total, can rule out
   most trials. An explanation may then be proven over very few variations, a real reason be called
   irrelevant, or advice impossible. Look at the count of valid variations.
@@ -160,13 +163,17 @@ a byte of memory for each of its cases.
 
 ## What's proved
 These hold for any space, budget and decision function, whenever the call returns. A question *fits*
-if it has at most `max_variations` variations, counting the invalid ones. In verdicts,
-explanations and advice, a banded field only has its trial values, unless a threshold was missed.
+if it has at most `max_variations` variations, counting the invalid ones. An explanation is
+*minimal* if it's sufficient, and wouldn't be without any one of its fields.
+
+**With banded fields, "right", "every valid case" and "the whole space" go by the trial values
+alone,** except in a field where a threshold was missed. An answer that's only wrong between trial
+values can still pass. "Banded fields", above, says how that happens.
 
 **Verdicts**
 - An answer is right if its cited fields are sufficient, each is part of some minimal explanation,
   and all its advice works. A wrong answer never passes, and a right one never fails. If the whole
-  space fits, the verdict is one or the other.
+  space fits, the verdict is never unconfirmed.
 - A report's verdict is the worst of its findings, by the table above. An audit fails exactly when
   one of its reports does, and passes exactly when it has reports and they all pass.
 - Sufficiency, a reason or a piece of advice is only unconfirmed if its own question doesn't fit. A
@@ -176,14 +183,17 @@ explanations and advice, a banded field only has its trial values, unless a thre
 - An explanation is called insufficient only with a valid case that keeps all cited fields and
   changes the decision. A counterexample's `changed` names just the fields that it changes.
 - An explanation is called proven only if every valid case that keeps the cited fields gets the same
-  decision. The same goes for a smaller or repaired explanation, which has only cited and omitted
-  fields. If the whole space fits, it's minimal, and if there's none, yours already is.
+  decision.
+- A smaller or repaired explanation is sufficient in the same way, and has only cited and omitted
+  fields. If the whole space fits, either you're offered a minimal one, or yours is already minimal.
 - The omitted fields are those that the counterexamples change, once each, and none was cited. If
   the question of sufficiency fits, each is part of some minimal explanation.
 - Each cited name gets one role, which is `:unknown_field` exactly when there's no such field.
 - A reason is called redundant, irrelevant or droppable only if the other reasons and the omitted
-  causes are sufficient without it, and needed only with a valid case that changes it and shows that
-  they aren't. A redundant one is part of some minimal explanation, and an irrelevant one of none.
+  causes are sufficient without it. A redundant one is part of some minimal explanation, and an
+  irrelevant one of none.
+- A reason is called needed only with a valid case that changes it and the decision, while keeping
+  the other reasons and the omitted causes.
 
 **Advice**
 - Every piece of advice is followed. It works only if there's a valid way to follow it, and every
@@ -192,11 +202,12 @@ explanations and advice, a banded field only has its trial values, unless a thre
   really unknown, or has no allowed value that would do.
 
 **Near counterexamples**
-- No single step leaves a counterexample to the same thing, for an insufficient explanation, a
-  needed reason or broken advice.
-- Bringing one near only moves numbers toward the case's own, and never past them. For an
-  explanation or a reason, it changes the same fields as before. It leaves the rest of the findings
-  and of the advice's results as they were, apart from each counterexample's decision.
+- Each counterexample for an insufficient explanation, a needed reason or broken advice is near
+  enough: after one more step, it would no longer be a counterexample to the same thing. That
+  doesn't make it the nearest one.
+- Bringing one near only moves numbers toward the case's own, and never past them. Its decision may
+  change, and one for broken advice may end with fewer changed fields. The other findings, and
+  the results of advice, stay as they were.
 
 **Banded fields**
 - A report has an entry for each, in the space's order. Its trial values are just those described
@@ -204,8 +215,8 @@ explanations and advice, a banded field only has its trial values, unless a thre
 - A threshold is called missed only with two valid cases that differ in that field alone, within one
   band, and get the different decisions that are reported. No valid case lies between them, unless
   more than `max_threshold_cases` invalid ones do.
-- If the whole space has at most `max_threshold_cases` cases, a missed threshold is found in every
-  field that has one.
+- If your space has at most `max_threshold_cases` cases, counting its full ranges, a missed
+  threshold is found in every field that has one. A larger space is only sampled.
 - An explanation is proven, and advice works, only if that holds for every valid case of your own
   space whose banded fields have trial values, or any value where a threshold was missed.
 
@@ -226,10 +237,10 @@ explanations and advice, a banded field only has its trial values, unless a thre
 - The claims are on `check`, `check_variations`, `near_findings`, `near_advice`, `verdict`, the
   constructors and `Case.get`, and in proved.stet. They share `Case.is_valid` with the code. That it
   asks your rule is only tested.
-- With banded fields, the claims about minimal explanations, omitted fields, obstacles, nearness and
-  open questions are about a report on the space of trial values. The step that copies it into your
-  own space is proved to keep the verdict, and to leave true the counterexamples and all that's said
-  of sufficiency and of following advice. That it keeps the rest is only tested.
+- With banded fields, a report is made on the trial values, and then copied into your own space. The
+  copy is proved to have the same verdict and true counterexamples, and to be right about
+  sufficiency and about following advice. That it keeps what's said of minimal explanations, omitted
+  fields, unknown names, obstacles, nearness and open questions is only tested.
 
 ## What's only tested
 - That a check ends, and doesn't panic.
@@ -242,7 +253,8 @@ explanations and advice, a banded field only has its trial values, unless a thre
   finding.
 - The counts of variations, the order of reasons and changed fields, and which of several minimal
   explanations is offered.
-- Which error a mistake in the setup gets, and the wording.
+- Which error a mistake in the setup gets.
+- That a printed report or audit says what its data does. The proofs are about the data.
 
 Reports are also compared with a plain model, on thousands of small made-up programs. Each has a
 space of its own, with up to six fields of any kinds. One with banded fields also has to get the
