@@ -44,3 +44,47 @@ says otherwise, income is banded from 0 to 200000 with the threshold 40000, regi
 6. **Bringing numbers near has no budget.** Two plain ranges go from 0 to N, y has to be within 1 of
    x * x / N, approval takes x >= 40000, and the case is 0 and 0, citing nothing. The check took
    1.4 s for N = 10^10 and 18 s for 10^12. For 10^14, I stopped it after 100 s.
+
+## 2027-01-09, at 21e73a7
+**No bug found.** I looked where the review above didn't, from a separate program and its tests.
+
+- 60,000 made-up checks, with up to 12 fields of all kinds, numbers at the ends of the Ints,
+  decisions and validity rules that jump about, and budgets from 1 to 5,000. None panicked or took
+  0.1 s. Every counterexample was valid, near enough and printed as its data says, with banded
+  fields too. 200 of those checks gave the same text as JavaScript and as Wasm.
+- Decisions that are texts, flags, tuples, records, Decimals and optionals, a decision function that
+  has a port of its own, a validity rule with a bound argument, and checks in parallel tasks.
+- 40,000 texts in a field, 100,000 thresholds and 300 pieces of advice each took under a second.
+  1,000 flags took under 5 s. Reasons that stay unconfirmed cost the most: 50 of them among 100
+  flags took 21 s, and I stopped 150 among 300 after a minute.
+- An audit of 200 applicants in a test. With plain ranges it took 22 s of a test's 30 s, as tests
+  aren't optimized.
+
+### More gaps for the owner to decide
+These also keep to the rules as written. The worst is first, and the setting is the one above, but
+the applicant has income 25317 and region "north".
+
+7. **An audit can pass though one of its own cases refutes another's report.** Income has no
+   thresholds, and the lender approves just 70000 to 70010. The audit has 25317, whose rejection
+   cites nothing, and 70005, whose approval cites income. The first gets `proven over 6 valid
+   variations`, though the second differs only in income and is approved. The audit prints
+   `missed threshold: income = 69999 gives reject, and 70000 gives approve`, and then `2 cases: 2
+   passed`. It passed for 77 of the seeds 1 to 100. The advice of gap 2 gets through an audit with
+   70005 in the same way. Should a threshold that's missed for one case count for all of its space?
+8. **Missing one threshold throws away the ones that were given.** Income goes up to 10,000,000,
+   with the thresholds 40000, 70000 and 70011, and the lender also rejects 70000 to 70010. The
+   advice `income >= 45000` is `broken, since income = 70000 gives reject` for all of 100 seeds. If
+   the limit moves to 42000, the same advice is unconfirmed for 97 of them, so a second fault turns
+   FAILED into UNCONFIRMED. Should the trial values still be tried first?
+9. **A missed threshold's line can be untrue of the applicant.** The limit is 50000 in the south.
+   The northern applicant's report prints `missed threshold: income = 49999 gives reject, and 50000
+   gives approve`, and then `needed, since income = 40000 gives approve`. Only the data shows that
+   the first is about the south, while every other line names the fields that it changes. Should it
+   name them too?
+10. **Stale advice passes on a list of numbers.** Income is the list 20000, 50000, 90000, and the
+    applicant has 20000. The advice `income >= 30000` gets `works` and PASSED, though the limit is
+    40000. README.md warns of this, but the report doesn't say that 30000 was never tried. Should it?
+11. **A field that's never read can pass as the only reason.** Years of work imply being employed,
+    and the lender only asks for two years. For someone with no job, a rejection that cites just
+    "employed" gets PASSED. One that rightly cites years, and advises `years >= 2`, gets FAILED, as
+    that advice is `impossible` unless it names "employed" too. NOTES.md has the rules behind both.
