@@ -46,7 +46,7 @@ fn line_for_age(thresholds: [Int]) -> Text {
 
 test "invalid cases may lie between the two, but a threshold may not" {
   expect line_for_age([]) == "missed threshold: age = 29 gives reject, and 40 gives approve"
-  expect line_for_age([35]) == "age tried at: 18, 25, 34, 35, 90"
+  expect line_for_age([35]) == "age tried at: 18, 25, 29, 34, 35, 40, 90"
 }
 
 // Each field is banded from 0 to 9 with no threshold, and is 0 in this case.

@@ -1,5 +1,5 @@
 // Banded fields whose thresholds are right.
-import reasons { Answer, Case, Options, Report, check, check_all }
+import reasons { Answer, Case, Field, Options, Report, Space, check, check_all }
 import ./amounts { earning, income_lender, mortgage_applicant, mortgage_lender }
 import ./lender { Decision }
 
@@ -100,13 +100,73 @@ test "five banded fields are checked in full" {
       income tried at: 0, 39999, 40000, 52340, 300000
       debt tried at: 0, 8100, 20000, 20001, 100000
       score tried at: 300, 601, 619, 620, 850
-      age tried at: 18, 20, 21, 34, 90
-      years tried at: 0, 10, 40
-      sufficient: proven over 1,600 valid variations
+      age tried at: 18, 20, 21, 26, 34, 90
+      years tried at: 0, 10, 18, 40
+      sufficient: proven over 2,400 valid variations
       reason score: needed, since score = 620 gives approve
     """
 
   padded = check(mortgage_applicant(), case => mortgage_lender(case, ["score", "region"]))
   expect padded.verdict() == :failed and padded.explanation.reasons[1].role is :irrelevant
   expect padded.banded == honest.banded
+}
+
+fn is_in_hundreds(case: Case) -> Bool { case.number("income") % 100 == 0 }
+
+// An applicant who earns 25300, where incomes have to be whole hundreds.
+fn paid_in_hundreds(thresholds: List<Int> = [40_000]) -> Case {
+  fields = [
+    Field.banded("income", 0, 200_000, thresholds),
+    Field.texts("region", ["north", "south"]),
+  ]
+
+  Space.new(fields, is_in_hundreds).case([("income", :number(25_300)), ("region", :text("north"))])
+}
+
+fn advising(case: Case, bound: Int) -> Answer<Decision> {
+  income_lender(case, ["income"], [:at_least(bound)])
+}
+
+test "the valid numbers next to an invalid trial value are tried too" {
+  expect "{check(paid_in_hundreds(), case => advising(case, 30_001))}" == """
+    FAILED: income = 25300, region = "north"
+      decision: reject, citing income
+      income tried at: 0, 25300, 30000, 30001, 30100, 39900, 39999, 40000, 200000
+      sufficient: proven over 2 valid variations
+      reason income: needed, since income = 40000 gives approve
+      advice to get approve by income >= 30001: broken, since income = 30100 gives reject
+    """
+
+  honest = check(paid_in_hundreds(), case => advising(case, 40_000))
+  expect trial_values(honest) == [0, 25_300, 39_900, 39_999, 40_000, 200_000]
+  expect honest.verdict() == :passed
+}
+
+test "a valid number is only looked for as far as the threshold search's budget" {
+  far_enough =
+    check(paid_in_hundreds(), case => advising(case, 30_001), Options { max_threshold_cases: 99 })
+  too_short =
+    check(paid_in_hundreds(), case => advising(case, 30_001), Options { max_threshold_cases: 98 })
+  expect trial_values(far_enough)
+    == [0, 25_300, 30_000, 30_001, 30_100, 39_900, 39_999, 40_000, 200_000]
+  expect trial_values(too_short) == [0, 25_300, 30_000, 30_001, 39_999, 40_000, 200_000]
+}
+
+fn middle_lender(case: Case, cited: [Text]) -> Answer<Decision> {
+  is_approved = 40_000 < case.number("income") < 50_000
+  Answer { decision: if is_approved { :approve } else { :reject }, cited: copy cited }
+}
+
+test "a band whose ends are both invalid is still tried" {
+  applicant = paid_in_hundreds([40_001, 50_000])
+  expect "{check(applicant, case => middle_lender(case, []))}" == """
+    FAILED: income = 25300, region = "north"
+      decision: reject, citing nothing
+      income tried at: 0, 25300, 40000, 40001, 40100, 49900, 49999, 50000, 200000
+      insufficient: income = 40100 gives approve
+      repaired explanation: income
+    """
+
+  honest = check(applicant, case => middle_lender(case, ["income"]))
+  expect honest.verdict() == :passed and honest.explanation.reasons[0].role is :needed(_)
 }
