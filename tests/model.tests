@@ -440,10 +440,13 @@ fn Program.has_missed_threshold(self, at: Int) -> Bool {
   })
 }
 
-fn Program.trial_values(self, at: Int) -> List<Int> {
+// `reach` is the budget of the search for a missed threshold.
+fn Program.trial_values(self, at: Int, reach: Int) -> List<Int> {
   name = @grid.columns[at].name
   changes = @advice.flat_map(advice => advice.changes).filter(change => change.field == name)
-  once_each(@grid.numbers().filter_map(number => {
+  line = @variations(@grid.names().filter(other => other != name))
+  var amounts = List<Int>()
+  for number in line {
     amount = @grid.amount(number, at)
     band = @grid.neighbors(number, at)
     targets: List<Target> = [:exactly(:number(amount)), :at_least(amount), :at_most(amount)]
@@ -451,8 +454,21 @@ fn Program.trial_values(self, at: Int) -> List<Int> {
       or band.last() == number
       or amount == @grid.amount(@start, at)
       or changes.any(change => targets.has(change.to))
-    if is_tried { amount } else { none }
-  }))
+    if not is_tried { continue }
+    amounts.push(amount)
+    if @valid[number] { continue }
+    nearby =
+      band.filter(other => @valid[other] and (@grid.amount(other, at) - amount).abs() <= reach)
+    if nearby.last_where(other => other < number) is some(below) {
+      amounts.push(@grid.amount(below, at))
+    }
+
+    if nearby.first_where(other => other > number) is some(above) {
+      amounts.push(@grid.amount(above, at))
+    }
+  }
+
+  once_each(amounts.sorted())
 }
 
 // The same program, with a plain field in place of one of its columns.
@@ -480,7 +496,7 @@ fn Program.expect_true_coverage(self, report: Report<Int>, budget: Int) -> Progr
     at = @grid.names().find(banded.field) else panic("there's no such field")
     match banded.coverage {
       :tried_at(numbers) => {
-        expect numbers == @trial_values(at)
+        expect numbers == @trial_values(at, budget)
         expect @grid.rows.size > budget or not @has_missed_threshold(at)
         values = numbers.map(number => Value.number(number))
         listed = listed.listing(at, Field.numbers(banded.field, numbers), values)
@@ -521,6 +537,49 @@ test "banded fields are checked as if their trial values were listed" (
   listed.expect_truth(report, options.max_variations)
   expect "{Report { ..report, banded: [] }}" == "{listed.run(options)}"
   expect report == program.run(options)
+}
+
+test "a rule on each field's own values never makes the trial values mislead" (seed: Int) {
+  given = made_up(seed, has_bands: true)
+  var rng = random.new(seed), valid = given.valid.map(_ => true)
+  var decisions = given.decisions.map(_ => Int(rng.chance(0.3)))
+  for at, column in given.grid.columns {
+    forbidden =
+      column.values.filter(value => value != given.grid.rows[given.start][at] and rng.chance(0.5))
+    for number, row in given.grid.rows {
+      if forbidden.has(row[at]) { valid[number] = false }
+
+      // All the thresholds are right.
+      if column.thresholds is not none {
+        decisions[number] = decisions[given.grid.neighbors(number, at)[0]]
+      }
+    }
+  }
+
+  // The model goes by every number in the range, and knows nothing of trial values.
+  for column in given.grid.columns {
+    :number(bound) = column.values[rng.below(column.values.size)] else continue
+    targets: List<Target> = [:at_least(bound), :at_most(bound)]
+    program = Program {
+      ..given,
+      valid,
+      decisions,
+      cited: given.grid.names().filter(name => name != column.name),
+      advice: targets.map(to => Advice {
+        changes: [Change { field: column.name, to }],
+        promise: 0,
+      }),
+    }
+
+    report = program.run(Options {})
+    expect report.verdict() == program.verdict()
+    expect (report.explanation.sufficiency is :proven(_)) == program.suffices(program.cited)
+    for followed in report.advice {
+      ways = program.following(followed.advice.changes)
+      expect (followed.result is :impossible(_)) == ways.is_empty()
+      expect (followed.result is :broken(_)) == ways.any(way => decisions[way] != 0)
+    }
+  }
 }
 
 test "the search for a missed threshold keeps to its budget" (seed: Int, share: Size) {
