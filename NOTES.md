@@ -19,7 +19,7 @@ missed. Rules 2 to 5, 7 and 8 go by the permitted variations, as they do for a l
 9. A threshold is called missed only with two valid cases that differ in that field alone, within
    one band, and get different decisions.
 10. With banded fields, my explanation is proven, and my advice works, only after all permitted
-    variations were checked.
+    variations were checked, the numbers added beside an invalid trial value too.
 11. A space without banded fields gets the same reports as before there were any, as fast, apart
     from bringing its counterexamples near.
 12. Bringing counterexamples near changes no verdict, finding, count, omitted field or better
@@ -65,7 +65,9 @@ missed. Rules 2 to 5, 7 and 8 go by the permitted variations, as they do for a l
 - A banded field is refused if its range is empty, or a threshold isn't above the lowest number and
   at most the highest. The order of its thresholds and any repeats don't matter.
 - Its trial values are both ends of every band, the case's own value, and each number in the range
-  that this case's advice names for it, even in advice that can't be followed.
+  that this case's advice names for it, even in advice that can't be followed. Where one of those
+  would make the case invalid, it stays, and the nearest valid number on each side is added, within
+  its band. Those are looked for as far as the threshold search's budget, and spend none of it.
 - Each banded field's full range is first searched for a missed threshold, by the seed and within a
   budget of its own, which invalid cases count toward. If the whole space fits that budget, one is
   found in every field that has one. If a field has several, any one may be reported.

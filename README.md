@@ -123,8 +123,10 @@ PASSED: income = 25317, age = 34
   reason income: needed, since income = 40000 gives approve
 ```
 - **Trial values.** A banded field is tried at both ends of every band, at the case's own value, and
-  at each number in the range that this case's advice names for it. The budget, the counts and every
-  finding go by those, as if you had listed them.
+  at each number in the range that this case's advice names for it. Where one of those would make
+  the case invalid, with its other fields kept, the nearest number below it and the nearest above it
+  that wouldn't are added, within its band. The budget, the counts and every finding go by all of
+  these, as if you had listed them.
 - **Missed thresholds.** First its full range is searched for two valid cases that differ in that
   field alone, within one band, and get different decisions. If some are found, the field is checked
   as a plain range. That isn't a fault, but an audit prints it even if every case passed. No valid
@@ -141,12 +143,12 @@ PASSED: income = 25317, age = 34
 the numbers between them, so a wrong answer can pass, and a right one can fail.
 - A sample can overlook a narrow window, such as a rule for incomes from 70000 to 70010.
 - A rule on a ratio, such as debt to income, has no fixed thresholds, so bands don't suit it.
-- A trial value that your validity rule forbids is skipped, and no other is tried in its place. That
-  can mislead you even if your thresholds are right. If incomes have to be whole hundreds and the
-  limit is 40000, advice to earn at least 30001 "works", since 30001 and 39999 are both skipped.
-- A validity rule that ties fields, such as that salary and bonus add up to the total, can rule out
-  most trials. An explanation may then be proven over very few variations, a real reason be called
-  irrelevant, or advice impossible. Look at the count of valid variations.
+- A valid number is only looked for within `max_threshold_cases` numbers of an invalid trial value.
+  If valid ones are further apart than that, you can be misled even if your thresholds are right.
+- **The added numbers don't help fields that can only change together,** such as a total and its
+  parts, and such a rule can forbid most trials. An explanation may then be proven over very few
+  variations, a real reason be called irrelevant, or advice impossible. Look at the count of valid
+  variations.
 
 ## The budget
 Each search tries at most `max_variations` cases, 100,000 by default. Pass

@@ -228,6 +228,18 @@ internal fn Field.bands(self) -> List<Span> {
   })
 }
 
+// The band that has this number.
+internal fn Field.band_of(self, number: Int) -> Span {
+  proved require @span.has(number)
+
+  :range(some(thresholds)) = @allowed else return @span
+  at = thresholds.partition_point(threshold => threshold <= number)
+  Span {
+    low: if at == 0 { @span.low } else { thresholds[at - 1] },
+    high: if at == thresholds.size { @span.high } else { thresholds[at] - 1 },
+  }
+}
+
 // Given a pick of a field that stands in for this one, returns the pick that has its value here.
 internal fn Field.pick_from(self, stand_in: Field, pick: Int) -> Int {
   if @is_banded() and stand_in.allowed is :numbers(numbers) { numbers[pick] } else { pick }

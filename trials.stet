@@ -9,7 +9,7 @@ import ./explanations {
   Counterexample, Findings, Reason, Role, Sufficiency, is_fair, refutes, suffices,
 }
 import ./fields { Field, Value }
-import ./search { Options }
+import ./search { Budget, Options }
 import ./thresholds {
   MissedThreshold, has_none_missed, is_closed_in, is_really_missed, missed_threshold,
 }
@@ -50,7 +50,7 @@ internal fn survey<D: Key + Copy + Owned>(
     invariant has_no_repeats(banded.map(entry => entry.field))
 
     if not field.is_banded() { continue }
-    numbers = trial_values(field, case.picks[at], advice)
+    numbers = trial_values(case, at, advice, options.max_threshold_cases)
     coverage: Coverage<D> = if missed_threshold(case, at, numbers, decide, options)
         is some(missed) {
       :missed(missed)
@@ -64,8 +64,52 @@ internal fn survey<D: Key + Copy + Owned>(
   banded
 }
 
+// The landmarks of the banded field at this position, and the nearest valid numbers on either side
+// of each one that would make the case invalid, rising. The invalid one stays, since other fields'
+// values may make it valid.
+fn trial_values<D: Owned>(case: Case, at: Size, advice: [Advice<D>], reach: Budget) -> List<Int> {
+  proved require at < case.picks.size and case.layout.fields[at].is_banded()
+
+  field = case.layout.fields[at]
+  marks = landmarks(field, case.picks[at], advice)
+  var numbers = copy marks
+  for mark in marks {
+    if is_valid_with(case, at, mark) { continue }
+    band = field.band_of(mark)
+    if nearest_valid(case, at, mark, band.low, reach) is some(below) { numbers.push(below) }
+    if nearest_valid(case, at, mark, band.high, reach) is some(above) { numbers.push(above) }
+  }
+
+  numbers.sort()
+  numbers.dedup()
+  numbers
+}
+
+// The first number past the mark, on the way to the end, that leaves the case valid.
+fn nearest_valid(case: Case, at: Size, mark: Int, end: Int, reach: Budget) -> Int? {
+  proved require at < case.picks.size
+  proved require case.layout.fields[at].span.has(mark) and case.layout.fields[at].span.has(end)
+
+  var number = mark
+  for _ in 0..reach {
+    if number == end { break }
+    number += if number < end { 1 } else { -1 }
+    if is_valid_with(case, at, number) { return number }
+  }
+
+  none
+}
+
+fn is_valid_with(case: Case, at: Size, number: Int) -> Bool {
+  proved require at < case.picks.size and case.layout.fields[at].span.has(number)
+
+  var moved = copy case
+  moved.set_pick(at, number)
+  moved.is_valid()
+}
+
 // Both ends of every band, the case's own number and those that the advice names, rising.
-fn trial_values<D: Owned>(field: Field, own: Int, advice: [Advice<D>]) -> List<Int> {
+fn landmarks<D: Owned>(field: Field, own: Int, advice: [Advice<D>]) -> List<Int> {
   proved require field.is_banded()
   claim are_trial_values(result, field, own, advice)
 
