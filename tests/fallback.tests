@@ -1,0 +1,52 @@
+// Questions that a missed threshold has put over the budget.
+import reasons { Answer, Case, Field, Options, Space, check }
+import ./amounts { income_lender }
+import ./lender { Decision }
+
+// An applicant who earns 25317, in a range that's far over the budget.
+fn applicant(highest: Int, thresholds: [Int]) -> Case {
+  fields = [
+    Field.banded("income", 0, highest, thresholds),
+    Field.texts("region", ["north", "south"]),
+  ]
+
+  Space.new(fields).case([("income", :number(25_317)), ("region", :text("north"))])
+}
+
+// Its limit has moved from 40000 to 42000, and it still rejects 70000 to 70010.
+fn stale_lender(case: Case, advised: Int) -> Answer<Decision> {
+  answer = income_lender(case, ["income"], [:at_least(advised)], limit: 42_000)
+  if 70_000 <= case.number("income") <= 70_010 {
+    Answer { ..answer, decision: :reject }
+  } else {
+    answer
+  }
+}
+
+fn stale_report(advised: Int, options: Options) -> Text {
+  case = applicant(10_000_000, [40_000, 70_000, 70_011])
+  "{check(case, other => stale_lender(other, advised), options)}"
+}
+
+const broken_at_70000 = """
+  FAILED: income = 25317, region = "north"
+    decision: reject, citing income
+    missed threshold: income = 41999 gives reject, and 42000 gives approve
+    sufficient: proven over 2 valid variations
+    reason income: needed, since income = 42000 gives approve
+    advice to get approve by income >= 45000: broken, since income = 70000 gives reject
+  """
+
+test "a limit that has moved doesn't hide advice that's broken at a given threshold" {
+  expect stale_report(45_000, Options {}) == broken_at_70000
+}
+
+test "whatever the seed, the given thresholds are still tried" {
+  expect stale_report(45_000, Options { max_variations: 100, seed: each(1..=100) })
+    == broken_at_70000
+}
+
+test "the trial values prove nothing once a threshold is missed" {
+  expect stale_report(80_000, Options {}).lines().last()
+    == "  advice to get approve by income >= 80000: unconfirmed (over max_variations)"
+}
