@@ -539,6 +539,80 @@ test "banded fields are checked as if their trial values were listed" (
   expect report == program.run(options)
 }
 
+// The same program, with the trial values of every banded field listed.
+fn Program.on_trial_values(self, reach: Int) -> Program {
+  var listed = copy self
+  for at, column in @grid.columns {
+    if column.thresholds is none { continue }
+    numbers = @trial_values(at, reach)
+    listed = listed.listing(
+      at,
+      Field.numbers(column.name, numbers),
+      numbers.map(number => Value.number(number)),
+    )
+  }
+
+  listed
+}
+
+// Expects a report on a wider space to leave no question open that fits the budget in this one, and
+// has a counterexample here.
+fn Program.expect_none_hidden(self, report: Report<Int>, budget: Int) {
+  findings = report.explanation
+  if findings.sufficiency is :unconfirmed(_) {
+    expect @variations(@cited).size > budget or @suffices(@cited)
+  }
+
+  for reason in findings.reasons {
+    others = (@cited + findings.omitted).filter(name => name != reason.field)
+    if reason.role is :unconfirmed {
+      expect @variations(others).size > budget or @suffices(others)
+    }
+  }
+
+  for followed in report.advice {
+    if @attempts(followed.advice.changes).size > budget { continue }
+    ways = @following(followed.advice.changes)
+    if ways.any(way => @decisions[way] != followed.advice.promise) {
+      expect followed.result is :broken(_)
+    }
+
+    if @keeping(@cited).any(way => ways.has(way) and @decisions[way] != @decisions[@start]) {
+      expect findings.sufficiency is :insufficient(_)
+    }
+  }
+}
+
+// A program whose decision only differs in a few odd cases, which a sample would tend to miss.
+fn with_odd_cases(seed: Int) -> Program {
+  given = made_up(seed, has_bands: true)
+  var rng = random.new(seed), decisions = given.decisions.map(_ => 0)
+  for _ in 0..3 { decisions[rng.below(decisions.size)] = 1 }
+  Program {
+    ..given,
+    decisions,
+    advice: given.advice.map(advice => Advice { ..advice, promise: 0 }),
+  }
+}
+
+test "a missed threshold never hides a counterexample that the trial values show" (seed: Int) {
+  program = with_odd_cases(seed)
+  reach = program.grid.rows.size
+  tried = program.on_trial_values(reach)
+
+  // Each of these budgets is just enough for some question, on the trial values.
+  budgets = [tried.variations(program.cited).size]
+    + program.cited.map(
+      dropped => tried.variations(program.cited.filter(name => name != dropped)).size
+    )
+    + program.advice.map(advice => max(tried.attempts(advice.changes).size, 1))
+  for budget in once_each(budgets) {
+    report = program.run(Options { max_variations: budget, max_threshold_cases: reach, seed })
+    program.expect_true_coverage(report, reach).expect_truth(report, budget)
+    tried.expect_none_hidden(report, budget)
+  }
+}
+
 test "a rule on each field's own values never makes the trial values mislead" (seed: Int) {
   given = made_up(seed, has_bands: true)
   var rng = random.new(seed), valid = given.valid.map(_ => true)
