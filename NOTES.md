@@ -25,6 +25,8 @@ missed. Rules 2 to 5, 7 and 8 go by the permitted variations, as they do for a l
 12. Bringing counterexamples near changes no verdict, finding, count, omitted field or better
     explanation.
 13. A counterexample's number only moves toward the case's own value, and never past it.
+14. A missed threshold never hides a counterexample that the trial values show, if the question fits
+    my budget on those values.
 
 ## Other rules
 - A true reason that isn't needed is redundant and passes. Only one that belongs to no minimal
@@ -75,6 +77,9 @@ missed. Rules 2 to 5, 7 and 8 go by the permitted variations, as they do for a l
   outnumber that budget.
 - A field with a missed threshold is checked as a plain range. That isn't a fault, and the two cases
   aren't used as evidence for any finding.
+- If the search for sufficiency, a reason or a piece of advice then gives up, it's made again on the
+  trial values of all the banded fields, with a budget of the same size. So is the search of the ways
+  to follow advice. That only ever finds a counterexample, and adds to no count of variations.
 - A report has a line for each banded field. An audit prints the first missed threshold for each
   field name before its totals, even if every case passed.
 - The cases that a report holds, and those that my functions are given, are of my own space. So they

@@ -3,6 +3,7 @@
 import ./answers { Advice, Answer, Change }
 import ./cases { Case }
 import ./explanations { Counterexample }
+import ./fallback { Fallback, search_with_fallback }
 import ./fields { Field }
 import ./regions { Span, combinations, only, product }
 import ./search { Options, search }
@@ -24,6 +25,7 @@ pub data FollowedAdvice<D: Owned> { advice: Advice<D>, result: AdviceResult<D> }
 internal fn follow<D: Key + Copy + Owned>(
   case: Case,
   advice: Advice<D>,
+  fallback: Fallback?,
   decide: pure fn(Case) -> Answer<D> uses nothing,
   options: Options,
 ) -> AdviceResult<D> {
@@ -31,7 +33,15 @@ internal fn follow<D: Key + Copy + Owned>(
   claim if result is :unconfirmed { way_count(case, advice.changes) > options.max_variations }
 
   region = region_for(case, advice.changes) catch obstacle { return :impossible(obstacle) }
-  match search(case, region, options, other => decide(other).decision != advice.promise) {
+  outcome = search_with_fallback(
+    case,
+    region,
+    fallback,
+    options,
+    listed => ways_in(listed, advice.changes),
+    other => decide(other).decision != advice.promise,
+  )
+  match outcome {
     :found(other) => :broken(Counterexample {
       case: other,
       decision: decide(other).decision,
@@ -51,6 +61,7 @@ internal fn follow<D: Key + Copy + Owned>(
 internal fn refuting_way<D: Key + Copy + Owned>(
   case: Case,
   changes: [Change],
+  fallback: Fallback?,
   decide: pure fn(Case) -> Answer<D> uses nothing,
   options: Options,
 ) -> Case? {
@@ -59,10 +70,20 @@ internal fn refuting_way<D: Key + Copy + Owned>(
 
   answer = decide(case)
   holds = answer.cited.filter_map(field => Change { field, to: :exactly(try case.get(field)) })
-  region = region_for(case, changes + holds) catch _ { return none }
-  :found(way) = search(case, region, options, other => decide(other).decision != answer.decision)
-    else return none
-  way
+  demands = changes + holds
+  outcome = search_with_fallback(
+    case,
+    try ways_in(case, demands),
+    fallback,
+    options,
+    listed => ways_in(listed, demands),
+    other => decide(other).decision != answer.decision,
+  )
+  if outcome is :found(way) { way } else { none }
+}
+
+fn ways_in(case: Case, changes: [Change]) -> List<Span>? {
+  region_for(case, changes) catch _ { return none }
 }
 
 // The cases that make all of these changes and no others.

@@ -158,6 +158,20 @@ internal fn Case.restored(self) -> Case {
   Case { layout: full, picks }
 }
 
+// The case of this one's space that has the other's values, or none if it doesn't allow them all.
+internal fn Case.counterpart_of(self, other: Case) -> Case? {
+  var picks = List<Int>()
+  for field in @layout.fields { picks.push(try field.pick(try other.get(field.name))) }
+
+  Case { layout: @layout, picks }
+}
+
+internal fn Case.position_of(self, name: Str) -> Size {
+  proved require @has_field(name)
+
+  @layout.positions.get(name) else panic("a field has no position")
+}
+
 // Returns a field's value, or none if there's no such field.
 pub fn Case.get(self, name: Str) -> Value? {
   claim (result is not none) == @has_field(name)

@@ -5,8 +5,9 @@ part meanings, proofs/explanations
 import ./answers { Answer }
 import ./cases { Case, has_no_repeats }
 import ./causes { real_causes }
+import ./fallback { Fallback, search_with_fallback }
 import ./regions { fits }
-import ./search { Options, Outcome, hinges_on, is_valid_match, search, simplify }
+import ./search { Options, Outcome, hinges_on, is_valid_match, simplify }
 
 // A valid case that gets a different decision, and the fields in which it differs from the
 // original.
@@ -58,6 +59,7 @@ internal fn examine<D: Key + Copy + Owned>(
   case: Case,
   given: [Text],
   take leads: List<Case>,
+  fallback: Fallback?,
   decide: pure fn(Case) -> Answer<D> uses nothing,
   options: Options,
 ) -> Findings<D> {
@@ -112,7 +114,7 @@ internal fn examine<D: Key + Copy + Owned>(
     invariant if counterexamples.is_empty() { omitted.is_empty() }
 
     // The explanation is completed first, or every reason would seem to be needed.
-    outcome = vary(case, held, leads, decide, options)
+    outcome = vary(case, held, leads, fallback, decide, options)
     proof cases.holding_more(case, given, held)
     proof cases.holding_more(case, [], held)
     if outcome is :insufficient(found) {
@@ -134,7 +136,7 @@ internal fn examine<D: Key + Copy + Owned>(
         }
       }
 
-      reasons.push(try_dropping(case, field, held, leads, decide, options))
+      reasons.push(try_dropping(case, field, held, leads, fallback, decide, options))
     }
 
     // One of those searches may have met a counterexample that the first one's sample missed.
@@ -186,6 +188,7 @@ fn try_dropping<D: Key + Copy + Owned>(
   field: Text,
   held: [Text],
   leads: [Case],
+  fallback: Fallback?,
   decide: pure fn(Case) -> Answer<D> uses nothing,
   options: Options,
 ) -> Reason<D> {
@@ -197,7 +200,7 @@ fn try_dropping<D: Key + Copy + Owned>(
   }
 
   if case.get(field) is none { return Reason { field, role: :unknown_field } }
-  role: Role<D> = match vary(case, without(held, field), leads, decide, options) {
+  role: Role<D> = match vary(case, without(held, field), leads, fallback, decide, options) {
     :insufficient(found) => :needed(found)
     :proven(_) => :droppable
     :unconfirmed(_) => :unconfirmed
@@ -259,6 +262,7 @@ fn vary<D: Key + Copy + Owned>(
   case: Case,
   held: [Text],
   leads: [Case],
+  fallback: Fallback?,
   decide: pure fn(Case) -> Answer<D> uses nothing,
   options: Options,
 ) -> Sufficiency<D> {
@@ -282,7 +286,14 @@ fn vary<D: Key + Copy + Owned>(
   outcome: Outcome = if lead is some(found) {
     :found(found)
   } else {
-    search(case, region, options, other => decide(other).decision != decision)
+    search_with_fallback(
+      case,
+      region,
+      fallback,
+      options,
+      listed => listed.holding(held),
+      other => decide(other).decision != decision,
+    )
   }
 
   match outcome {
@@ -353,7 +364,7 @@ fn shrink<D: Key + Copy + Owned>(
 
     // A sample couldn't prove anything, so there's no point in taking one.
     if not fits(case.holding(rest), options.max_variations) { continue }
-    if vary(case, rest, [], decide, options) is :proven(_) { kept = rest }
+    if vary(case, rest, [], none, decide, options) is :proven(_) { kept = rest }
   }
 
   kept

@@ -11,7 +11,7 @@ import ./reasons {
   check_trial,
 }
 import ./thresholds { MissedThreshold, is_really_missed }
-import ./trials { is_trial_of, trial_case }
+import ./trials { fallback_for, is_trial_of, trial_case }
 
 // What a tester relies on in the end, whatever the findings on the way.
 pub fn verdict_on(
@@ -52,7 +52,8 @@ pub fn verdict_on_banded(
   report = check(case, decide, options)
   stand_in = trial_case(case, report.banded)
   proof cases.restoring(stand_in, case)
-  tried = check_trial(stand_in, decide, options)
+  fallback = fallback_for(case, report.banded, report.answer.advice, options)
+  tried = check_trial(stand_in, fallback, decide, options)
   proof verdict_is_earned(tried, stand_in, other => decide(other.restored()), options)
   (given, earned) = (report.verdict(), tried.verdict())
   prove given == earned

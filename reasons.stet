@@ -9,14 +9,15 @@ import ./explanations {
   accounts_for_omitted, has_one_for_each, is_cause, is_fair, is_minimal, is_settled_if_it_fits,
   refutes, shows_own_change, suffices,
 }
+import ./fallback { Fallback }
 import ./fields
 import ./nearness { are_near_enough, is_broken_near_enough, near_advice, near_findings }
 import ./reports
 import ./search
 import ./thresholds
 import ./trials {
-  is_borne_out_as_tried, is_fair_as_tried, is_true_survey, restored_advice, restored_findings,
-  suffices_as_tried, survey, trial_case,
+  fallback_for, is_borne_out_as_tried, is_fair_as_tried, is_true_survey, restored_advice,
+  restored_findings, suffices_as_tried, survey, trial_case,
 }
 
 pub type Budget = search.Budget
@@ -87,22 +88,23 @@ pub fn check<D: Key + Copy + Owned>(
 
   // All that check_variations claims is true of the case itself, or else of its trial values.
   claim if result.banded.is_empty() {
-    identical(result, check_variations(case, decide, options))
+    identical(result, check_variations(case, none, decide, options))
   } else {
-    tried = check_trial(trial_case(case, result.banded), decide, options)
+    fallback = fallback_for(case, result.banded, decide(case).advice, options)
+    tried = check_trial(trial_case(case, result.banded), fallback, decide, options)
     identical(result.explanation, restored_findings(tried.explanation))
       and identical(result.advice, tried.advice.map(followed => restored_advice(followed)))
   }
 
   if not case.layout.fields.any(field => field.is_banded()) {
-    return check_variations(case, decide, options)
+    return check_variations(case, none, decide, options)
   }
 
   answer = decide(case)
   banded = survey(case, answer.advice, decide, options)
   trial = trial_case(case, banded)
   proof cases.restoring(trial, case)
-  report = check_trial(trial, decide, options)
+  report = check_trial(trial, fallback_for(case, banded, answer.advice, options), decide, options)
   proof trials.findings_carry_over(report.explanation, cited, trial, case, banded, decide)
   prove every followed in report.advice {
     is_borne_out_as_tried(restored_advice(followed), case, banded, decide)
@@ -122,17 +124,19 @@ pub fn check<D: Key + Copy + Owned>(
 // Checks a case of a space of trial values, and only shows decide the tester's own space.
 internal fn check_trial<D: Key + Copy + Owned>(
   trial: Case,
+  fallback: Fallback?,
   decide: pure fn(Case) -> Answer<D> uses nothing,
   options: Options,
 ) -> Report<D> {
   proved require trial.is_valid()
 
-  check_variations(trial, other => decide(other.restored()), options)
+  check_variations(trial, fallback, other => decide(other.restored()), options)
 }
 
 // Checks a case against every value that its space allows.
 internal fn check_variations<D: Key + Copy + Owned>(
   case: Case,
+  fallback: Fallback?,
   decide: pure fn(Case) -> Answer<D> uses nothing,
   options: Options,
 ) -> Report<D> {
@@ -196,17 +200,20 @@ internal fn check_variations<D: Key + Copy + Owned>(
   answer = decide(case)
   var followed = List<FollowedAdvice<D>>(), leads = List<Case>()
   for suggestion in answer.advice {
-    outcome = follow(case, suggestion, decide, options)
+    outcome = follow(case, suggestion, fallback, decide, options)
 
     // Advice points to cases that refute the explanation or need a reason, which a sample of a
     // large space could miss.
     if outcome is :works(example) { leads.push(example) }
     if outcome is :broken(found) { leads.push(found.case) }
-    if refuting_way(case, suggestion.changes, decide, options) is some(way) { leads.push(way) }
+    if refuting_way(case, suggestion.changes, fallback, decide, options) is some(way) {
+      leads.push(way)
+    }
+
     followed.push(FollowedAdvice { advice: suggestion, result: outcome })
   }
 
-  findings = explanations.examine(case, answer.cited, leads, decide, options)
+  findings = explanations.examine(case, answer.cited, leads, fallback, decide, options)
   Report {
     case,
     answer,

@@ -8,6 +8,7 @@ import ./cases { Case, has_no_repeats }
 import ./explanations {
   Counterexample, Findings, Reason, Role, Sufficiency, is_fair, refutes, suffices,
 }
+import ./fallback { Fallback }
 import ./fields { Field, Value }
 import ./search { Budget, Options }
 import ./thresholds {
@@ -186,6 +187,32 @@ fn stand_in_for<D: Owned>(field: Field, banded: [BandedField<D>]) -> Field {
   } catch _ {
     panic("a banded field has no values to try")
   }
+}
+
+// There's nothing to fall back on unless a threshold was missed.
+internal fn fallback_for<D: Copy + Owned>(
+  case: Case,
+  banded: [BandedField<D>],
+  advice: [Advice<D>],
+  options: Options,
+) -> Fallback? {
+  proved require case.layout.full is none and fits_space(banded, case)
+
+  if not banded.any(entry => entry.coverage is :missed(_)) { return none }
+  tried = banded.map(entry => as_tried(entry, case, advice, options))
+  Fallback { on_trial_values: trial_case(case, tried) }
+}
+
+// The entry as it would be if no threshold had been missed.
+fn as_tried<D: Copy + Owned>(
+  entry: BandedField<D>,
+  case: Case,
+  advice: [Advice<D>],
+  options: Options,
+) -> BandedField<D> {
+  if entry.coverage is :tried_at(_) { return entry }
+  numbers = trial_values(case, case.position_of(entry.field), advice, options.max_threshold_cases)
+  BandedField { ..entry, coverage: :tried_at(numbers) }
 }
 
 // The rest of this file puts the cases that were found back in the tester's own space.

@@ -1,5 +1,5 @@
 // Questions that a missed threshold has put over the budget.
-import reasons { Answer, Case, Field, Options, Space, check }
+import reasons { Advice, Answer, Case, Change, Field, Options, Space, check }
 import ./amounts { income_lender }
 import ./lender { Decision }
 
@@ -49,4 +49,28 @@ test "whatever the seed, the given thresholds are still tried" {
 test "the trial values prove nothing once a threshold is missed" {
   expect stale_report(80_000, Options {}).lines().last()
     == "  advice to get approve by income >= 80000: unconfirmed (over max_variations)"
+}
+
+test "a question that's over the budget on the trial values too is sampled on them" {
+  fields = [
+    Field.banded("income", 0, 1_000_000_000_000, [40_000, 70_000, 70_011]),
+    Field.range("savings", 0, 1_000_000),
+  ]
+
+  advice = Advice {
+    changes: [
+      Change { field: "income", to: :at_least(45_000) },
+      Change { field: "savings", to: :at_least(0) },
+    ],
+    promise: Decision.approve,
+  }
+
+  report = check(
+    Space.new(fields).case([("income", :number(25_317)), ("savings", :number(0))]),
+    case => Answer { ..stale_lender(case, 45_000), advice: [advice] },
+    Options { max_variations: 100 },
+  )
+
+  expect report.banded[0].coverage is :missed(_)
+  expect report.advice[0].result is :broken(found) and found.case.number("income") == 70_000
 }

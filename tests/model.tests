@@ -520,6 +520,18 @@ fn Program.expect_true_coverage(self, report: Report<Int>, budget: Int) -> Progr
   listed
 }
 
+// The most variations that sufficiency, a reason or a piece of advice has.
+fn Program.largest_question(self, report: Report<Int>) -> Int {
+  held = @cited + report.explanation.omitted
+  var largest = @variations(@cited).size
+  for dropped in @cited {
+    largest = max(largest, @variations(held.filter(name => name != dropped)).size)
+  }
+
+  for advice in @advice { largest = max(largest, @attempts(advice.changes).size) }
+  largest
+}
+
 test "banded fields are checked as if their trial values were listed" (
   seed: Int,
   shares: (Size, Size),
@@ -535,8 +547,13 @@ test "banded fields are checked as if their trial values were listed" (
   report = program.run(options)
   listed = program.expect_true_coverage(report, options.max_threshold_cases)
   listed.expect_truth(report, options.max_variations)
-  expect "{Report { ..report, banded: [] }}" == "{listed.run(options)}"
   expect report == program.run(options)
+
+  // Only a missed threshold makes a report say more, and only of a question that's over the budget.
+  if report.banded.all(banded => banded.coverage is :tried_at(_))
+      or listed.largest_question(report) <= options.max_variations {
+    expect "{Report { ..report, banded: [] }}" == "{listed.run(options)}"
+  }
 }
 
 // The same program, with the trial values of every banded field listed.
