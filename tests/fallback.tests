@@ -74,3 +74,37 @@ test "a question that's over the budget on the trial values too is sampled on th
   expect report.banded[0].coverage is :missed(_)
   expect report.advice[0].result is :broken(found) and found.case.number("income") == 70_000
 }
+
+fn window_report(options: Options) -> Text {
+  report = check(
+    applicant(1_000_000_000_000, []),
+    case => Answer {
+      decision: if 30_000 <= case.number("income") <= 39_999 {
+        Decision.approve
+      } else {
+        Decision.reject
+      },
+      cited: ["region"],
+    },
+    options,
+  )
+
+  "{report}"
+}
+
+test "a missed threshold's own cases refute an explanation" {
+  expect window_report(Options {}) == """
+    FAILED: income = 25317, region = "north"
+      decision: reject, citing region
+      missed threshold: income = 29999 gives reject, and 30000 gives approve
+      insufficient: income = 30000 gives approve
+      reason region: can be dropped, and may be irrelevant (over max_variations)
+      repaired explanation: income
+    """
+}
+
+test "whatever the seed, a missed threshold's own cases are evidence" {
+  text = window_report(Options { max_variations: 100, seed: each(1..=100) })
+  expect text.starts_with("FAILED")
+    and text.contains("insufficient: income = 30000 gives approve\n")
+}
