@@ -556,12 +556,22 @@ test "banded fields are checked as if their trial values were listed" (
   }
 }
 
-// The same program, with the trial values of every banded field listed.
-fn Program.on_trial_values(self, reach: Int) -> Program {
+// The two cases of each missed threshold, and the name of its field.
+fn missed_cases(report: Report<Int>) -> List<(Text, Case)> {
+  report.banded.flat_map(banded => {
+    :missed(missed) = banded.coverage else return List<(Text, Case)>()
+    [(banded.field, missed.lower.case), (banded.field, missed.higher.case)]
+  })
+}
+
+// The same program, with the trial values of every banded field listed, and the numbers that these
+// cases have in the named fields.
+fn Program.on_trial_values(self, reach: Int, added: [(Text, Case)] = []) -> Program {
   var listed = copy self
   for at, column in @grid.columns {
     if column.thresholds is none { continue }
     numbers = @trial_values(at, reach)
+      + added.filter(((name, _)) => name == column.name).map(((name, case)) => case.number(name))
     listed = listed.listing(
       at,
       Field.numbers(column.name, numbers),
@@ -628,6 +638,22 @@ test "a missed threshold never hides a counterexample that the trial values show
     program.expect_true_coverage(report, reach).expect_truth(report, budget)
     tried.expect_none_hidden(report, budget)
   }
+}
+
+test "a report never overlooks what its own missed thresholds show" (seed: Int, share: Size) {
+  program = with_odd_cases(seed)
+  reach = program.grid.rows.size
+  budget = each(1, 1 + share % reach)
+  report = program.run(Options { max_variations: budget, max_threshold_cases: reach, seed })
+  listed = program.expect_true_coverage(report, reach)
+  listed.expect_truth(report, budget)
+  program.on_trial_values(reach, missed_cases(report)).expect_none_hidden(report, budget)
+
+  // The cases themselves count whatever the budget, if they're permitted.
+  shown = missed_cases(report).map(((_, case)) => program.grid.rows[program.grid.number_of(case)])
+  Program { ..listed, valid: listed.grid.rows.map(row => shown.has(row)) }.expect_none_hidden(
+    report, reach,
+  )
 }
 
 test "a rule on each field's own values never makes the trial values mislead" (seed: Int) {
