@@ -75,11 +75,14 @@ missed. Rules 2 to 5, 7 and 8 go by the permitted variations, as they do for a l
   found in every field that has one. If a field has several, any one may be reported.
 - No valid case lies between a missed threshold's two cases, unless the invalid ones between them
   outnumber that budget.
-- A field with a missed threshold is checked as a plain range. That isn't a fault, and the two cases
-  aren't used as evidence for any finding.
-- If the search for sufficiency, a reason or a piece of advice then gives up, it's made again on the
-  trial values of all the banded fields, with a budget of the same size. So is the search of the ways
-  to follow advice. That only ever finds a counterexample, and adds to no count of variations.
+- A field with a missed threshold is checked as a plain range. That isn't a fault.
+- If the search for sufficiency, a reason or a piece of advice then gives up, each missed
+  threshold's two cases are tried, if they're permitted variations. Next it's searched on the trial
+  values of all the banded fields and each missed threshold's two numbers, with a budget of the same
+  size. The same goes for the search of the ways to follow advice. All this only ever finds a
+  counterexample, and adds to no count of variations.
+- If such a question fits on the trial values alone, those are searched in full before the two
+  numbers are added, with a budget of their own, since two more numbers could put it over.
 - A report has a line for each banded field. An audit prints the first missed threshold for each
   field name before its totals, even if every case passed.
 - The cases that a report holds, and those that my functions are given, are of my own space. So they

@@ -133,8 +133,10 @@ PASSED: income = 25317, age = 34
   case lies between the two, unless the invalid ones between them outnumber the search's budget.
 - **Over the budget.** A plain range can put sufficiency, a reason or a piece of advice over
   `max_variations`. That question is then also searched on the trial values of all the banded
-  fields, with a budget of the same size. That can find a counterexample, but it never proves
-  anything, or makes a reason irrelevant or advice impossible.
+  fields and each missed threshold's two numbers, with a budget of the same size. If it fits on the
+  trial values alone, they're all tried. A missed threshold's two cases count as evidence too, if
+  all their values are among those that are checked. This can find a counterexample, but it never
+  proves anything, or makes a reason irrelevant or advice impossible.
 - **The threshold search's budget** is `Options { max_threshold_cases }`, which is 10,000 for each banded
   field by default, besides the cases that bring the two numbers together. If the whole space, with
   its full ranges, has no more cases than that, it's searched in full. Otherwise it's sampled, by

@@ -1,13 +1,17 @@
 // A field with a missed threshold is a plain range, which can put a question over the budget. A
-// sample of it would seldom meet the trial values, so they're searched as well.
+// sample of it would seldom meet the numbers that matter, so those are searched as well.
 
 import ./cases { Case }
-import ./regions { Span }
+import ./regions { Span, fits }
 import ./search { Options, Outcome, search }
 
 internal data Fallback {
+  // The cases of the missed thresholds that are permitted variations.
+  evidence: List<Case>,
   // The case that's being checked, in the space where every banded field lists its trial values.
   on_trial_values: Case,
+  // The same, with each missed threshold's two numbers listed too.
+  with_missed_numbers: Case,
 }
 
 // Searches a region as `search` does. If that gives up, the fallback may still find a match, though
@@ -24,14 +28,33 @@ internal fn search_with_fallback(
   proved require origin.allows(region)
 
   outcome = search(origin, region, options, is_match)
-  if outcome is not :gave_up(_) { return outcome }
-  listed = (fallback else return outcome).on_trial_values
-  :found(found) =
-    search(listed, region_in(listed) else return outcome, options, is_match) else return outcome
-  case = origin.counterpart_of(found) else panic("a trial value isn't permitted")
+  if outcome is not :gave_up(_) or fallback is not some(extra) { return outcome }
+  for case in extra.evidence {
+    if case.lies_in(region) and case.is_valid() and is_match(case) { return :found(case) }
+  }
+
+  found = extra.listed_match(options, region_in, is_match) else return outcome
+  case = origin.counterpart_of(found) else panic("a listed value isn't permitted")
   if not (case.lies_in(region) and case.is_valid() and is_match(case)) {
-    panic("a match among the trial values is none in the wider space")
+    panic("a match among the listed values is none in the wider space")
   }
 
   :found(case)
+}
+
+fn Fallback.listed_match(
+  self,
+  options: Options,
+  region_in: pure fn(Case) -> List<Span>? uses nothing,
+  is_match: pure fn(Case) -> Bool uses nothing,
+) -> Case? {
+  // A question may just fit on the trial values, and not with two more numbers.
+  if region_in(@on_trial_values) is some(region)
+      and fits(region, options.max_variations)
+      and search(@on_trial_values, region, options, is_match) is :found(case) {
+    return case
+  }
+
+  region = try region_in(@with_missed_numbers)
+  if search(@with_missed_numbers, region, options, is_match) is :found(case) { case } else { none }
 }

@@ -199,20 +199,31 @@ internal fn fallback_for<D: Copy + Owned>(
   proved require case.layout.full is none and fits_space(banded, case)
 
   if not banded.any(entry => entry.coverage is :missed(_)) { return none }
-  tried = banded.map(entry => as_tried(entry, case, advice, options))
-  Fallback { on_trial_values: trial_case(case, tried) }
-}
+  trial = trial_case(case, banded)
+  var evidence = List<Case>(), tried = List<BandedField<D>>(), extended = List<BandedField<D>>()
+  for entry in banded {
+    :missed(missed) = entry.coverage else {
+      tried.push(entry)
+      extended.push(entry)
+      continue
+    }
 
-// The entry as it would be if no threshold had been missed.
-fn as_tried<D: Copy + Owned>(
-  entry: BandedField<D>,
-  case: Case,
-  advice: [Advice<D>],
-  options: Options,
-) -> BandedField<D> {
-  if entry.coverage is :tried_at(_) { return entry }
-  numbers = trial_values(case, case.position_of(entry.field), advice, options.max_threshold_cases)
-  BandedField { ..entry, coverage: :tried_at(numbers) }
+    at = case.position_of(entry.field)
+    numbers = trial_values(case, at, advice, options.max_threshold_cases)
+    two: List<Case> = [missed.lower.case, missed.higher.case]
+    evidence.append(two.filter_map(each => trial.counterpart_of(each)))
+    tried.push(BandedField { ..entry, coverage: :tried_at(numbers) })
+    extended.push(BandedField {
+      ..entry,
+      coverage: :tried_at(numbers + two.map(each => each.picks[at])),
+    })
+  }
+
+  Fallback {
+    evidence,
+    on_trial_values: trial_case(case, tried),
+    with_missed_numbers: trial_case(case, extended),
+  }
 }
 
 // The rest of this file puts the cases that were found back in the tester's own space.
