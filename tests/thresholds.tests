@@ -65,9 +65,9 @@ test "a space that just fits is searched in full, and the other fields keep thei
   expect "{report}" == """
     PASSED: a = 0, b = 0, c = 0
       decision: reject, citing a
-      missed threshold: a = 6 gives reject, and 7 gives approve
+      missed threshold: a = 6 gives reject, and 7 gives approve, with c = 4
       b tried at: 0, 9
-      missed threshold: c = 3 gives reject, and 4 gives approve
+      missed threshold: c = 3 gives reject, and 4 gives approve, with a = 7
       sufficient: proven over 20 valid variations
       reason a: needed, since a = 7 and c = 4 gives approve
     """
@@ -81,7 +81,7 @@ test "an audit gives the first missed threshold for each name, in the order met"
 
   expect "{audit}" == "{audit.reports[0]}\n\n" + """
     missed threshold: b = 2 gives reject, and 3 gives approve
-    missed threshold: a = 4 gives reject, and 5 gives approve
+    missed threshold: a = 4 gives reject, and 5 gives approve, with b = 6
 
     2 cases: 1 passed, 0 unconfirmed, 1 failed
     """
@@ -179,4 +179,47 @@ test "a threshold is found where just a corner of the range is valid" (seed: Int
   case = any_int(25_317, is_realistic)
   report = check(case, other => approving(other.number("n") >= 42_000, []), seeded(seed))
   expect missed_numbers(report) == [("n", 41_999, 42_000)]
+}
+
+fn resident(region: Str) -> Case {
+  fields = [
+    Field.banded("income", 0, 200_000, [40_000]),
+    Field.texts("region", ["north", "south"]),
+    Field.flag("owner"),
+  ]
+
+  Space.new(fields)
+    .case([("income", :number(25_317)), ("region", :text(region)), ("owner", :flag(false))])
+}
+
+// The limit is 50000 in the south, or just for the owners there, and otherwise 40000.
+fn southern_lender(case: Case, is_for_owners: Bool = false) -> Answer<Decision> {
+  is_higher = case.text("region") == "south" and (case.flag("owner") or not is_for_owners)
+  income_lender(case, ["income"], limit: if is_higher { 50_000 } else { 40_000 })
+}
+
+const southern_limit = "missed threshold: income = 49999 gives reject, and 50000 gives approve"
+
+fn missed_line(report: Report<Decision>) -> Text { "{report}".lines()[2].trim() }
+
+test "a missed threshold's line names the other fields that have to differ from the applicant's" {
+  options = seeded(each(1..=100))
+  northern = check(resident("north"), case => southern_lender(case), options)
+  expect missed_line(northern) == southern_limit + `, with region = "south"`
+  :missed(missed) = northern.banded[0].coverage else panic("none is missed")
+  expect not missed.lower.case.flag("owner") and not missed.higher.case.flag("owner")
+
+  expect missed_line(check(resident("south"), case => southern_lender(case), options))
+    == southern_limit
+  expect missed_line(check(resident("north"), case => southern_lender(case, true), options))
+    == southern_limit + `, with region = "south" and owner = true`
+}
+
+test "an audit prints a missed threshold as the first report does" {
+  audit = check_all([resident("north"), resident("south")], case => southern_lender(case))
+  expect "{audit}" == """
+    {southern_limit}, with region = "south"
+
+    2 cases: 2 passed, 0 unconfirmed, 0 failed
+    """
 }
