@@ -111,6 +111,13 @@ fn Grid.amount(self, number: Int, at: Int) -> Int {
   amount
 }
 
+// The case that has another value than this one in one field.
+fn Grid.changing(self, number: Int, at: Int, value: Value) -> Int {
+  var row = copy @rows[number]
+  row[at] = value
+  @rows.find(row) else panic("a change left the grid")
+}
+
 // The cases that differ from this one in no other field than a banded one, and are in the same band
 // of it. They're in rising order, and include this one.
 fn Grid.neighbors(self, number: Int, at: Int) -> List<Int> {
@@ -272,9 +279,7 @@ fn Program.steps(self, number: Int) -> List<Int> {
       amounts.filter(amount => own <= amount < from).max()
     }
 
-    var row = copy @grid.rows[number]
-    row[at] = :number(next else continue)
-    steps.push(@grid.rows.find(row) else panic("a step left the grid"))
+    steps.push(@grid.changing(number, at, :number(next else continue)))
   }
 
   steps
@@ -485,6 +490,23 @@ fn Program.listing(self, at: Int, field: Field, values: [Value]) -> Program {
   }
 }
 
+// Expects a missed threshold's line to give all that it takes to get from the start to its two
+// cases, and none of those changes to be spare.
+fn Program.expect_true_of_the_start(self, lower: Int, higher: Int, at: Int, printed: Str) {
+  var changes = List<Text>()
+  for other, name in @grid.names() {
+    own = @grid.rows[@start][other]
+    if other == at or @grid.rows[lower][other] == own { continue }
+    changes.push("{name} = {@grid.rows[lower][other]}")
+    (a, b) = (@grid.changing(lower, other, own), @grid.changing(higher, other, own))
+    expect not (@valid[a] and @valid[b] and @decisions[a] != @decisions[b])
+  }
+
+  line = "  missed threshold: {@grid.columns[at].name} = {@grid.amount(lower, at)} gives {@decisions[lower]}, and {@grid.amount(higher, at)} gives {@decisions[higher]}"
+  expect printed.lines()
+    .has(if changes.is_empty() { line } else { "{line}, with {changes.join(" and ")}" })
+}
+
 // Expects all that the report says of the banded fields to be true, and returns the program that
 // lists their permitted variations.
 fn Program.expect_true_coverage(self, report: Report<Int>, budget: Int) -> Program {
@@ -509,6 +531,7 @@ fn Program.expect_true_coverage(self, report: Report<Int>, budget: Int) -> Progr
         between = @grid.neighbors(a, at).filter(number => a < number < b)
         expect between.all(number => not @valid[number])
           or between.count(number => not @valid[number]) > budget
+        @expect_true_of_the_start(a, b, at, "{report}")
 
         range =
           Field.range(banded.field, @grid.amount(0, at), @grid.amount(@grid.rows.size - 1, at))
