@@ -57,7 +57,7 @@ missed. Rules 2 to 5, 7 and 8 go by the permitted variations, as they do for a l
   next permitted value toward the case's own. The decision that's reported is the one it ends with.
 - A number stops short of the case's own value. Only for broken advice may it reach that value, and
   then the field is no longer listed as changed.
-- Texts, flags, the example of advice that works and a missed threshold's two cases are never moved.
+- Texts, flags, the example of advice that works and a missed threshold's two cases take no steps.
 - The cases that are tried on the way count toward no budget and no count of variations, and aren't
   used as evidence for any finding. With a simple limit, it's quick on a range of any width.
 - Invalid variations count toward the budget, and the same seed gives the same report.
@@ -74,7 +74,8 @@ missed. Rules 2 to 5, 7 and 8 go by the permitted variations, as they do for a l
   budget of its own, which invalid cases count toward. If the whole space fits that budget, one is
   found in every field that has one. If a field has several, any one may be reported.
 - No valid case lies between a missed threshold's two cases, unless the invalid ones between them
-  outnumber that budget.
+  outnumber that budget. They differ from the case being checked in no other field that could go
+  back alone, and putting fields back counts toward no budget.
 - A field with a missed threshold is checked as a plain range. That isn't a fault.
 - If the search for sufficiency, a reason or a piece of advice then gives up, each missed
   threshold's two cases are tried, if they're permitted variations. Next it's searched on the trial

@@ -80,7 +80,7 @@ print. So for an income of 25317 and a limit of 40000, you read "income = 40000 
   thing. Its decision may change on the way, and you get the one that it ends with.
 - A number stops short of the case's own value. Only for broken advice may it reach that value, and
   then the field is no longer listed as changed.
-- Texts, flags, the example of advice that works and a missed threshold's two cases aren't moved.
+- Texts, flags, the example of advice that works and a missed threshold's two cases take no steps.
 
 **Another counterexample may be nearer still, if the decision changes back and forth.** The same
 goes if your validity rule forbids the next step, as when incomes have to be whole hundreds, or two
@@ -131,6 +131,9 @@ PASSED: income = 25317, age = 34
   field alone, within one band, and get different decisions. If some are found, the field is checked
   as a plain range. That isn't a fault, but an audit prints it even if every case passed. No valid
   case lies between the two, unless the invalid ones between them outnumber the search's budget.
+- **If the two differ from your case in other fields,** the line ends by naming them, as in
+  `, with region = "south" and owner = true`. None of those could go back alone to your case's
+  value, and leave both cases valid with different decisions.
 - **Over the budget.** A plain range can put sufficiency, a reason or a piece of advice over
   `max_variations`. That question is then also searched on the trial values of all the banded
   fields and each missed threshold's two numbers, with a budget of the same size. If it fits on the
@@ -138,9 +141,9 @@ PASSED: income = 25317, age = 34
   all their values are among those that are checked. This can find a counterexample, but it never
   proves anything, or makes a reason irrelevant or advice impossible.
 - **The threshold search's budget** is `Options { max_threshold_cases }`, which is 10,000 for each banded
-  field by default, besides the cases that bring the two numbers together. If the whole space, with
-  its full ranges, has no more cases than that, it's searched in full. Otherwise it's sampled, by
-  `seed`.
+  field by default, besides the cases that bring the two numbers together and put other fields back.
+  If the whole space, with its full ranges, has no more cases than that, it's searched in full.
+  Otherwise it's sampled, by `seed`.
 - **As data,** `report.banded` has each such `field` and its `coverage`, which is
   `:tried_at(numbers)` or `:missed(found)`. `found.lower` and `found.higher` each have a `case` and
   its `decision`.

@@ -14,8 +14,8 @@ pub data Options {
   // Chooses the variations that are sampled in that event. The same seed gives the same report.
   seed: Int = 1,
   // The most cases that the search for a missed threshold may try for each banded field, counting
-  // the invalid ones, besides those that bring the two numbers together. It's also how many numbers
-  // are looked at on each side of an invalid trial value, for a valid one.
+  // the invalid ones, besides those that pin down one that's found. It's also how many numbers are
+  // looked at on each side of an invalid trial value, for a valid one.
   max_threshold_cases: Budget = 10_000,
 }
 

@@ -39,7 +39,7 @@ internal fn missed_threshold<D: Key + Copy + Owned>(
     sample(case, at, trial_values, decide, options)
   }
 
-  close_in(try found, at, decide, options.max_threshold_cases)
+  pin_down(try found, case, at, decide, options.max_threshold_cases)
 }
 
 // Tries every case in the space, a line at a time.
@@ -232,6 +232,33 @@ fn walk<D: Key + Copy + Owned>(
   }
 
   none
+}
+
+// Brings the two numbers together, and gives the other fields the origin's values where it can.
+fn pin_down<D: Key + Copy + Owned>(
+  take missed: MissedThreshold<D>,
+  origin: Case,
+  at: Size,
+  decide: pure fn(Case) -> Answer<D> uses nothing,
+  budget: Budget,
+) -> MissedThreshold<D> {
+  proved require is_really_missed(missed, at, origin, decide)
+
+  // Putting a field back may free another, or make a case between the two valid.
+  loop {
+    missed = close_in(missed, at, decide, budget)
+    var has_moved = false
+    for other, own in origin.picks {
+      if other == at or missed.lower.case.picks[other] == own { continue }
+      lower = try_number(missed.lower.case, other, own, decide) else continue
+      higher = try_number(missed.higher.case, other, own, decide) else continue
+      if lower.decision == higher.decision { continue }
+      missed = MissedThreshold { lower, higher }
+      has_moved = true
+    }
+
+    if not has_moved { return missed }
+  }
 }
 
 // Brings the two numbers together, by halves.

@@ -2,6 +2,7 @@
 
 import ./advice { FollowedAdvice }
 import ./answers { Change }
+import ./cases { Case }
 import ./explanations { Counterexample, Findings, Reason }
 import ./reports { Audit, Report, Verdict }
 import ./thresholds { Decided }
@@ -32,7 +33,7 @@ fn missed_lines<D: Owned + Shown>(audit: Audit<D>) -> List<Text> {
   for report in audit.reports {
     for banded in report.banded {
       if banded.coverage is :missed(_) and not lines.has(banded.field) {
-        lines[banded.field] = banded_line(banded)
+        lines[banded.field] = banded_line(banded, report.case)
       }
     }
   }
@@ -46,18 +47,28 @@ internal fn report_text<D: Owned + Shown>(report: Report<D>) -> Text {
     "decision: {report.answer.decision}, citing {names_text(report.answer.cited)}",
   ]
 
-  for banded in report.banded { lines.push(banded_line(banded)) }
+  for banded in report.banded { lines.push(banded_line(banded, report.case)) }
   lines.append(findings_lines(report.explanation))
   for followed in report.advice { lines.push(advice_line(followed)) }
   lines.join("\n  ")
 }
 
-fn banded_line<D: Owned + Shown>(banded: BandedField<D>) -> Text {
+fn banded_line<D: Owned + Shown>(banded: BandedField<D>, case: Case) -> Text {
   match banded.coverage {
     :tried_at(numbers) => "{banded.field} tried at: {numbers.map(number => "{number}").join(", ")}"
     :missed(missed) => {
       lower = decided_text(missed.lower, banded.field)
-      "missed threshold: {banded.field} = {lower}, and {decided_text(missed.higher, banded.field)}"
+      higher = decided_text(missed.higher, banded.field)
+      others = case.layout.fields
+        .map(field => field.name)
+        .filter(name => name != banded.field and missed.lower.case.get(name) != case.get(name))
+      ending: Text = if others.is_empty() {
+        ""
+      } else {
+        ", with {values_text(missed.lower.case, others)}"
+      }
+
+      "missed threshold: {banded.field} = {lower}, and {higher}{ending}"
     }
   }
 }
@@ -120,10 +131,13 @@ fn change_text(change: Change) -> Text {
 }
 
 fn counterexample_text<D: Owned + Shown>(found: Counterexample<D>) -> Text {
-  changes = found.changed.map(
-    name => "{name} = {found.case.get(name) else panic("a changed field isn't in its case")}"
+  "{values_text(found.case, found.changed)} gives {found.decision}"
+}
+
+fn values_text(case: Case, changed: [Text]) -> Text {
+  changes_text(
+    changed.map(name => "{name} = {case.get(name) else panic("a changed field isn't in its case")}")
   )
-  "{changes_text(changes)} gives {found.decision}"
 }
 
 fn changes_text(changes: [Text]) -> Text {
