@@ -1,0 +1,57 @@
+// A threshold that's missed for one case of an audit, and that another's own search may overlook.
+import reasons { Answer, Case, Field, Options, Space, check, check_all }
+import ./amounts { earning, income_lender }
+import ./lender { Decision }
+
+fn is_in_window(case: Case) -> Bool { 70_000 <= case.number("income") <= 70_010 }
+
+// Approves just 70000 to 70010, and gives no reason for a rejection.
+fn window_lender(case: Case) -> Answer<Decision> {
+  if is_in_window(case) {
+    Answer { decision: :approve, cited: ["income"] }
+  } else {
+    Answer { decision: :reject }
+  }
+}
+
+// A small budget keeps these quick. The search for a missed threshold has its usual one.
+fn seeded(seed: Int) -> Options { Options { max_variations: 100, seed } }
+
+test "an audit fails if one of its cases refutes another, in either order" {
+  (incomes, at) = each(([25_317, 70_005], 0), ([70_005, 25_317], 1))
+  audit =
+    check_all(incomes.map(income => earning(income, [])), window_lender, seeded(each(1..=100)))
+  expect audit.verdict() == :failed and audit.reports[at].banded[0].coverage is :missed(_)
+  expect "{audit.reports[at]}".contains("insufficient: income = 70000 gives approve\n")
+}
+
+test "a case of another space isn't affected" {
+  fields = [Field.banded("income", 0, 60_000, []), Field.texts("region", ["north", "south"])]
+  modest = Space.new(fields).case([("income", :number(25_317)), ("region", :text("north"))])
+  audit = check_all([earning(25_317, []), earning(70_005, []), modest], window_lender)
+  expect "{audit}" == """
+    FAILED: income = 25317, region = "north"
+      decision: reject, citing nothing
+      missed threshold: income = 69999 gives reject, and 70000 gives approve
+      insufficient: income = 70000 gives approve
+      repaired explanation: income
+
+    missed threshold: income = 69999 gives reject, and 70000 gives approve
+
+    3 cases: 2 passed, 0 unconfirmed, 1 failed
+    """
+
+  expect audit.reports[2].verdict() == :passed
+  expect audit.reports[2].banded[0].coverage == :tried_at([0, 25_317, 60_000])
+}
+
+// Approves from 40000, apart from 70000 to 70010.
+fn gap_lender(case: Case) -> Answer<Decision> {
+  if case.number("income") < 40_000 { return income_lender(case, ["income"], [:at_least(40_000)]) }
+  Answer { decision: if is_in_window(case) { :reject } else { :approve }, cited: ["income"] }
+}
+
+test "one case of an audit breaks the advice to another" {
+  audit = check_all([earning(25_317), earning(70_005)], gap_lender, seeded(each(1..=100)))
+  expect "{audit.reports[0]}".ends_with("broken, since income = 70000 gives reject")
+}
