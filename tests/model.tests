@@ -3,6 +3,7 @@
 import random
 import reasons {
   Advice, Answer, Case, Change, Field, Options, Report, Space, Target, Value, Verdict, check,
+  check_all,
 }
 
 const max_cases = 96
@@ -203,11 +204,15 @@ fn made_up_change(edit rng: random.Rng, grid: Grid) -> Change {
 
 fn is_listed(case: Case, grid: Grid, valid: [Bool]) -> Bool { valid[grid.number_of(case)] }
 
-fn Program.run(self, options: Options) -> Report<Int> {
+fn Program.case(self) -> Case {
   space = Space.new(@grid.columns.map(column => column.field), is_listed(_, @grid, @valid))
   values =
     List.filled_by(@grid.columns.size, at => (@grid.columns[at].name, @grid.rows[@start][at]))
-  check(space.case(values.reversed()), other => {
+  space.case(values.reversed())
+}
+
+fn Program.run(self, options: Options) -> Report<Int> {
+  check(@case(), other => {
     number = @grid.number_of(other)
     if not @valid[number] { panic("the program was given an invalid case") }
 
@@ -677,6 +682,60 @@ test "a report never overlooks what its own missed thresholds show" (seed: Int, 
   Program { ..listed, valid: listed.grid.rows.map(row => shown.has(row)) }.expect_none_hidden(
     report, reach,
   )
+}
+
+test "in an audit, a missed threshold counts for every case of its space, and no other" (
+  seed: Int,
+  shares: (Size, Size),
+) {
+  given = each(made_up(seed, has_bands: true), with_odd_cases(seed))
+  size = given.grid.rows.size
+  (budget, reach) = (1 + shares.0 % size, 1 + shares.1 % size)
+  options = Options { max_variations: budget, max_threshold_cases: reach, seed }
+
+  // The two spaces differ in nothing but their rule.
+  var rng = random.new(seed)
+  programs = List.filled_by(4, _ => {
+    valid = if rng.chance(0.6) { given.valid } else { given.valid.map(_ => true) }
+    starts = given.grid.numbers().filter(number => valid[number])
+    Program { ..given, valid, start: starts[rng.below(starts.size)] }
+  })
+
+  alone = programs.map(program => program.run(options))
+  audit = check_all(
+    programs.map(program => program.case()),
+    case => Answer {
+      decision: given.decisions[given.grid.number_of(case)],
+      cited: given.cited,
+      advice: given.advice,
+    },
+    options,
+  )
+
+  for at, program in programs {
+    report = audit.reports[at]
+    program.expect_true_coverage(report, reach).expect_truth(report, budget)
+    program.on_trial_values(reach, missed_cases(report)).expect_none_hidden(report, budget)
+    if report.banded == alone[at].banded { expect report == alone[at] }
+
+    peers = List
+      .filled_by(programs.size, peer => peer)
+      .filter(peer => programs[peer].valid == program.valid)
+    for entry, banded in report.banded {
+      own = alone[at].banded[entry].coverage
+      first = peers
+        .map(peer => alone[peer].banded[entry].coverage)
+        .first_where(found => found is :missed(_))
+      if own is :tried_at(_) and first is some(:missed(found)) {
+        // It's the same threshold, though putting a field back may bring its numbers closer.
+        expect banded.coverage is :missed(taken)
+          and taken.lower.case.number(banded.field) >= found.lower.case.number(banded.field)
+          and taken.higher.case.number(banded.field) <= found.higher.case.number(banded.field)
+      } else {
+        expect banded.coverage == own
+      }
+    }
+  }
 }
 
 test "a rule on each field's own values never makes the trial values mislead" (seed: Int) {
