@@ -27,6 +27,7 @@ missed. Rules 2 to 5, 7 and 8 go by the permitted variations, as they do for a l
 13. A counterexample's number only moves toward the case's own value, and never past it.
 14. A missed threshold never hides a counterexample that the trial values show, if the question fits
     my budget on those values.
+15. In an audit, a field's missed threshold counts for every case of that space.
 
 ## Other rules
 - A true reason that isn't needed is redundant and passes. Only one that belongs to no minimal
@@ -36,7 +37,12 @@ missed. Rules 2 to 5, 7 and 8 go by the permitted variations, as they do for a l
 - Open-ended advice is taken strictly: every valid way to follow it has to yield the promised
   outcome, and there has to be one. A list of numbers isn't tried on any other number that advice
   names.
-- Each case of an audit is checked alone, and never tried against the others.
+- The cases of an audit share missed thresholds and nothing else, so one is never tried against
+  another. A case whose own search finds none in a field takes the first that the audit found there,
+  with the other fields put back to its own values where they can be.
+- Two spaces are the same if their fields, in order, and their rules are equal, even if they were
+  made separately. Any two rules that hold a NaN count as equal. A threshold is only taken over if
+  its two cases show it in the taker's space too.
 - A case that the tester supplies is refused if it has a value that isn't allowed. It's never
   rounded.
 - Repeats among a field's values, or among the cited fields, count once.

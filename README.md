@@ -140,6 +140,9 @@ PASSED: income = 25317, age = 34
   trial values alone, they're all tried. A missed threshold's two cases count as evidence too, if
   all their values are among those that are checked. This can find a counterexample, but it never
   proves anything, or makes a reason irrelevant or advice impossible.
+- **In an audit,** a threshold that's missed for one case counts for all the cases of that space,
+  earlier or later. One whose own search finds none in that field takes the first that the audit
+  found there. Spaces that you made separately are the same if their fields and rules are equal.
 - **The threshold search's budget** is `Options { max_threshold_cases }`, which is 10,000 for each banded
   field by default, besides the cases that bring the two numbers together and put other fields back.
   If the whole space, with its full ranges, has no more cases than that, it's searched in full.

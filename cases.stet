@@ -166,6 +166,15 @@ internal fn Case.counterpart_of(self, other: Case) -> Case? {
   Case { layout: @layout, picks }
 }
 
+// Whether two cases' spaces are the same, as far as `==` can tell. A rule that holds a NaN doesn't
+// even equal itself, so two of those can't be told apart.
+internal fn Case.has_same_space_as(self, other: Case) -> Bool {
+  @layout == other.layout
+    or (@layout.fields == other.layout.fields
+      and @layout.rule != @layout.rule
+      and other.layout.rule != other.layout.rule)
+}
+
 internal fn Case.position_of(self, name: Str) -> Size {
   proved require @has_field(name)
 

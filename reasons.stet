@@ -4,6 +4,7 @@ pub module
 
 import ./advice { follow, is_borne_out, refuting_way, way_count }
 import ./answers
+import ./audits { survey_all }
 import ./cases
 import ./explanations {
   accounts_for_omitted, has_one_for_each, is_cause, is_fair, is_minimal, is_settled_if_it_fits,
@@ -60,10 +61,26 @@ pub fn check<D: Key + Copy + Owned>(
 ) -> Report<D> {
   // Space.case only makes valid cases, but a space's rule is also shown the others.
   require case.is_valid()
+  claim is_true_survey(result.banded, case, decide(case).advice, decide, options)
+  claim identical(result, check_surveyed(case, result.banded, decide, options))
+
+  check_surveyed(case, survey(case, decide, options), decide, options)
+}
+
+// Makes a report, once it's settled how to check each banded field. What's claimed here is true of
+// every report, whether it's from `check` or part of an audit.
+internal fn check_surveyed<D: Key + Copy + Owned>(
+  case: Case,
+  banded: [BandedField<D>],
+  decide: pure fn(Case) -> Answer<D> uses nothing,
+  options: Options,
+) -> Report<D> {
+  proved require case.is_valid()
+  proved require is_true_survey(banded, case, decide(case).advice, decide, options)
   spec cited = decide(case).cited
 
   claim identical(result.case, case) and identical(result.answer, decide(case))
-  claim is_true_survey(result.banded, case, decide(case).advice, decide, options)
+  claim identical(result.banded, banded)
   claim if result.explanation.sufficiency is :insufficient(found) {
     refutes(found, case, cited, decide)
   }
@@ -96,12 +113,8 @@ pub fn check<D: Key + Copy + Owned>(
       and identical(result.advice, tried.advice.map(followed => restored_advice(followed)))
   }
 
-  if not case.layout.fields.any(field => field.is_banded()) {
-    return check_variations(case, none, decide, options)
-  }
-
+  if banded.is_empty() { return check_variations(case, none, decide, options) }
   answer = decide(case)
-  banded = survey(case, answer.advice, decide, options)
   trial = trial_case(case, banded)
   proof cases.restoring(trial, case)
   report = check_trial(trial, fallback_for(case, banded, answer.advice, options), decide, options)
@@ -115,7 +128,7 @@ pub fn check<D: Key + Copy + Owned>(
   Report {
     case,
     answer,
-    banded,
+    banded: copy banded,
     explanation: restored_findings(report.explanation),
     advice: report.advice.map(followed => restored_advice(followed)),
   }
@@ -222,14 +235,25 @@ internal fn check_variations<D: Key + Copy + Owned>(
   }
 }
 
-// Checks each of the cases.
+// Checks each of the cases. A threshold that's missed for one counts for all of the same space.
 pub fn check_all<D: Key + Copy + Owned>(
   cases: [Case],
   decide: pure fn(Case) -> Answer<D> uses nothing,
   options: Options = Options {},
 ) -> Audit<D> {
+  require cases.all(case => case.is_valid())
   claim result.reports.size == cases.size
-  claim every at, case in cases { identical(result.reports[at], check(case, decide, options)) }
+  claim every at, case in cases {
+    banded = result.reports[at].banded
+    is_true_survey(banded, case, decide(case).advice, decide, options)
+      and identical(result.reports[at], check_surveyed(case, banded, decide, options))
+  }
 
-  Audit { reports: cases.map(case => check(case, decide, options)) }
+  surveys = survey_all(cases, decide, options)
+  Audit {
+    reports: List.filled_by(
+      cases.size,
+      at => check_surveyed(cases[at], surveys[at], decide, options),
+    ),
+  }
 }

@@ -234,8 +234,23 @@ fn walk<D: Key + Copy + Owned>(
   none
 }
 
+// The same threshold in the origin's space, or none if it was found in another. Equal spaces are
+// the same one, unless their rules disagree, as they can if each holds a Map in its own order.
+internal fn carried_over<D: Key + Copy + Owned>(
+  missed: MissedThreshold<D>,
+  origin: Case,
+  at: Size,
+  decide: pure fn(Case) -> Answer<D> uses nothing,
+) -> MissedThreshold<D>? {
+  if not missed.lower.case.has_same_space_as(origin) { return none }
+  line = try origin.counterpart_of(missed.lower.case)
+  lower = try try_number(line, at, missed.lower.case.picks[at], decide)
+  higher = try try_number(line, at, missed.higher.case.picks[at], decide)
+  if lower.decision != higher.decision { MissedThreshold { lower, higher } } else { none }
+}
+
 // Brings the two numbers together, and gives the other fields the origin's values where it can.
-fn pin_down<D: Key + Copy + Owned>(
+internal fn pin_down<D: Key + Copy + Owned>(
   take missed: MissedThreshold<D>,
   origin: Case,
   at: Size,

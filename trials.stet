@@ -27,12 +27,14 @@ pub data BandedField<D: Owned> { field: Text, coverage: Coverage<D> }
 // Settles how to check each banded field, in the space's order.
 internal fn survey<D: Key + Copy + Owned>(
   case: Case,
-  advice: [Advice<D>],
   decide: pure fn(Case) -> Answer<D> uses nothing,
   options: Options,
 ) -> List<BandedField<D>> {
-  claim is_true_survey(result, case, advice, decide, options)
+  proved require case.is_valid()
+  claim is_true_survey(result, case, decide(case).advice, decide, options)
 
+  if not case.layout.fields.any(field => field.is_banded()) { return [] }
+  advice = decide(case).advice
   var banded = List<BandedField<D>>()
   for at, field in case.layout.fields {
     invariant banded.map(entry => entry.field)

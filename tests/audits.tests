@@ -55,3 +55,28 @@ test "one case of an audit breaks the advice to another" {
   audit = check_all([earning(25_317), earning(70_005)], gap_lender, seeded(each(1..=100)))
   expect "{audit.reports[0]}".ends_with("broken, since income = 70000 gives reject")
 }
+
+fn is_within_first_cap(case: Case, caps: Map<Text, Int>) -> Bool {
+  case.number("income") <= caps.values()[0]
+}
+
+fn capped(income: Int, caps: [(Text, Int)]) -> Case {
+  Space.new([Field.banded("income", 0, 200_000, [])], is_within_first_cap(_, Map.of_pairs(caps)))
+    .case([("income", :number(income))])
+}
+
+test "spaces that only seem equal, as Maps ignore their order, are kept apart" {
+  caps: List<(Text, Int)> = [("low", 60_000), ("high", 200_000)]
+  expect capped(0, caps) == capped(0, caps.reversed())
+  audit = check_all([capped(70_005, caps.reversed()), capped(25_317, caps)], window_lender)
+  expect audit.reports[0].banded[0].coverage is :missed(_)
+  expect audit.reports[1] == check(capped(25_317, caps), window_lender)
+}
+
+fn is_under_cap(case: Case, cap: F64) -> Bool { cap.is_nan() or F64(case.number("income")) < cap }
+
+test "a space whose rule holds a NaN is still the same as itself" {
+  space = Space.new([Field.banded("income", 0, 200_000, [])], is_under_cap(_, 0.0 / 0.0))
+  cases = [25_317, 70_005].map(income => space.case([("income", :number(income))]))
+  expect check_all(cases, window_lender).reports[0].verdict() == :failed
+}
