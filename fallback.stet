@@ -6,7 +6,7 @@ import ./regions { Span, fits }
 import ./search { Options, Outcome, search }
 
 internal data Fallback {
-  // The cases of the missed thresholds that are permitted variations.
+  // The two cases of each missed threshold.
   evidence: List<Case>,
   // The case that's being checked, in the space where every banded field lists its trial values.
   on_trial_values: Case,
@@ -29,17 +29,29 @@ internal fn search_with_fallback(
 
   outcome = search(origin, region, options, is_match)
   if outcome is not :gave_up(_) or fallback is not some(extra) { return outcome }
-  for case in extra.evidence {
-    if case.lies_in(region) and case.is_valid() and is_match(case) { return :found(case) }
+  for other in extra.evidence {
+    if matching_counterpart(origin, region, other, is_match) is some(case) { return :found(case) }
   }
 
-  found = extra.listed_match(options, region_in, is_match) else return outcome
-  case = origin.counterpart_of(found) else panic("a listed value isn't permitted")
-  if not (case.lies_in(region) and case.is_valid() and is_match(case)) {
-    panic("a match among the listed values is none in the wider space")
-  }
+  listed = extra.listed_match(options, region_in, is_match) else return outcome
+  :found(
+    matching_counterpart(origin, region, listed, is_match)
+      else panic("a match among the listed values is none in the wider space")
+  )
+}
 
-  :found(case)
+// The case of the origin's space that has the other's values, if there is one, and it's a valid
+// match in the region.
+fn matching_counterpart(
+  origin: Case,
+  region: [Span],
+  other: Case,
+  is_match: pure fn(Case) -> Bool uses nothing,
+) -> Case? {
+  proved require origin.allows(region)
+
+  case = try origin.counterpart_of(other)
+  if case.lies_in(region) and case.is_valid() and is_match(case) { case } else { none }
 }
 
 fn Fallback.listed_match(

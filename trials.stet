@@ -201,31 +201,38 @@ internal fn fallback_for<D: Copy + Owned>(
   proved require case.layout.full is none and fits_space(banded, case)
 
   if not banded.any(entry => entry.coverage is :missed(_)) { return none }
-  trial = trial_case(case, banded)
-  var evidence = List<Case>(), tried = List<BandedField<D>>(), extended = List<BandedField<D>>()
-  for entry in banded {
-    :missed(missed) = entry.coverage else {
-      tried.push(entry)
-      extended.push(entry)
-      continue
-    }
-
-    at = case.position_of(entry.field)
-    numbers = trial_values(case, at, advice, options.max_threshold_cases)
-    two: List<Case> = [missed.lower.case, missed.higher.case]
-    evidence.append(two.filter_map(each => trial.counterpart_of(each)))
-    tried.push(BandedField { ..entry, coverage: :tried_at(numbers) })
-    extended.push(BandedField {
-      ..entry,
-      coverage: :tried_at(numbers + two.map(each => each.picks[at])),
-    })
-  }
-
+  tried = as_tried(banded, case, advice, options)
+  extended = List.filled_by(banded.size, at => with_numbers_of(missed_cases(banded[at]), tried[at]))
   Fallback {
-    evidence,
+    evidence: banded.flat_map(entry => missed_cases(entry)),
     on_trial_values: trial_case(case, tried),
     with_missed_numbers: trial_case(case, extended),
   }
+}
+
+// The entries as they would be if no threshold had been missed.
+internal fn as_tried<D: Copy + Owned>(
+  banded: [BandedField<D>],
+  case: Case,
+  advice: [Advice<D>],
+  options: Options,
+) -> List<BandedField<D>> {
+  banded.map(entry => {
+    if entry.coverage is :tried_at(_) { return entry }
+    numbers = trial_values(case, case.position_of(entry.field), advice, options.max_threshold_cases)
+    BandedField { ..entry, coverage: :tried_at(numbers) }
+  })
+}
+
+fn missed_cases<D: Owned>(entry: BandedField<D>) -> List<Case> {
+  if entry.coverage is :missed(missed) { [missed.lower.case, missed.higher.case] } else { [] }
+}
+
+// The entry, with the numbers that these cases have in its field listed too.
+fn with_numbers_of<D: Copy + Owned>(cases: [Case], entry: BandedField<D>) -> BandedField<D> {
+  :tried_at(numbers) = entry.coverage else return entry
+  added = cases.map(case => case.number(entry.field))
+  BandedField { ..entry, coverage: :tried_at((numbers + added).sorted()) }
 }
 
 // The rest of this file puts the cases that were found back in the tester's own space.
