@@ -160,6 +160,8 @@ internal fn Case.restored(self) -> Case {
 
 // The case of this one's space that has the other's values, or none if it doesn't allow them all.
 internal fn Case.counterpart_of(self, other: Case) -> Case? {
+  claim if result is some(case) { identical(case.layout, @layout) }
+
   var picks = List<Int>()
   for field in @layout.fields { picks.push(try field.pick(try other.get(field.name))) }
 
@@ -177,6 +179,7 @@ internal fn Case.has_same_space_as(self, other: Case) -> Bool {
 
 internal fn Case.position_of(self, name: Str) -> Size {
   proved require @has_field(name)
+  claim result < @picks.size and @layout.fields[result].name == name
 
   @layout.positions.get(name) else panic("a field has no position")
 }

@@ -2,8 +2,8 @@
 // sample of it would seldom meet the numbers that matter, so those are searched as well.
 
 import ./cases { Case }
-import ./regions { Span, fits }
-import ./search { Options, Outcome, search }
+import ./regions { Span, combinations, fits }
+import ./search { Options, Outcome, is_valid_match, search }
 
 internal data Fallback {
   // The two cases of each missed threshold.
@@ -26,6 +26,16 @@ internal fn search_with_fallback(
   is_match: pure fn(Case) -> Bool uses nothing,
 ) -> Outcome {
   proved require origin.allows(region)
+  proved require every other: Case {
+    if region_in(other) is some(spans) { other.allows(spans) }
+  }
+
+  claim if result is :found(case) {
+    case.is_in(origin, region) and is_valid_match(case, origin, is_match)
+  }
+
+  // Only the plain search can show that there's no match.
+  claim result is :found(_) or identical(result, search(origin, region, options, is_match))
 
   outcome = search(origin, region, options, is_match)
   if outcome is not :gave_up(_) or fallback is not some(extra) { return outcome }

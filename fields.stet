@@ -230,7 +230,10 @@ internal fn Field.bands(self) -> List<Span> {
 
 // The band that has this number.
 internal fn Field.band_of(self, number: Int) -> Span {
-  proved require @span.has(number)
+  proved require @is_banded() and @span.has(number)
+  claim every other: Int {
+    result.has(other) == @is_in_one_band(min(number, other), max(number, other))
+  }
 
   :range(some(thresholds)) = @allowed else return @span
   at = thresholds.partition_point(threshold => threshold <= number)

@@ -7,11 +7,11 @@ import ./explanations {
   is_minimal, is_settled_if_it_fits, refutes, suffices,
 }
 import ./reasons {
-  Advice, Answer, Audit, Case, Change, Field, Options, Report, Verdict, check, check_all,
-  check_trial,
+  Advice, Answer, Audit, BandedField, Case, Change, Field, Options, Report, Verdict, check,
+  check_all, check_surveyed, check_trial,
 }
 import ./thresholds { MissedThreshold, is_really_missed }
-import ./trials { fallback_for, is_trial_of, trial_case }
+import ./trials { fallback_for, is_trial_of, is_true_survey, trial_case }
 
 // What a tester relies on in the end, whatever the findings on the way.
 pub fn verdict_on(
@@ -33,26 +33,29 @@ pub fn verdict_on(
   report.verdict()
 }
 
-// With banded fields, the same is true in the space of the permitted variations. This also returns
-// the case in that space.
+// With banded fields, the same is true in the space of the permitted variations, for a report from
+// `check` or in an audit. This also returns the case in that space.
 pub fn verdict_on_banded(
   case: Case,
+  banded: [BandedField<Int>],
   decide: pure fn(Case) -> Answer<Int> uses nothing,
   options: Options,
 ) -> (Verdict, Case) {
-  require case.layout.fields.any(field => field.is_banded())
+  proved require case.is_valid() and not banded.is_empty()
+  proved require is_true_survey(banded, case, decide(case).advice, decide, options)
   spec verdict = result.0
   spec trial = result.1
 
-  claim is_trial_of(trial, case, check(case, decide, options).banded)
+  claim is_trial_of(trial, case, banded)
   claim if verdict == :passed { is_right(trial, other => decide(other.restored())) }
   claim if verdict == :failed { not is_right(trial, other => decide(other.restored())) }
   claim if trial.variation_count([]) <= options.max_variations { verdict != :unconfirmed }
 
-  report = check(case, decide, options)
-  stand_in = trial_case(case, report.banded)
+  report = check_surveyed(case, banded, decide, options)
+  stand_in = trial_case(case, banded)
   proof cases.restoring(stand_in, case)
-  fallback = fallback_for(case, report.banded, report.answer.advice, options)
+  proof trials.misses_are_of_space(banded, case, decide(case).advice, decide, options)
+  fallback = fallback_for(case, banded, decide(case).advice, options)
   tried = check_trial(stand_in, fallback, decide, options)
   proof verdict_is_earned(tried, stand_in, other => decide(other.restored()), options)
   (given, earned) = (report.verdict(), tried.verdict())

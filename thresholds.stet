@@ -29,6 +29,7 @@ internal fn missed_threshold<D: Key + Copy + Owned>(
     is_closed_in(missed, at, options.max_threshold_cases, decide)
   }
 
+  claim if result is some(missed) { has_no_spare_change(missed, at, case, decide) }
   claim if result is none and case.variation_count([]) <= options.max_threshold_cases {
     has_none_missed(at, case, decide)
   }
@@ -242,6 +243,9 @@ internal fn carried_over<D: Key + Copy + Owned>(
   at: Size,
   decide: pure fn(Case) -> Answer<D> uses nothing,
 ) -> MissedThreshold<D>? {
+  proved require is_really_missed(missed, at, missed.lower.case, decide)
+  claim if result is some(here) { is_really_missed(here, at, origin, decide) }
+
   if not missed.lower.case.has_same_space_as(origin) { return none }
   line = try origin.counterpart_of(missed.lower.case)
   lower = try try_number(line, at, missed.lower.case.picks[at], decide)
@@ -258,12 +262,22 @@ internal fn pin_down<D: Key + Copy + Owned>(
   budget: Budget,
 ) -> MissedThreshold<D> {
   proved require is_really_missed(missed, at, origin, decide)
+  claim is_really_missed(result, at, origin, decide) and is_closed_in(result, at, budget, decide)
+  claim has_no_spare_change(result, at, origin, decide)
 
   // Putting a field back may free another, or make a case between the two valid.
   loop {
+    invariant is_really_missed(missed, at, origin, decide)
+
     missed = close_in(missed, at, decide, budget)
+    spec closed = missed
     var has_moved = false
     for other, own in origin.picks {
+      invariant is_really_missed(missed, at, origin, decide)
+      invariant has_moved or identical(missed, closed)
+      invariant has_moved
+        or every done in 0..other { not is_spare(done, closed, at, origin, decide) }
+
       if other == at or missed.lower.case.picks[other] == own { continue }
       lower = try_number(missed.lower.case, other, own, decide) else continue
       higher = try_number(missed.higher.case, other, own, decide) else continue
@@ -404,6 +418,37 @@ pub spec fn is_closed_in<D: Key + Copy + Owned>(
     or (low < first
       and first + budget < high
       and are_invalid(missed.lower.case, at, first, first + budget, decide))
+}
+
+// Whether the two cases differ from the origin in other fields only where they have to.
+pub spec fn has_no_spare_change<D: Key + Copy + Owned>(
+  missed: MissedThreshold<D>,
+  at: Int,
+  origin: Case,
+  decide: pure fn(Case) -> Answer<D> uses nothing,
+) -> Bool {
+  opaque
+  every other in 0..origin.picks.size { not is_spare(other, missed, at, origin, decide) }
+}
+
+// Whether another field could go back alone to the origin's value, and leave both cases valid with
+// different decisions.
+spec fn is_spare<D: Key + Copy + Owned>(
+  other: Int,
+  missed: MissedThreshold<D>,
+  at: Int,
+  origin: Case,
+  decide: pure fn(Case) -> Answer<D> uses nothing,
+) -> Bool {
+  other != at
+    and missed.lower.case.picks[other] != origin.picks[other]
+    and any back: MissedThreshold<D> {
+      is_on_line(back.lower, other, missed.lower.case, decide)
+        and is_on_line(back.higher, other, missed.higher.case, decide)
+        and back.lower.case.picks[other] == origin.picks[other]
+        and back.higher.case.picks[other] == origin.picks[other]
+        and back.lower.decision != back.higher.decision
+    }
 }
 
 // Whether a line has no valid case, that gets a decision, with a number from low to high.

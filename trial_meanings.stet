@@ -19,7 +19,7 @@ pub spec fn is_true_survey<D: Key + Copy + Owned>(
 }
 
 // Whether an entry is about the banded field at this position, and what it says is true.
-spec fn is_true_of<D: Key + Copy + Owned>(
+internal spec fn is_true_of<D: Key + Copy + Owned>(
   entry: BandedField<D>,
   at: Int,
   case: Case,
@@ -27,31 +27,63 @@ spec fn is_true_of<D: Key + Copy + Owned>(
   decide: pure fn(Case) -> Answer<D> uses nothing,
   options: Options,
 ) -> Bool {
+  opaque
   field = case.layout.fields[at]
   field.name == entry.field and field.is_banded() and match entry.coverage {
-    :tried_at(numbers) => are_trial_values(numbers, field, case.picks[at], advice)
+    :tried_at(numbers) => are_trial_values(numbers, case, at, advice, options.max_threshold_cases)
       and (case.variation_count([]) > options.max_threshold_cases
         or has_none_missed(at, case, decide))
     :missed(missed) => is_really_missed(missed, at, case, decide)
       and is_closed_in(missed, at, options.max_threshold_cases, decide)
+      and has_no_spare_change(missed, at, case, decide)
   }
 }
 
+// Whether these are just the landmarks and the nearest valid numbers beside them, rising.
 spec fn are_trial_values<D: Owned>(
   numbers: [Int],
-  field: Field,
-  own: Int,
+  case: Case,
+  at: Int,
   advice: [Advice<D>],
+  reach: Int,
 ) -> Bool {
+  opaque
+  field = case.layout.fields[at]
   (every j in 0..numbers.size {
     every i in 0..j { numbers[i] < numbers[j] }
   })
     and every number: Int {
       numbers.has(number)
-        == (number == own
-          or field.ends_a_band(number)
-          or (field.span.has(number) and is_named(number, field.name, advice)))
+        == (is_landmark(number, field, case.picks[at], advice) or any mark: Int {
+          is_landmark(mark, field, case.picks[at], advice)
+            and is_added_for(number, mark, case, at, reach)
+        })
     }
+}
+
+spec fn is_landmark<D: Owned>(number: Int, field: Field, own: Int, advice: [Advice<D>]) -> Bool {
+  number == own
+    or field.ends_a_band(number)
+    or (field.span.has(number) and is_named(number, field.name, advice))
+}
+
+// Whether the mark makes the case invalid, and the number is the nearest on its side that doesn't,
+// within the mark's band and within reach.
+spec fn is_added_for(number: Int, mark: Int, case: Case, at: Int, reach: Int) -> Bool {
+  (low, high) = (min(number, mark), max(number, mark))
+  low < high <= low + reach
+    and case.layout.fields[at].is_in_one_band(low, high)
+    and not leaves_valid(mark, case, at)
+    and leaves_valid(number, case, at)
+    and every other in low + 1..high { not leaves_valid(other, case, at) }
+}
+
+// Whether the case would be valid with this number in the field at this position.
+spec fn leaves_valid(number: Int, case: Case, at: Int) -> Bool {
+  opaque
+  any other: Case {
+    other.picks == case.picks.with_item_at(at, number) and is_valid_match(other, case, _ => true)
+  }
 }
 
 spec fn is_named<D: Owned>(number: Int, field: Text, advice: [Advice<D>]) -> Bool {
@@ -164,4 +196,14 @@ spec fn fits_field<D: Owned>(entry: BandedField<D>, field: Field) -> Bool {
     } else {
       true
     }
+}
+
+// Whether a missed threshold's two cases, if the entry has one, are of this case's space.
+internal spec fn is_of_space<D: Owned>(entry: BandedField<D>, case: Case) -> Bool {
+  if entry.coverage is :missed(missed) {
+    identical(missed.lower.case.layout, case.layout)
+      and identical(missed.higher.case.layout, case.layout)
+  } else {
+    true
+  }
 }

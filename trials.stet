@@ -10,9 +10,10 @@ import ./explanations {
 }
 import ./fallback { Fallback }
 import ./fields { Field, Value }
-import ./search { Budget, Options }
+import ./search { Budget, Options, is_valid_match }
 import ./thresholds {
-  MissedThreshold, has_none_missed, is_closed_in, is_really_missed, missed_threshold,
+  MissedThreshold, has_no_spare_change, has_none_missed, is_closed_in, is_really_missed,
+  missed_threshold,
 }
 
 // How a banded field was checked.
@@ -61,7 +62,9 @@ internal fn survey<D: Key + Copy + Owned>(
       :tried_at(numbers)
     }
 
-    banded.push(BandedField { field: field.name, coverage })
+    next = BandedField { field: field.name, coverage }
+    prove is_true_of(next, at, case, advice, decide, options)
+    banded.push(next)
   }
 
   banded
@@ -72,11 +75,19 @@ internal fn survey<D: Key + Copy + Owned>(
 // values may make it valid.
 fn trial_values<D: Owned>(case: Case, at: Size, advice: [Advice<D>], reach: Budget) -> List<Int> {
   proved require at < case.picks.size and case.layout.fields[at].is_banded()
+  claim are_trial_values(result, case, at, advice, reach)
+  claim every number in result { case.layout.fields[at].span.has(number) }
 
   field = case.layout.fields[at]
   marks = landmarks(field, case.picks[at], advice)
   var numbers = copy marks
-  for mark in marks {
+  for done, mark in marks {
+    invariant every number: Int {
+      numbers.has(number)
+        == (marks.has(number)
+          or any i in 0..done { is_added_for(number, marks[i], case, at, reach) })
+    }
+
     if is_valid_with(case, at, mark) { continue }
     band = field.band_of(mark)
     if nearest_valid(case, at, mark, band.low, reach) is some(below) { numbers.push(below) }
@@ -91,10 +102,21 @@ fn trial_values<D: Owned>(case: Case, at: Size, advice: [Advice<D>], reach: Budg
 // The first number past the mark, on the way to the end, that leaves the case valid.
 fn nearest_valid(case: Case, at: Size, mark: Int, end: Int, reach: Budget) -> Int? {
   proved require at < case.picks.size
-  proved require case.layout.fields[at].span.has(mark) and case.layout.fields[at].span.has(end)
+  proved require case.layout.fields[at].is_in_one_band(min(mark, end), max(mark, end))
+  proved require not leaves_valid(mark, case, at)
+  claim if result is some(found) { is_added_for(found, mark, case, at, reach) }
+  claim every other in min(mark, end)..=max(mark, end) {
+    if is_added_for(other, mark, case, at, reach) { result == other }
+  }
 
   var number = mark
-  for _ in 0..reach {
+  for steps in 0..reach {
+    invariant number == (if mark < end { mark + steps } else { mark - steps })
+    invariant min(mark, end) <= number <= max(mark, end)
+    invariant every passed in min(mark, number)..=max(mark, number) {
+      not leaves_valid(passed, case, at)
+    }
+
     if number == end { break }
     number += if number < end { 1 } else { -1 }
     if is_valid_with(case, at, number) { return number }
@@ -105,16 +127,19 @@ fn nearest_valid(case: Case, at: Size, mark: Int, end: Int, reach: Budget) -> In
 
 fn is_valid_with(case: Case, at: Size, number: Int) -> Bool {
   proved require at < case.picks.size and case.layout.fields[at].span.has(number)
+  claim result == leaves_valid(number, case, at)
 
   var moved = copy case
   moved.set_pick(at, number)
   moved.is_valid()
 }
 
-// Both ends of every band, the case's own number and those that the advice names, rising.
+// Both ends of every band, the case's own number and those that the advice names, once each.
 fn landmarks<D: Owned>(field: Field, own: Int, advice: [Advice<D>]) -> List<Int> {
   proved require field.is_banded()
-  claim are_trial_values(result, field, own, advice)
+  claim every number: Int {
+    result.has(number) == is_landmark(number, field, own, advice)
+  }
 
   var numbers: List<Int> = [own]
   for done, band in field.bands() {
@@ -199,10 +224,12 @@ internal fn fallback_for<D: Copy + Owned>(
   options: Options,
 ) -> Fallback? {
   proved require case.layout.full is none and fits_space(banded, case)
+  proved require every entry in banded { is_of_space(entry, case) }
 
   if not banded.any(entry => entry.coverage is :missed(_)) { return none }
   tried = as_tried(banded, case, advice, options)
   extended = List.filled_by(banded.size, at => with_numbers_of(missed_cases(banded[at]), tried[at]))
+  proof still_fits(extended, tried, case)
   Fallback {
     evidence: banded.flat_map(entry => missed_cases(entry)),
     on_trial_values: trial_case(case, tried),
@@ -217,11 +244,18 @@ internal fn as_tried<D: Copy + Owned>(
   advice: [Advice<D>],
   options: Options,
 ) -> List<BandedField<D>> {
-  banded.map(entry => {
+  proved require fits_space(banded, case)
+  claim fits_space(result, case) and result.size == banded.size
+  claim every at, entry in banded { result[at].field == entry.field }
+
+  tried = banded.map(entry => {
     if entry.coverage is :tried_at(_) { return entry }
     numbers = trial_values(case, case.position_of(entry.field), advice, options.max_threshold_cases)
     BandedField { ..entry, coverage: :tried_at(numbers) }
   })
+
+  proof still_fits(tried, banded, case)
+  tried
 }
 
 fn missed_cases<D: Owned>(entry: BandedField<D>) -> List<Case> {

@@ -173,3 +173,51 @@ internal proof fn advice_carries_over<D: Key + Copy + Owned>(
     }
   }
 }
+
+internal proof fn survey_stays_true<D: Key + Copy + Owned>(
+  after: [BandedField<D>],
+  before: [BandedField<D>],
+  case: Case,
+  advice: [Advice<D>],
+  decide: pure fn(Case) -> Answer<D> uses nothing,
+  options: Options,
+) {
+  require is_true_survey(before, case, advice, decide, options), after.size == before.size
+  require every i, entry in after {
+    entry.field == before[i].field
+      and (identical(entry, before[i])
+        or (entry.coverage is :missed(_) and any at in 0..case.picks.size {
+          is_true_of(entry, at, case, advice, decide, options)
+        }))
+  }
+
+  claim is_true_survey(after, case, advice, decide, options)
+
+  prove after.map(entry => entry.field) == before.map(entry => entry.field)
+
+  still_fits(after, before, case)
+}
+
+proof fn still_fits<D: Owned>(after: [BandedField<D>], before: [BandedField<D>], case: Case) {
+  require fits_space(before, case), after.size == before.size
+  require every i, entry in after {
+    entry.field == before[i].field and every field in case.layout.fields {
+      if field.name == entry.field and fits_field(before[i], field) { fits_field(entry, field) }
+    }
+  }
+
+  claim fits_space(after, case)
+
+  prove after.map(entry => entry.field) == before.map(entry => entry.field)
+}
+
+internal proof fn misses_are_of_space<D: Key + Copy + Owned>(
+  banded: [BandedField<D>],
+  case: Case,
+  advice: [Advice<D>],
+  decide: pure fn(Case) -> Answer<D> uses nothing,
+  options: Options,
+) {
+  require is_true_survey(banded, case, advice, decide, options)
+  claim every entry in banded { is_of_space(entry, case) }
+}
