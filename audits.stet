@@ -1,10 +1,10 @@
 // A threshold that's missed for one case of an audit counts for all of its cases of that space.
 
 import ./answers { Answer }
-import ./cases { Case }
+import ./cases { Case, Layout }
 import ./search { Options }
-import ./thresholds { MissedThreshold, carried_over, is_really_missed, pin_down }
-import ./trials { BandedField, is_true_of, is_true_survey, survey }
+import ./thresholds { MissedThreshold, carried_over, carries_over, is_really_missed, pin_down }
+import ./trials { BandedField, is_true_miss, is_true_survey, survey }
 
 // A threshold that was missed in the field at this position.
 data Find<D: Owned> { at: Size, missed: MissedThreshold<D> }
@@ -21,10 +21,18 @@ internal fn survey_all<D: Key + Copy + Owned>(
     is_true_survey(result[i], case, decide(case).advice, decide, options)
   }
 
+  claim every i, case in cases { keeps_its_own(result[i], survey(case, decide, options)) }
+  claim every i in 0..cases.size {
+    every j in 0..cases.size {
+      if identical(cases[i].layout, cases[j].layout) { miss_alike(result[i], result[j]) }
+    }
+  }
+
   surveys = cases.map(case => survey(case, decide, options))
   var finds = List<Find<D>>()
   for i, case in cases {
     invariant are_real(finds, decide)
+    invariant every done in 0..i { has_finds_of(finds, surveys[done], cases[done], decide) }
 
     add_finds(edit finds, surveys[i], case, decide, options)
   }
@@ -42,14 +50,22 @@ fn add_finds<D: Key + Copy + Owned>(
 ) {
   proved require case.is_valid() and are_real(finds, decide)
   proved require is_true_survey(banded, case, decide(case).advice, decide, options)
-  claim are_real(finds, decide)
+  claim are_real(finds, decide) and has_finds_of(finds, banded, case, decide)
+  claim every find in old finds {
+    any kept in finds { identical(kept, find) }
+  }
 
-  for entry in banded {
-    invariant are_real(finds, decide)
+  for done, entry in banded {
+    invariant are_real(finds, decide) and has_finds_of(finds, banded[..done], case, decide)
+    invariant every find in old finds {
+      any kept in finds { identical(kept, find) }
+    }
 
     :missed(missed) = entry.coverage else continue
     at = case.position_of(entry.field)
+    proof thresholds.carries_over_to_its_own(missed, at, case, decide)
     if first_missed(finds, case, at, decide) is none { finds.push(Find { at, missed }) }
+    prove has_find(finds, at, case.layout, decide)
   }
 }
 
@@ -63,7 +79,13 @@ fn with_finds<D: Key + Copy + Owned>(
 ) -> List<BandedField<D>> {
   proved require case.is_valid() and are_real(finds, decide)
   proved require is_true_survey(banded, case, decide(case).advice, decide, options)
+  proved require has_finds_of(finds, banded, case, decide)
   claim is_true_survey(result, case, decide(case).advice, decide, options)
+  claim keeps_its_own(result, banded)
+  claim every entry in result {
+    (entry.coverage is :missed(_))
+      == has_find(finds, case.position_of(entry.field), case.layout, decide)
+  }
 
   shared = banded.map(entry => with_find(entry, case, finds, decide, options))
   proof trials.survey_stays_true(shared, banded, case, decide(case).advice, decide, options)
@@ -79,10 +101,15 @@ fn with_find<D: Key + Copy + Owned>(
 ) -> BandedField<D> {
   proved require case.is_valid() and case.has_field(entry.field) and are_real(finds, decide)
   claim result.field == entry.field
-  claim identical(result, entry)
-    or (result.coverage is :missed(_) and any at in 0..case.picks.size {
-      is_true_of(result, at, case, decide(case).advice, decide, options)
-    })
+  claim if entry.coverage is :missed(_) {
+    identical(result, entry)
+  } else {
+    (result.coverage is :missed(_))
+      == has_find(finds, case.position_of(entry.field), case.layout, decide)
+  }
+
+  claim identical(result, entry) or is_true_miss(result, case, decide(case).advice, decide, options)
+  claim identical(result, entry) or result.coverage is :missed(_)
 
   if entry.coverage is :missed(_) { return entry }
   at = case.position_of(entry.field)
@@ -103,6 +130,7 @@ fn first_missed<D: Key + Copy + Owned>(
 ) -> MissedThreshold<D>? {
   proved require are_real(finds, decide)
   claim if result is some(missed) { is_really_missed(missed, at, case, decide) }
+  claim (result is not none) == has_find(finds, at, case.layout, decide)
 
   for find in finds {
     if find.at == at and carried_over(find.missed, case, at, decide) is some(missed) {
@@ -119,5 +147,55 @@ spec fn are_real<D: Key + Copy + Owned>(
 ) -> Bool {
   every find in finds {
     is_really_missed(find.missed, find.at, find.missed.lower.case, decide)
+  }
+}
+
+// Whether one of the finds is missed in this space, in the field at this position.
+spec fn has_find<D: Key + Copy + Owned>(
+  finds: [Find<D>],
+  at: Int,
+  layout: Frozen<Layout>,
+  decide: pure fn(Case) -> Answer<D> uses nothing,
+) -> Bool {
+  any find in finds {
+    find.at == at and carries_over(find.missed, at, layout, decide)
+  }
+}
+
+// Whether there's a find for each field in which this case has a missed threshold.
+spec fn has_finds_of<D: Key + Copy + Owned>(
+  finds: [Find<D>],
+  banded: [BandedField<D>],
+  case: Case,
+  decide: pure fn(Case) -> Answer<D> uses nothing,
+) -> Bool {
+  every entry in banded {
+    every at, field in case.layout.fields {
+      if field.name == entry.field and entry.coverage is :missed(_) {
+        has_find(finds, at, case.layout, decide)
+      }
+    }
+  }
+}
+
+// Whether each field is as the case's own search left it, or else has a missed threshold where that
+// found none.
+pub spec fn keeps_its_own<D: Key + Copy + Owned>(
+  banded: [BandedField<D>],
+  own: [BandedField<D>],
+) -> Bool {
+  banded.size == own.size and every i, entry in banded {
+    identical(entry, own[i]) or (own[i].coverage is :tried_at(_) and entry.coverage is :missed(_))
+  }
+}
+
+// Whether each field has a missed threshold in both, or in neither.
+pub spec fn miss_alike<D: Owned>(some_fields: [BandedField<D>], others: [BandedField<D>]) -> Bool {
+  every entry in some_fields {
+    every other in others {
+      if entry.field == other.field {
+        (entry.coverage is :missed(_)) == (other.coverage is :missed(_))
+      }
+    }
   }
 }

@@ -161,9 +161,17 @@ internal fn Case.restored(self) -> Case {
 // The case of this one's space that has the other's values, or none if it doesn't allow them all.
 internal fn Case.counterpart_of(self, other: Case) -> Case? {
   claim if result is some(case) { identical(case.layout, @layout) }
+  claim if other.layout.fields == @layout.fields {
+    result is some(case) and case.picks == other.picks
+  }
 
   var picks = List<Int>()
-  for field in @layout.fields { picks.push(try field.pick(try other.get(field.name))) }
+  for at, field in @layout.fields {
+    invariant picks.size == at and every i in 0..at { @layout.fields[i].span.has(picks[i]) }
+    invariant if other.layout.fields == @layout.fields { picks == other.picks[..at] }
+
+    picks.push(try field.pick(try other.get(field.name)))
+  }
 
   Case { layout: @layout, picks }
 }
@@ -171,10 +179,10 @@ internal fn Case.counterpart_of(self, other: Case) -> Case? {
 // Whether two cases' spaces are the same, as far as `==` can tell. A rule that holds a NaN doesn't
 // even equal itself, so two of those can't be told apart.
 internal fn Case.has_same_space_as(self, other: Case) -> Bool {
-  @layout == other.layout
-    or (@layout.fields == other.layout.fields
-      and @layout.rule != @layout.rule
-      and other.layout.rule != other.layout.rule)
+  rule = @layout.rule
+  other_rule = other.layout.rule
+  (rule == other_rule or (rule != rule and other_rule != other_rule))
+    and @layout.fields == other.layout.fields
 }
 
 internal fn Case.position_of(self, name: Str) -> Size {

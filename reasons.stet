@@ -4,7 +4,7 @@ pub module
 
 import ./advice { follow, is_borne_out, refuting_way, way_count }
 import ./answers
-import ./audits { survey_all }
+import ./audits { keeps_its_own, miss_alike, survey_all }
 import ./cases
 import ./explanations {
   accounts_for_omitted, has_one_for_each, is_cause, is_fair, is_minimal, is_settled_if_it_fits,
@@ -63,6 +63,7 @@ pub fn check<D: Key + Copy + Owned>(
   require case.is_valid()
   claim is_true_survey(result.banded, case, decide(case).advice, decide, options)
   claim identical(result, check_surveyed(case, result.banded, decide, options))
+  claim identical(result.banded, survey(case, decide, options))
 
   check_surveyed(case, survey(case, decide, options), decide, options)
 }
@@ -247,6 +248,17 @@ pub fn check_all<D: Key + Copy + Owned>(
     banded = result.reports[at].banded
     is_true_survey(banded, case, decide(case).advice, decide, options)
       and identical(result.reports[at], check_surveyed(case, banded, decide, options))
+  }
+
+  // No case loses a missed threshold that it finds by itself, and it counts for all of its space.
+  claim every at, case in cases {
+    keeps_its_own(result.reports[at].banded, survey(case, decide, options))
+  }
+
+  claim every one in result.reports {
+    every other in result.reports {
+      if identical(one.case.layout, other.case.layout) { miss_alike(one.banded, other.banded) }
+    }
   }
 
   surveys = survey_all(cases, decide, options)

@@ -5,7 +5,7 @@
 
 import random
 import ./answers { Answer }
-import ./cases { Case }
+import ./cases { Case, Layout }
 import ./regions { Span, comes_before, contains, fits, only }
 import ./search { Budget, Options, draw, draw_evenly }
 
@@ -245,6 +245,7 @@ internal fn carried_over<D: Key + Copy + Owned>(
 ) -> MissedThreshold<D>? {
   proved require is_really_missed(missed, at, missed.lower.case, decide)
   claim if result is some(here) { is_really_missed(here, at, origin, decide) }
+  claim (result is not none) == carries_over(missed, at, origin.layout, decide)
 
   if not missed.lower.case.has_same_space_as(origin) { return none }
   line = try origin.counterpart_of(missed.lower.case)
@@ -395,6 +396,23 @@ pub spec fn is_really_missed<D: Key + Copy + Owned>(
     and missed.lower.decision != missed.higher.decision
 }
 
+// Whether a threshold was found in a space like this one, and is really missed in this one too.
+internal spec fn carries_over<D: Key + Copy + Owned>(
+  missed: MissedThreshold<D>,
+  at: Int,
+  layout: Frozen<Layout>,
+  decide: pure fn(Case) -> Answer<D> uses nothing,
+) -> Bool {
+  opaque
+  any here: MissedThreshold<D> {
+    identical(here.lower.case.layout, layout)
+      and is_really_missed(here, at, here.lower.case, decide)
+      and missed.lower.case.has_same_space_as(here.lower.case)
+      and here.lower.case.picks == missed.lower.case.picks
+      and here.higher.case.picks == missed.higher.case.picks
+  }
+}
+
 // Whether the banded field at this position has all the thresholds that it should.
 pub spec fn has_none_missed<D: Key + Copy + Owned>(
   at: Int,
@@ -494,4 +512,17 @@ spec fn is_on_line<D: Key + Copy + Owned>(
     and (every i, pick in line.picks { i == at or decided.case.picks[i] == pick })
     and decided.case.is_valid()
     and identical(decided.decision, decide(decided.case).decision)
+}
+
+internal proof fn carries_over_to_its_own<D: Key + Copy + Owned>(
+  missed: MissedThreshold<D>,
+  at: Int,
+  origin: Case,
+  decide: pure fn(Case) -> Answer<D> uses nothing,
+) {
+  require is_really_missed(missed, at, origin, decide)
+  claim carries_over(missed, at, origin.layout, decide)
+
+  prove missed.lower.case.has_same_space_as(missed.lower.case)
+  prove is_really_missed(missed, at, missed.lower.case, decide)
 }

@@ -19,7 +19,7 @@ pub spec fn is_true_survey<D: Key + Copy + Owned>(
 }
 
 // Whether an entry is about the banded field at this position, and what it says is true.
-internal spec fn is_true_of<D: Key + Copy + Owned>(
+spec fn is_true_of<D: Key + Copy + Owned>(
   entry: BandedField<D>,
   at: Int,
   case: Case,

@@ -174,6 +174,18 @@ internal proof fn advice_carries_over<D: Key + Copy + Owned>(
   }
 }
 
+internal spec fn is_true_miss<D: Key + Copy + Owned>(
+  entry: BandedField<D>,
+  case: Case,
+  advice: [Advice<D>],
+  decide: pure fn(Case) -> Answer<D> uses nothing,
+  options: Options,
+) -> Bool {
+  opaque
+  entry.coverage is :missed(_)
+    and any at in 0..case.picks.size { is_true_of(entry, at, case, advice, decide, options) }
+}
+
 internal proof fn survey_stays_true<D: Key + Copy + Owned>(
   after: [BandedField<D>],
   before: [BandedField<D>],
@@ -185,10 +197,7 @@ internal proof fn survey_stays_true<D: Key + Copy + Owned>(
   require is_true_survey(before, case, advice, decide, options), after.size == before.size
   require every i, entry in after {
     entry.field == before[i].field
-      and (identical(entry, before[i])
-        or (entry.coverage is :missed(_) and any at in 0..case.picks.size {
-          is_true_of(entry, at, case, advice, decide, options)
-        }))
+      and (identical(entry, before[i]) or is_true_miss(entry, case, advice, decide, options))
   }
 
   claim is_true_survey(after, case, advice, decide, options)
