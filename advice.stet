@@ -31,6 +31,7 @@ internal fn follow<D: Key + Copy + Owned>(
 ) -> AdviceResult<D> {
   claim is_borne_out(result, advice, case, decide)
   claim if result is :unconfirmed { way_count(case, advice.changes) > options.max_variations }
+  claim if result is :unconfirmed { holds_in_fallback(advice, fallback, decide, options) }
 
   region = region_for(case, advice.changes) catch obstacle { return :impossible(obstacle) }
   outcome = search_with_fallback(
@@ -243,6 +244,23 @@ pub spec fn is_borne_out<D: Key + Copy + Owned>(
       not (follows(other, case, advice.changes) and other.is_valid())
     }
     :unconfirmed => true
+  }
+}
+
+// Whether no way to follow the advice among the fallback's trial values breaks it, or they're over
+// the budget.
+internal spec fn holds_in_fallback<D: Key + Copy + Owned>(
+  advice: Advice<D>,
+  fallback: Fallback?,
+  decide: pure fn(Case) -> Answer<D> uses nothing,
+  options: Options,
+) -> Bool {
+  opaque
+  extra = fallback else return true
+  way_count(extra.on_trial_values, advice.changes) > options.max_variations or every other: Case {
+    if follows(other, extra.on_trial_values, advice.changes) and other.is_valid() {
+      decide(other).decision == advice.promise
+    }
   }
 }
 

@@ -89,6 +89,7 @@ internal fn examine<D: Key + Copy + Owned>(
     }
   }
 
+  claim overlooks_nothing(result, given, case, fallback, decide, options)
   claim accounts_for_omitted(result, given)
   claim if case.variation_count(given) <= options.max_variations {
     every name in result.omitted { is_cause(name, case, decide) }
@@ -133,6 +134,7 @@ internal fn examine<D: Key + Copy + Owned>(
       invariant every reason in reasons {
         if reason.role is :unconfirmed {
           case.variation_count(without(held, reason.field)) > options.max_variations
+            and stands_in_fallback(without(held, reason.field), case, fallback, decide, options)
         }
       }
 
@@ -197,6 +199,7 @@ fn try_dropping<D: Key + Copy + Owned>(
   claim result.field == field and is_fair(result, case, held, decide)
   claim if result.role is :unconfirmed {
     case.variation_count(without(held, field)) > options.max_variations
+      and stands_in_fallback(without(held, field), case, fallback, decide, options)
   }
 
   if case.get(field) is none { return Reason { field, role: :unknown_field } }
@@ -277,6 +280,7 @@ fn vary<D: Key + Copy + Owned>(
   }
 
   claim if result is :unconfirmed(_) { case.variation_count(held) > options.max_variations }
+  claim if result is :unconfirmed(_) { stands_in_fallback(held, case, fallback, decide, options) }
 
   decision = decide(case).decision
   region = case.holding(held)

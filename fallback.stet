@@ -36,6 +36,14 @@ internal fn search_with_fallback(
 
   // Only the plain search can show that there's no match.
   claim result is :found(_) or identical(result, search(origin, region, options, is_match))
+  claim if result is :gave_up(_)
+      and fallback is some(extra)
+      and region_in(extra.on_trial_values) is some(listed)
+      and combinations(listed) <= options.max_variations {
+    every case: Case {
+      if case.is_in(extra.on_trial_values, listed) and case.is_valid() { not is_match(case) }
+    }
+  }
 
   outcome = search(origin, region, options, is_match)
   if outcome is not :gave_up(_) or fallback is not some(extra) { return outcome }

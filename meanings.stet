@@ -137,3 +137,45 @@ pub spec fn is_settled_if_it_fits<D: Owned>(
     :needed(_) | :redundant | :irrelevant | :unknown_field => true
   }
 }
+
+// Whether the fallback's trial values show no counterexample to the named fields, or are over the
+// budget.
+internal spec fn stands_in_fallback<D: Key + Copy + Owned>(
+  names: [Text],
+  case: Case,
+  fallback: Fallback?,
+  decide: pure fn(Case) -> Answer<D> uses nothing,
+  options: Options,
+) -> Bool {
+  opaque
+  extra = fallback else return true
+  extra.on_trial_values.variation_count(names) > options.max_variations or every other: Case {
+    if other.keeps(extra.on_trial_values, names) and other.is_valid() {
+      decide(other).decision == decide(case).decision
+    }
+  }
+}
+
+// Whether that's true of each question that the findings leave open.
+internal spec fn overlooks_nothing<D: Key + Copy + Owned>(
+  findings: Findings<D>,
+  cited: [Text],
+  case: Case,
+  fallback: Fallback?,
+  decide: pure fn(Case) -> Answer<D> uses nothing,
+  options: Options,
+) -> Bool {
+  (findings.sufficiency is not :unconfirmed(_)
+      or stands_in_fallback(cited, case, fallback, decide, options))
+    and every reason in findings.reasons {
+      if reason.role is :unconfirmed {
+        stands_in_fallback(
+          (cited + findings.omitted).filter(name => name != reason.field),
+          case,
+          fallback,
+          decide,
+          options,
+        )
+      }
+    }
+}

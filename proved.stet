@@ -1,6 +1,6 @@
 // Rules that are about several functions together. This file is only here for its proofs, and the
 // package's users can't import it.
-import ./advice { follows, is_borne_out }
+import ./advice { follows, is_borne_out, way_count }
 import ./cases
 import ./explanations {
   Explanation, accounts_for_omitted, can_be_refuted, has_one_for_each, is_cause, is_fair,
@@ -11,7 +11,10 @@ import ./reasons {
   check_all, check_surveyed, check_trial,
 }
 import ./thresholds { MissedThreshold, is_really_missed }
-import ./trials { fallback_for, is_trial_of, is_true_survey, trial_case }
+import ./trials {
+  as_tried, fallback_for, is_trial_of, is_true_survey, is_unbroken_as_tried, suffices_as_tried,
+  trial_case,
+}
 
 // What a tester relies on in the end, whatever the findings on the way.
 pub fn verdict_on(
@@ -63,6 +66,63 @@ pub fn verdict_on_banded(
   (given, stand_in)
 }
 
+// A missed threshold never hides a counterexample that the trial values show. If a report leaves a
+// question open that fits the budget on those values, they have no counterexample to it.
+pub fn report_after_a_miss(
+  case: Case,
+  banded: [BandedField<Int>],
+  decide: pure fn(Case) -> Answer<Int> uses nothing,
+  options: Options,
+) -> Report<Int> {
+  proved require case.is_valid() and any entry in banded { entry.coverage is :missed(_) }
+  proved require is_true_survey(banded, case, decide(case).advice, decide, options)
+  spec cited = decide(case).cited
+  spec tried = as_tried(banded, case, decide(case).advice, options)
+  spec listed = trial_case(case, tried)
+
+  claim if result.explanation.sufficiency is :unconfirmed(_)
+      and listed.variation_count(cited) <= options.max_variations {
+    suffices_as_tried(cited, case, tried, decide)
+  }
+
+  claim every reason in result.explanation.reasons {
+    others = (cited + result.explanation.omitted).filter(name => name != reason.field)
+    if reason.role is :unconfirmed and listed.variation_count(others) <= options.max_variations {
+      suffices_as_tried(others, case, tried, decide)
+    }
+  }
+
+  claim every followed in result.advice {
+    if followed.result is :unconfirmed
+        and way_count(listed, followed.advice.changes) <= options.max_variations {
+      is_unbroken_as_tried(followed.advice, case, tried, decide)
+    }
+  }
+
+  report = check_surveyed(case, banded, decide, options)
+  stand_in = trial_case(case, banded)
+  proof cases.restoring(stand_in, case)
+  proof trials.misses_are_of_space(banded, case, decide(case).advice, decide, options)
+  fallback = fallback_for(case, banded, decide(case).advice, options)
+  inner = check_trial(stand_in, fallback, decide, options)
+  prove fallback is some(extra)
+    and is_trial_of(extra.on_trial_values, case, tried)
+    and identical(extra.on_trial_values, listed)
+  proof trials.open_findings_carry_over(
+    inner.explanation, cited, stand_in, listed, case, tried, fallback, decide, options,
+  )
+  prove every followed in inner.advice {
+    if followed.result is :unconfirmed
+        and way_count(listed, followed.advice.changes) <= options.max_variations {
+      is_unbroken_as_tried(followed.advice, case, tried, decide)
+    }
+  } by {
+    trials.open_advice_carries_over(followed.advice, listed, case, tried, fallback, decide, options)
+  }
+
+  report
+}
+
 proof fn verdict_is_earned(
   report: Report<Int>,
   case: Case,
@@ -88,7 +148,7 @@ proof fn verdict_is_earned(
   require every followed in report.advice {
     is_borne_out(followed.result, followed.advice, case, decide)
       and if followed.result is :unconfirmed {
-        advice.way_count(case, followed.advice.changes) > options.max_variations
+        way_count(case, followed.advice.changes) > options.max_variations
       } else {
         true
       }
@@ -121,7 +181,7 @@ proof fn verdict_is_earned(
   }
 
   prove every followed in report.advice {
-    advice.way_count(case, followed.advice.changes) <= case.variation_count([])
+    way_count(case, followed.advice.changes) <= case.variation_count([])
   } by {
     advice.ways_are_variations(case, followed.advice.changes)
   }

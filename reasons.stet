@@ -2,13 +2,13 @@
 
 pub module
 
-import ./advice { follow, is_borne_out, refuting_way, way_count }
+import ./advice { follow, holds_in_fallback, is_borne_out, refuting_way, way_count }
 import ./answers
 import ./audits { keeps_its_own, miss_alike, survey_all }
 import ./cases
 import ./explanations {
   accounts_for_omitted, has_one_for_each, is_cause, is_fair, is_minimal, is_settled_if_it_fits,
-  refutes, shows_own_change, suffices,
+  overlooks_nothing, refutes, shows_own_change, suffices,
 }
 import ./fallback { Fallback }
 import ./fields
@@ -208,6 +208,14 @@ internal fn check_variations<D: Key + Copy + Owned>(
   claim every followed in result.advice {
     if followed.result is :unconfirmed {
       way_count(case, followed.advice.changes) > options.max_variations
+    }
+  }
+
+  // And only if the fallback's trial values don't settle it within the budget.
+  claim overlooks_nothing(result.explanation, cited, case, fallback, decide, options)
+  claim every followed in result.advice {
+    if followed.result is :unconfirmed {
+      holds_in_fallback(followed.advice, fallback, decide, options)
     }
   }
 

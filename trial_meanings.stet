@@ -152,16 +152,26 @@ pub spec fn is_borne_out_as_tried<D: Key + Copy + Owned>(
   match followed.result {
     :works(example) => example.is_valid()
       and follows(example, case, changes)
-      and every other: Case {
-        if follows(other, case, changes) and is_permitted(other, banded) and other.is_valid() {
-          decide(other).decision == followed.advice.promise
-        }
-      }
+      and is_unbroken_as_tried(followed.advice, case, banded, decide)
     :broken(_) => is_borne_out(followed.result, followed.advice, case, decide)
     :impossible(_) => every other: Case {
       not (follows(other, case, changes) and is_permitted(other, banded) and other.is_valid())
     }
     :unconfirmed => true
+  }
+}
+
+// Whether every valid, permitted way to follow the advice gets the promised decision.
+pub spec fn is_unbroken_as_tried<D: Key + Copy + Owned>(
+  advice: Advice<D>,
+  case: Case,
+  banded: [BandedField<D>],
+  decide: pure fn(Case) -> Answer<D> uses nothing,
+) -> Bool {
+  every other: Case {
+    if follows(other, case, advice.changes) and is_permitted(other, banded) and other.is_valid() {
+      decide(other).decision == advice.promise
+    }
   }
 }
 

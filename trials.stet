@@ -2,11 +2,14 @@
 
 part trial_meanings, proofs/trials
 
-import ./advice { AdviceResult, FollowedAdvice, follows, is_borne_out }
+import ./advice {
+  AdviceResult, FollowedAdvice, follows, holds_in_fallback, is_borne_out, way_count,
+}
 import ./answers { Advice, Answer, Change }
 import ./cases { Case, has_no_repeats }
 import ./explanations {
-  Counterexample, Findings, Reason, Role, Sufficiency, is_fair, refutes, suffices,
+  Counterexample, Findings, Reason, Role, Sufficiency, is_fair, overlooks_nothing, refutes,
+  suffices,
 }
 import ./fallback { Fallback }
 import ./fields { Field, Value }
@@ -225,6 +228,10 @@ internal fn fallback_for<D: Copy + Owned>(
 ) -> Fallback? {
   proved require case.layout.full is none and fits_space(banded, case)
   proved require every entry in banded { is_of_space(entry, case) }
+  claim (result is not none) == any entry in banded { entry.coverage is :missed(_) }
+  claim if result is some(extra) {
+    identical(extra.on_trial_values, trial_case(case, as_tried(banded, case, advice, options)))
+  }
 
   if not banded.any(entry => entry.coverage is :missed(_)) { return none }
   tried = as_tried(banded, case, advice, options)
@@ -247,6 +254,20 @@ internal fn as_tried<D: Copy + Owned>(
   proved require fits_space(banded, case)
   claim fits_space(result, case) and result.size == banded.size
   claim every at, entry in banded { result[at].field == entry.field }
+  claim every i, entry in banded {
+    if entry.coverage is :tried_at(_) {
+      identical(result[i], entry)
+    } else {
+      result[i].coverage is :tried_at(numbers)
+        and are_trial_values(
+          numbers,
+          case,
+          case.position_of(entry.field),
+          advice,
+          options.max_threshold_cases,
+        )
+    }
+  }
 
   tried = banded.map(entry => {
     if entry.coverage is :tried_at(_) { return entry }

@@ -155,7 +155,17 @@ internal proof fn advice_carries_over<D: Key + Copy + Owned>(
     keeping_carries_over(found.case, found.case.restored(), trial, case, found.changed)
   }
 
-  prove every other: Case {
+  ways_are_tried(changes, trial, case, banded)
+}
+
+proof fn ways_are_tried<D: Owned>(
+  changes: [Change],
+  trial: Case,
+  case: Case,
+  banded: [BandedField<D>],
+) {
+  require is_trial_of(trial, case, banded)
+  claim every other: Case {
     if follows(other, case, changes) and is_permitted(other, banded) {
       any stand_in: Case {
         follows(stand_in, trial, changes) and identical(stand_in.restored(), other)
@@ -172,6 +182,78 @@ internal proof fn advice_carries_over<D: Key + Copy + Owned>(
       following_carries_over(stand_in, other, trial, case, changes)
     }
   }
+}
+
+internal proof fn open_findings_carry_over<D: Key + Copy + Owned>(
+  findings: Findings<D>,
+  cited: [Text],
+  trial: Case,
+  listed: Case,
+  case: Case,
+  tried: [BandedField<D>],
+  fallback: Fallback?,
+  decide: pure fn(Case) -> Answer<D> uses nothing,
+  options: Options,
+) {
+  require trial.stands_for(case), is_trial_of(listed, case, tried)
+  require fallback is some(extra) and identical(extra.on_trial_values, listed)
+  require overlooks_nothing(
+    findings,
+    cited,
+    trial,
+    fallback,
+    other => decide(other.restored()),
+    options,
+  )
+  claim if findings.sufficiency is :unconfirmed(_)
+      and listed.variation_count(cited) <= options.max_variations {
+    suffices_as_tried(cited, case, tried, decide)
+  } by {
+    cases.restoring(trial, case)
+    cases.restoring(listed, case)
+    sufficiency_carries_over(cited, listed, case, tried, decide)
+  }
+
+  claim every reason in findings.reasons {
+    if reason.role is :unconfirmed
+        and listed.variation_count((cited + findings.omitted).filter(name => name != reason.field))
+          <= options.max_variations {
+      suffices_as_tried(
+        (cited + findings.omitted).filter(name => name != reason.field),
+        case,
+        tried,
+        decide,
+      )
+    }
+  } by {
+    cases.restoring(trial, case)
+    cases.restoring(listed, case)
+    sufficiency_carries_over(
+      (cited + findings.omitted).filter(name => name != reason.field),
+      listed,
+      case,
+      tried,
+      decide,
+    )
+  }
+}
+
+internal proof fn open_advice_carries_over<D: Key + Copy + Owned>(
+  advice: Advice<D>,
+  listed: Case,
+  case: Case,
+  tried: [BandedField<D>],
+  fallback: Fallback?,
+  decide: pure fn(Case) -> Answer<D> uses nothing,
+  options: Options,
+) {
+  require is_trial_of(listed, case, tried),
+    way_count(listed, advice.changes) <= options.max_variations
+  require fallback is some(extra) and identical(extra.on_trial_values, listed)
+  require holds_in_fallback(advice, fallback, other => decide(other.restored()), options)
+  claim is_unbroken_as_tried(advice, case, tried, decide)
+
+  ways_are_tried(advice.changes, listed, case, tried)
 }
 
 internal spec fn is_true_miss<D: Key + Copy + Owned>(
