@@ -171,9 +171,10 @@ Every finding only speaks of valid cases with the values that you allowed. If yo
 and 40, advice to earn at least 30 is only tried at 40, and advice to earn exactly 30 is impossible.
 
 A check makes a few searches for each field and each piece of advice, and one more for each field
-that a counterexample changes. With a simple decision function, an optimized build tries several
-million cases a second. Keep the budget to what you'd wait for: checking a whole space can also take
-a byte of memory for each of its cases.
+that a counterexample changes. After a missed threshold, one that gives up is followed by up to two
+more. With a simple decision function, an optimized build tries several million cases a second. Keep
+the budget to what you'd wait for: checking a whole space can also take a byte of memory for each of
+its cases.
 
 ## What's proved
 These hold for any space, budget and decision function, whenever the call returns. A question *fits*
@@ -225,14 +226,20 @@ values can still pass. "Banded fields", above, says how that happens.
 
 **Banded fields**
 - A report has an entry for each, in the space's order. Its trial values are just those described
-  above, rising, and the space that's checked has just those values.
+  above, the added numbers too, rising, and the space that's checked has just those values.
 - A threshold is called missed only with two valid cases that differ in that field alone, within one
   band, and get the different decisions that are reported. No valid case lies between them, unless
-  more than `max_threshold_cases` invalid ones do.
+  more than `max_threshold_cases` invalid ones do. No other field in which they differ from your
+  case could go back alone, and leave both valid with different decisions.
 - If your space has at most `max_threshold_cases` cases, counting its full ranges, a missed
   threshold is found in every field that has one. A larger space is only sampled.
+- In an audit, a field has a missed threshold for all the cases of one space or for none, and a case
+  keeps any that its own search finds. All that's proved of a report holds for those of an audit.
 - An explanation is proven, and advice works, only if that holds for every valid case of your own
   space whose banded fields have trial values, or any value where a threshold was missed.
+- After a missed threshold, sufficiency, a reason or a piece of advice is only unconfirmed if the
+  trial values have no counterexample to it, or the question doesn't fit on them either. That a
+  counterexample found there is one in the plain range too is checked on every call.
 
 **What you supply**
 - A field allows just the values that you gave, and is only refused if there are none, or a
@@ -247,14 +254,15 @@ values can still pass. "Banded fields", above, says how that happens.
 **Where the proofs stop**
 - They're checked with Ints as decisions, and the claims of `check` with the demo's variant too.
 - In "minimal explanation", a case on which your own code would panic doesn't count as changing the
-  decision. Nor does it count in the search for a missed threshold.
-- The claims are on `check`, `check_variations`, `near_findings`, `near_advice`, `verdict`, the
-  constructors and `Case.get`, and in proved.stet. They share `Case.is_valid` with the code. That it
-  asks your rule is only tested.
+  decision. Nor does it count in the search for a missed threshold, or as a valid number to add.
+- The claims are on `check`, `check_all`, `check_surveyed`, `check_variations`, `near_findings`,
+  `near_advice`, `verdict`, the constructors and `Case.get`, and in proved.stet. They share
+  `Case.is_valid` with the code. That it asks your rule is only tested.
 - With banded fields, a report is made on the trial values, and then copied into your own space. The
   copy is proved to have the same verdict and true counterexamples, and to be right about
   sufficiency and about following advice. That it keeps what's said of minimal explanations, omitted
-  fields, unknown names, obstacles, nearness and open questions is only tested.
+  fields, unknown names, obstacles and nearness, and that a question that fits isn't left open, is
+  only tested.
 
 ## What's only tested
 - That a check ends, and doesn't panic.
@@ -263,6 +271,9 @@ values can still pass. "Banded fields", above, says how that happens.
   though the whole space doesn't fit.
 - Over the budget, that a counterexample loses the changes that it can do without, and that one is
   found among the ways to follow advice.
+- That a missed threshold's two cases and two numbers are used as evidence.
+- In an audit, that the threshold a case takes is the first that was found, that equal spaces made
+  separately share theirs, and that other spaces aren't affected.
 - That counterexamples are brought near quickly, and that the nearer ones are never used to make a
   finding.
 - The counts of variations, the order of reasons and changed fields, and which of several minimal
@@ -272,4 +283,5 @@ values can still pass. "Banded fields", above, says how that happens.
 
 Reports are also compared with a plain model, on thousands of small made-up programs. Each has a
 space of its own, with up to six fields of any kinds. One with banded fields also has to get the
-same findings as it does with its trial values listed.
+same findings as it does with its trial values listed, unless a threshold was missed and a question
+is over the budget. The model checks audits too.
