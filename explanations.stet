@@ -6,7 +6,7 @@ import ./answers { Answer }
 import ./cases { Case, has_no_repeats }
 import ./causes { real_causes }
 import ./fallback { Fallback, search_with_fallback }
-import ./regions { fits }
+import ./regions { Span, fits }
 import ./search { Options, Outcome, hinges_on, is_valid_match, simplify }
 
 // A valid case that gets a different decision, and the fields in which it differs from the
@@ -284,9 +284,7 @@ fn vary<D: Key + Copy + Owned>(
 
   decision = decide(case).decision
   region = case.holding(held)
-  lead = leads.first_where(
-    lead => lead.lies_in(region) and lead.is_valid() and decide(lead).decision != decision
-  )
+  lead = first_match(leads, case, region, other => decide(other).decision != decision)
   outcome: Outcome = if lead is some(found) {
     :found(found)
   } else {
@@ -328,6 +326,24 @@ fn vary<D: Key + Copy + Owned>(
       })
     }
   }
+}
+
+fn first_match(
+  leads: [Case],
+  origin: Case,
+  region: [Span],
+  is_match: pure fn(Case) -> Bool uses nothing,
+) -> Case? {
+  proved require origin.allows(region) and every lead in leads { lead.keeps(origin, []) }
+  claim if result is some(lead) {
+    lead.is_in(origin, region) and is_valid_match(lead, origin, is_match)
+  }
+
+  for lead in leads {
+    if lead.lies_in(region) and lead.is_valid() and is_match(lead) { return lead }
+  }
+
+  none
 }
 
 // Drops each field that the rest are proven to do without. It starts from the last, so that the
