@@ -166,12 +166,7 @@ internal fn Case.counterpart_of(self, other: Case) -> Case? {
   }
 
   var picks = List<Int>()
-  for at, field in @layout.fields {
-    invariant picks.size == at and every i in 0..at { @layout.fields[i].span.has(picks[i]) }
-    invariant if other.layout.fields == @layout.fields { picks == other.picks[..at] }
-
-    picks.push(try field.pick(try other.get(field.name)))
-  }
+  for field in @layout.fields { picks.push(try field.pick(try other.get(field.name))) }
 
   Case { layout: @layout, picks }
 }

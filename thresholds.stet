@@ -522,7 +522,4 @@ internal proof fn carries_over_to_its_own<D: Key + Copy + Owned>(
 ) {
   require is_really_missed(missed, at, origin, decide)
   claim carries_over(missed, at, origin.layout, decide)
-
-  prove missed.lower.case.has_same_space_as(missed.lower.case)
-  prove is_really_missed(missed, at, missed.lower.case, decide)
 }

@@ -116,9 +116,6 @@ fn nearest_valid(case: Case, at: Size, mark: Int, end: Int, reach: Budget) -> In
   for steps in 0..reach {
     invariant number == (if mark < end { mark + steps } else { mark - steps })
     invariant min(mark, end) <= number <= max(mark, end)
-    invariant every passed in min(mark, number)..=max(mark, number) {
-      not leaves_valid(passed, case, at)
-    }
 
     if number == end { break }
     number += if number < end { 1 } else { -1 }

@@ -179,7 +179,6 @@ proof fn ways_are_tried<D: Owned>(
       }
     } by {
       cases.restoring(stand_in, other)
-      following_carries_over(stand_in, other, trial, case, changes)
     }
   }
 }
@@ -210,7 +209,6 @@ internal proof fn open_findings_carry_over<D: Key + Copy + Owned>(
     suffices_as_tried(cited, case, tried, decide)
   } by {
     cases.restoring(trial, case)
-    cases.restoring(listed, case)
     sufficiency_carries_over(cited, listed, case, tried, decide)
   }
 
@@ -226,8 +224,6 @@ internal proof fn open_findings_carry_over<D: Key + Copy + Owned>(
       )
     }
   } by {
-    cases.restoring(trial, case)
-    cases.restoring(listed, case)
     sufficiency_carries_over(
       (cited + findings.omitted).filter(name => name != reason.field),
       listed,
@@ -298,8 +294,6 @@ proof fn still_fits<D: Owned>(after: [BandedField<D>], before: [BandedField<D>],
   }
 
   claim fits_space(after, case)
-
-  prove after.map(entry => entry.field) == before.map(entry => entry.field)
 }
 
 internal proof fn misses_are_of_space<D: Key + Copy + Owned>(
