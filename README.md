@@ -118,7 +118,7 @@ fn main() {
 PASSED: income = 25317, age = 34
   decision: reject, citing income
   income tried at: 0, 25317, 39999, 40000, 200000
-  missed threshold: age = 65 gives approve, and 66 gives reject
+  missed threshold: age = 65 gives approve, and 66 gives reject, with income = 40000
   sufficient: proven over 73 valid variations
   reason income: needed, since income = 40000 gives approve
 ```
@@ -143,10 +143,10 @@ PASSED: income = 25317, age = 34
 - **In an audit,** a threshold that's missed for one case counts for all the cases of that space,
   earlier or later. One whose own search finds none in that field takes the first that the audit
   found there. Spaces that you made separately are the same if their fields and rules are equal.
-- **The threshold search's budget** is `Options { max_threshold_cases }`, which is 10,000 for each banded
-  field by default, besides the cases that bring the two numbers together and put other fields back.
-  If the whole space, with its full ranges, has no more cases than that, it's searched in full.
-  Otherwise it's sampled, by `seed`.
+- **The threshold search's budget** is `Options { max_threshold_cases }`, which is 10,000 for each
+  banded field by default, besides the cases that bring the two numbers together and put other
+  fields back. If the whole space, with its full ranges, has no more cases than that, it's searched
+  in full. Otherwise it's sampled, by `seed`.
 - **As data,** `report.banded` has each such `field` and its `coverage`, which is
   `:tried_at(numbers)` or `:missed(found)`. `found.lower` and `found.higher` each have a `case` and
   its `decision`.

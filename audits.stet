@@ -141,6 +141,7 @@ fn first_missed<D: Key + Copy + Owned>(
   none
 }
 
+// Whether each find is really missed in the space where it was found.
 spec fn are_real<D: Key + Copy + Owned>(
   finds: [Find<D>],
   decide: pure fn(Case) -> Answer<D> uses nothing,
