@@ -2,7 +2,8 @@ import random
 import reasons {
   Advice, AdviceResult, Answer, Case, Change, Field, Options, Space, Target, Value, check,
 }
-import ./lender { Decision, applicant, decision_for }
+import ./helpers/lenders { Decision, citing }
+import ./helpers/spaces { applicant }
 
 // Promises approval to an applicant who makes these changes.
 fn advise(case: Case, changes: [(Text, Target)]) -> AdviceResult<Decision> {
@@ -11,7 +12,7 @@ fn advise(case: Case, changes: [(Text, Target)]) -> AdviceResult<Decision> {
     promise: Decision.approve,
   }
 
-  check(case, other => Answer { decision: decision_for(other), advice: [advice] }).advice[0].result
+  check(case, other => Answer { ..citing(other, []), advice: [advice] }).advice[0].result
 }
 
 test "advice that gets what it promised works" {

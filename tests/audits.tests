@@ -1,34 +1,33 @@
 // A threshold that's missed for one case of an audit, and that another's own search may overlook.
 import reasons { Answer, Case, Field, Options, Space, check, check_all }
-import ./amounts { earning, income_lender }
-import ./lender { Decision }
-
-fn is_in_window(case: Case) -> Bool { 70_000 <= case.number("income") <= 70_010 }
+import ./helpers/lenders { Decision, approving, income_lender, is_in_window }
+import ./helpers/spaces { banded_income, earning }
 
 // Approves just 70000 to 70010, and gives no reason for a rejection.
 fn window_lender(case: Case) -> Answer<Decision> {
-  if is_in_window(case) {
-    Answer { decision: :approve, cited: ["income"] }
-  } else {
-    Answer { decision: :reject }
-  }
+  if is_in_window(case) { approving(true, ["income"]) } else { approving(false) }
 }
 
+// An applicant whose income has no thresholds.
+fn in_one_band(income: Int) -> Case { earning(income, banded_income([])) }
+
 // A small budget keeps these quick. The search for a missed threshold has its usual one.
-fn seeded(seed: Int) -> Options { Options { max_variations: 100, seed } }
+fn quick_options(seed: Int) -> Options { Options { max_variations: 100, seed } }
 
 test "an audit fails if one of its cases refutes another, in either order" {
   (incomes, at) = each(([25_317, 70_005], 0), ([70_005, 25_317], 1))
-  audit =
-    check_all(incomes.map(income => earning(income, [])), window_lender, seeded(each(1..=100)))
+  audit = check_all(
+    incomes.map(income => in_one_band(income)),
+    window_lender,
+    quick_options(each(1..=100)),
+  )
   expect audit.verdict() == :failed and audit.reports[at].banded[0].coverage is :missed(_)
   expect "{audit.reports[at]}".contains("insufficient: income = 70000 gives approve\n")
 }
 
 test "a case of another space isn't affected" {
-  fields = [Field.banded("income", 0, 60_000, []), Field.texts("region", ["north", "south"])]
-  modest = Space.new(fields).case([("income", :number(25_317)), ("region", :text("north"))])
-  audit = check_all([earning(25_317, []), earning(70_005, []), modest], window_lender)
+  modest = earning(25_317, banded_income([], highest: 60_000))
+  audit = check_all([in_one_band(25_317), in_one_band(70_005), modest], window_lender)
   expect "{audit}" == """
     FAILED: income = 25317, region = "north"
       decision: reject, citing nothing
@@ -48,11 +47,11 @@ test "a case of another space isn't affected" {
 // Approves from 40000, apart from 70000 to 70010.
 fn gap_lender(case: Case) -> Answer<Decision> {
   if case.number("income") < 40_000 { return income_lender(case, ["income"], [:at_least(40_000)]) }
-  Answer { decision: if is_in_window(case) { :reject } else { :approve }, cited: ["income"] }
+  approving(not is_in_window(case), ["income"])
 }
 
 test "one case of an audit breaks the advice to another" {
-  audit = check_all([earning(25_317), earning(70_005)], gap_lender, seeded(each(1..=100)))
+  audit = check_all([earning(25_317), earning(70_005)], gap_lender, quick_options(each(1..=100)))
   expect "{audit.reports[0]}".ends_with("broken, since income = 70000 gives reject")
 }
 
@@ -61,7 +60,7 @@ fn is_within_first_cap(case: Case, caps: Map<Text, Int>) -> Bool {
 }
 
 fn capped(income: Int, caps: [(Text, Int)]) -> Case {
-  Space.new([Field.banded("income", 0, 200_000, [])], is_within_first_cap(_, Map.of_pairs(caps)))
+  Space.new([banded_income([])], is_within_first_cap(_, Map.of_pairs(caps)))
     .case([("income", :number(income))])
 }
 
@@ -76,7 +75,7 @@ test "spaces that only seem equal, as Maps ignore their order, are kept apart" {
 fn is_under_cap(case: Case, cap: F64) -> Bool { cap.is_nan() or F64(case.number("income")) < cap }
 
 test "a space whose rule holds a NaN is still the same as itself" {
-  space = Space.new([Field.banded("income", 0, 200_000, [])], is_under_cap(_, 0.0 / 0.0))
+  space = Space.new([banded_income([])], is_under_cap(_, 0.0 / 0.0))
   cases = [25_317, 70_005].map(income => space.case([("income", :number(income))]))
   expect check_all(cases, window_lender).reports[0].verdict() == :failed
 }

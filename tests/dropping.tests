@@ -1,5 +1,6 @@
 import reasons { Answer, Case, Field, Options, Space, Value, check }
-import ./lender { applicant, citing, decision_for }
+import ./helpers/lenders { citing }
+import ./helpers/spaces { applicant }
 
 test "a needed reason comes with a case that shows why" {
   findings = check(applicant(60, 10), case => citing(case, ["debt", "income"])).explanation
@@ -18,7 +19,7 @@ test "a reason that does nothing is exposed, whether or not the real one is cite
 test "when either of two reasons would do, both are redundant, and the first is kept" {
   // A debt of 50 rules out a loan, and so does a second rule about the region.
   findings = check(applicant(60, 50), case => Answer {
-    decision: decision_for(case) == :approve and case.text("region") != "south",
+    decision: citing(case, []).decision == :approve and case.text("region") != "south",
     cited: ["region", "debt", "income"],
   }).explanation
 

@@ -1,31 +1,17 @@
 // Questions that a missed threshold has put over the budget.
 import reasons { Advice, Answer, Case, Change, Field, Options, Space, check }
-import ./amounts { income_lender }
-import ./lender { Decision }
-
-// An applicant who earns 25317, in a range that's far over the budget.
-fn applicant(highest: Int, thresholds: [Int]) -> Case {
-  fields = [
-    Field.banded("income", 0, highest, thresholds),
-    Field.texts("region", ["north", "south"]),
-  ]
-
-  Space.new(fields).case([("income", :number(25_317)), ("region", :text("north"))])
-}
+import ./helpers/lenders { Decision, approving, income_lender, is_in_window }
+import ./helpers/spaces { banded_income, earning }
 
 // Its limit has moved from 40000 to 42000, and it still rejects 70000 to 70010.
-fn stale_lender(case: Case, advised: Int) -> Answer<Decision> {
+fn moved_limit_lender(case: Case, advised: Int) -> Answer<Decision> {
   answer = income_lender(case, ["income"], [:at_least(advised)], limit: 42_000)
-  if 70_000 <= case.number("income") <= 70_010 {
-    Answer { ..answer, decision: :reject }
-  } else {
-    answer
-  }
+  if is_in_window(case) { Answer { ..answer, decision: :reject } } else { answer }
 }
 
-fn stale_report(advised: Int, options: Options) -> Text {
-  case = applicant(10_000_000, [40_000, 70_000, 70_011])
-  "{check(case, other => stale_lender(other, advised), options)}"
+fn moved_limit_report(advised: Int, options: Options) -> Text {
+  case = earning(25_317, banded_income([40_000, 70_000, 70_011], highest: 10_000_000))
+  "{check(case, other => moved_limit_lender(other, advised), options)}"
 }
 
 const broken_at_70000 = """
@@ -38,16 +24,16 @@ const broken_at_70000 = """
   """
 
 test "a limit that has moved doesn't hide advice that's broken at a given threshold" {
-  expect stale_report(45_000, Options {}) == broken_at_70000
+  expect moved_limit_report(45_000, Options {}) == broken_at_70000
 }
 
 test "whatever the seed, the given thresholds are still tried" {
-  expect stale_report(45_000, Options { max_variations: 100, seed: each(1..=100) })
+  expect moved_limit_report(45_000, Options { max_variations: 100, seed: each(1..=100) })
     == broken_at_70000
 }
 
 test "the trial values prove nothing once a threshold is missed" {
-  expect stale_report(80_000, Options {}).lines().last()
+  expect moved_limit_report(80_000, Options {}).lines().last()
     == "  advice to get approve by income >= 80000: unconfirmed (over max_variations)"
 }
 
@@ -67,7 +53,7 @@ test "a question that's over the budget on the trial values too is sampled on th
 
   report = check(
     Space.new(fields).case([("income", :number(25_317)), ("savings", :number(0))]),
-    case => Answer { ..stale_lender(case, 45_000), advice: [advice] },
+    case => Answer { ..moved_limit_lender(case, 45_000), advice: [advice] },
     Options { max_variations: 100 },
   )
 
@@ -77,15 +63,8 @@ test "a question that's over the budget on the trial values too is sampled on th
 
 fn window_report(options: Options) -> Text {
   report = check(
-    applicant(1_000_000_000_000, []),
-    case => Answer {
-      decision: if 30_000 <= case.number("income") <= 39_999 {
-        Decision.approve
-      } else {
-        Decision.reject
-      },
-      cited: ["region"],
-    },
+    earning(25_317, banded_income([], highest: 1_000_000_000_000)),
+    case => approving(30_000 <= case.number("income") <= 39_999, ["region"]),
     options,
   )
 

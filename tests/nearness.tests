@@ -3,13 +3,8 @@ import random
 import reasons {
   Advice, Answer, Case, Change, Counterexample, Field, Options, Report, Space, check,
 }
-import ./amounts { income_lender }
-import ./lender { Decision }
-
-fn applicant(income: Int, field: Field = Field.range("income", 0, 200_000)) -> Case {
-  Space.new([field, Field.texts("region", ["north", "south"])])
-    .case([("income", :number(income)), ("region", :text("north"))])
-}
+import ./helpers/lenders { Decision, income_lender }
+import ./helpers/spaces { earning, plain_income }
 
 fn prints<D: Owned + Shown>(report: Report<D>, line: Str) -> Bool {
   "{report}".lines().any(printed => printed.trim() == line)
@@ -23,17 +18,18 @@ fn need<D: Copy + Owned>(report: Report<D>) -> Counterexample<D> {
 
 test "a needed reason is shown at the lender's limit" {
   options = Options { seed: each(1..=5) }
-  report = check(applicant(25_317), case => income_lender(case, ["income"]), options)
+  report = check(earning(25_317, plain_income()), case => income_lender(case, ["income"]), options)
   expect prints(report, "reason income: needed, since income = 40000 gives approve")
-  expect need(report).case == applicant(40_000) and report.verdict() == :passed
+  expect need(report).case == earning(40_000, plain_income()) and report.verdict() == :passed
 }
 
 test "an insufficient explanation is shown at the lender's limit" {
   options = Options { seed: each(1..=5) }
-  report = check(applicant(25_317), case => income_lender(case, ["region"]), options)
+  report = check(earning(25_317, plain_income()), case => income_lender(case, ["region"]), options)
   expect prints(report, "insufficient: income = 40000 gives approve")
   expect prints(report, "repaired explanation: income")
-  expect report.explanation.sufficiency is :insufficient(found) and found.case == applicant(40_000)
+  expect report.explanation.sufficiency is :insufficient(found)
+    and found.case == earning(40_000, plain_income())
 }
 
 test "a list steps by size, and a banded field by its trial values" {
@@ -42,9 +38,9 @@ test "a list steps by size, and a banded field by its trial values" {
     (Field.banded("income", 0, 200_000, [40_000]), 39_999),
   )
 
-  report = check(applicant(90_000, field), case => income_lender(case, ["income"]))
+  report = check(earning(90_000, field), case => income_lender(case, ["income"]))
   expect prints(report, "reason income: needed, since income = {nearest} gives reject")
-  expect need(report).case == applicant(nearest, field)
+  expect need(report).case == earning(nearest, field)
 }
 
 type Routing = approve | refer | reject
@@ -60,7 +56,7 @@ fn referring_lender(case: Case) -> Answer<Routing> {
 }
 
 test "the decision is the one that a counterexample ends with" {
-  report = check(applicant(25_317), referring_lender)
+  report = check(earning(25_317, plain_income()), referring_lender)
   expect prints(report, "reason income: needed, since income = 30000 gives refer")
 }
 
@@ -91,7 +87,7 @@ test "each changed number is brought near" {
 fn any_income() -> Field { Field.range("income", Int.min_value(), Int.max_value()) }
 
 test "the widest range is no obstacle" {
-  report = check(applicant(25_317, any_income()), case => income_lender(case, ["income"]))
+  report = check(earning(25_317, any_income()), case => income_lender(case, ["income"]))
   expect prints(report, "reason income: needed, since income = 40000 gives approve")
 }
 
@@ -102,7 +98,7 @@ test "a limit is reached from either side, anywhere among the Ints" (
 ) {
   limit = if below == Int.max_value() { below } else { below + 1 }
   report = check(
-    applicant(own, any_income()),
+    earning(own, any_income()),
     case => income_lender(case, ["income"], limit: limit),
     Options { max_variations: 1000, seed },
   )
@@ -121,7 +117,10 @@ test "a text stays as it was found, and a number stops short of the case's own" 
 }
 
 test "broken advice is shown at the lender's limit" {
-  report = check(applicant(90_000), case => income_lender(case, ["income"], [:at_least(30_000)]))
+  report = check(
+    earning(90_000, plain_income()),
+    case => income_lender(case, ["income"], [:at_least(30_000)]),
+  )
   expect prints(report, "reason income: needed, since income = 39999 gives reject")
   expect prints(
     report,
@@ -145,11 +144,14 @@ test "broken advice may come back to the case's own number" {
 }
 
 test "broken advice is still followed, and the example of advice that works isn't moved" {
-  report = check(applicant(90_000), case => income_lender(case, ["income"], [:at_most(20_000)]))
-  expect report.advice[0].result is :broken(found) and found.case == applicant(20_000)
+  report = check(
+    earning(90_000, plain_income()),
+    case => income_lender(case, ["income"], [:at_most(20_000)]),
+  )
+  expect report.advice[0].result is :broken(found) and found.case == earning(20_000, plain_income())
 
   working = check(
-    applicant(90_000, Field.range("income", 0, 100_000)),
+    earning(90_000, plain_income(100_000)),
     case => income_lender(case, ["income"], [:at_least(50_000)]),
   )
 
@@ -163,7 +165,7 @@ test "the findings go by the way to break advice that was found, and not by the 
   ]
 
   // A sample would miss the one income that's referred.
-  report = check(applicant(2000, any_income()), case => Answer {
+  report = check(earning(2000, any_income()), case => Answer {
     decision: if case.number("income") == 1000 { Routing.refer } else { Routing.reject },
     cited: ["income"],
     advice: [Advice { changes, promise: Routing.approve }],

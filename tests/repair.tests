@@ -1,5 +1,6 @@
 import reasons { Answer, Case, Field, Space, Value, check }
-import ./lender { applicant, citing }
+import ./helpers/lenders { citing }
+import ./helpers/spaces { applicant, twins_agree }
 
 test "a wrong reason is replaced by the omitted cause" {
   findings = check(applicant(20, 10), case => citing(case, ["region"])).explanation
@@ -35,8 +36,6 @@ test "repeating the first reason doesn't make it the one that's dropped" {
 
   expect findings.improved == ["region"]
 }
-
-fn twins_agree(case: Case) -> Bool { case.flag("twin_a") == case.flag("twin_b") }
 
 test "fields that can only change together aren't blamed for another's effect" {
   fields = ["twin_a", "twin_b", "cause"].map(name => Field.flag(name))

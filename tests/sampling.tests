@@ -1,6 +1,7 @@
 // Spaces that are too large to check in full.
 import random
 import reasons { Answer, Case, Field, Options, Space, Value, check }
+import ./helpers/spaces { twins_agree }
 
 const small_budget = Options { max_variations: 2000 }
 
@@ -44,8 +45,6 @@ test "the smallest budget is one variation" {
   report = check(wide_case(), _ => Answer { decision: true }, Options { max_variations: 1 })
   expect report.explanation.sufficiency is :unconfirmed(1)
 }
-
-fn twins_agree(case: Case) -> Bool { case.flag("twin_a") == case.flag("twin_b") }
 
 test "fields that change together are put back together, even beside a wide one" (seed: Int) {
   fields = [

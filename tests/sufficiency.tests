@@ -1,5 +1,6 @@
 import reasons { Options, check }
-import ./lender { applicant, citing }
+import ./helpers/lenders { citing }
+import ./helpers/spaces { applicant }
 
 test "the real cause is proven sufficient, over the valid variations alone" {
   expect check(applicant(20, 10), case => citing(case, ["income"])).explanation.sufficiency

@@ -1,11 +1,7 @@
 // Banded fields whose thresholds have gone stale.
 import reasons { Answer, Case, Field, Options, Report, Space, Value, check, check_all }
-import ./amounts { earning, income_lender, mortgage_applicant, mortgage_lender }
-import ./lender { Decision }
-
-fn approving(is_approved: Bool, cited: [Text]) -> Answer<Decision> {
-  Answer { decision: if is_approved { :approve } else { :reject }, cited: copy cited }
-}
+import ./helpers/lenders { Decision, approving, income_lender, mortgage_lender }
+import ./helpers/spaces { earning, mortgage_applicant }
 
 fn aged(age: Int) -> Case {
   Space.new([Field.banded("age", 18, 90, [21])]).case([("age", :number(age))])
@@ -109,10 +105,11 @@ fn missed_numbers(report: Report<Decision>) -> List<(Text, Int, Int)> {
 }
 
 // The findings don't matter to the tests below, so they get the least budget.
-fn seeded(seed: Int) -> Options { Options { max_variations: 1, seed } }
+fn least_budget(seed: Int) -> Options { Options { max_variations: 1, seed } }
 
 test "a threshold is found though this applicant is rejected on both sides of it" (seed: Int) {
-  report = check(mortgage_applicant(), case => mortgage_lender(case, [], 18_500), seeded(seed))
+  report =
+    check(mortgage_applicant(), case => mortgage_lender(case, [], 18_500), least_budget(seed))
   expect missed_numbers(report) == [("debt", 18_500, 18_501)]
 }
 
@@ -120,15 +117,18 @@ test "a window inside a band is found" (seed: Int) {
   report = check(
     earning(25_317),
     case => approving(100_000 <= case.number("income") < 102_000, []),
-    seeded(seed),
+    least_budget(seed),
   )
 
   expect missed_numbers(report) is [("income", 99_999, 100_000)] | [("income", 101_999, 102_000)]
 }
 
 test "the case's own number is never overlooked" (seed: Int) {
-  report =
-    check(earning(25_317), case => approving(case.number("income") == 25_317, []), seeded(seed))
+  report = check(
+    earning(25_317),
+    case => approving(case.number("income") == 25_317, []),
+    least_budget(seed),
+  )
   expect missed_numbers(report) is [("income", 25_316, 25_317)] | [("income", 25_317, 25_318)]
 }
 
@@ -138,7 +138,7 @@ test "one odd number of a narrow field is found, whatever the seed" (seed: Int) 
   report = check(
     case,
     other => approving(other.number("branch") == 617 and other.number("id") == 5, []),
-    seeded(seed),
+    least_budget(seed),
   )
 
   expect missed_numbers(report) == [("branch", 616, 617)]
@@ -155,20 +155,20 @@ fn is_outside(case: Case, low: Int, high: Int) -> Bool { not (low <= case.number
 test "a threshold is pinned down anywhere among the Ints" (own: Int, below: Int, seed: Int) {
   limit = if below == Int.max_value() { below } else { below + 1 }
   case = any_int(own, is_outside(_, 1, 0))
-  report = check(case, other => approving(other.number("n") >= limit, []), seeded(seed))
+  report = check(case, other => approving(other.number("n") >= limit, []), least_budget(seed))
   expect missed_numbers(report) == [("n", limit - 1, limit)]
 }
 
 test "the two numbers are brought up to a run of invalid cases that fits the budget" (seed: Int) {
   case = any_int(0, is_outside(_, 5000, 5099))
-  options = Options { ..seeded(seed), max_threshold_cases: 100 }
+  options = Options { ..least_budget(seed), max_threshold_cases: 100 }
   report = check(case, other => approving(other.number("n") >= 5050, []), options)
   expect missed_numbers(report) == [("n", 4999, 5100)]
 }
 
 test "a run of invalid cases that's far over the budget doesn't hold the search up" {
   case = any_int(0, is_outside(_, 1, 1 << 60))
-  report = check(case, other => approving(other.number("n") >= 1, []), seeded(1))
+  report = check(case, other => approving(other.number("n") >= 1, []), least_budget(1))
   [(_, lower, higher)] = missed_numbers(report) else panic("none is missed")
   expect lower <= 0 and higher > 1 << 60
 }
@@ -177,7 +177,7 @@ fn is_realistic(case: Case) -> Bool { 0 <= case.number("n") <= 1_000_000 }
 
 test "a threshold is found where just a corner of the range is valid" (seed: Int) {
   case = any_int(25_317, is_realistic)
-  report = check(case, other => approving(other.number("n") >= 42_000, []), seeded(seed))
+  report = check(case, other => approving(other.number("n") >= 42_000, []), least_budget(seed))
   expect missed_numbers(report) == [("n", 41_999, 42_000)]
 }
 
@@ -203,7 +203,7 @@ const southern_limit = "missed threshold: income = 49999 gives reject, and 50000
 fn missed_line(report: Report<Decision>) -> Text { "{report}".lines()[2].trim() }
 
 test "a missed threshold's line names the other fields that have to differ from the applicant's" {
-  options = seeded(each(1..=100))
+  options = least_budget(each(1..=100))
   northern = check(resident("north"), case => southern_lender(case), options)
   expect missed_line(northern) == southern_limit + `, with region = "south"`
   :missed(missed) = northern.banded[0].coverage else panic("none is missed")

@@ -1,7 +1,7 @@
 // Banded fields whose thresholds are right.
 import reasons { Answer, Case, Field, Options, Report, Space, check, check_all }
-import ./amounts { earning, income_lender, mortgage_applicant, mortgage_lender }
-import ./lender { Decision }
+import ./helpers/lenders { Decision, approving, income_lender, mortgage_lender }
+import ./helpers/spaces { banded_income, earning, mortgage_applicant }
 
 fn honest_lender(case: Case) -> Answer<Decision> {
   income_lender(case, ["income"], [:at_least(40_000)])
@@ -59,7 +59,7 @@ test "a number that advice names is tried if it's in the range" {
 }
 
 test "a band may have just one number" {
-  report = check(earning(25_317, [200_000, 40_000, 40_000]), honest_lender)
+  report = check(earning(25_317, banded_income([200_000, 40_000, 40_000])), honest_lender)
   expect trial_values(report) == [0, 25_317, 39_999, 40_000, 199_999, 200_000]
 }
 
@@ -87,8 +87,12 @@ test "a report's cases are of the tester's space, and can be checked in their tu
 }
 
 test "the decision function is given cases of the tester's space" {
-  favorite = earning(0, [1], "south")
-  report = check(earning(0, [1]), case => Answer { decision: case == favorite, cited: ["income"] })
+  favorite = earning(0, banded_income([1]), "south")
+  report = check(earning(0, banded_income([1])), case => Answer {
+    decision: case == favorite,
+    cited: ["income"],
+  })
+
   expect report.explanation.omitted == ["region"]
 }
 
@@ -115,12 +119,7 @@ fn is_in_hundreds(case: Case) -> Bool { case.number("income") % 100 == 0 }
 
 // An applicant who earns 25300, where incomes have to be whole hundreds.
 fn paid_in_hundreds(thresholds: List<Int> = [40_000]) -> Case {
-  fields = [
-    Field.banded("income", 0, 200_000, thresholds),
-    Field.texts("region", ["north", "south"]),
-  ]
-
-  Space.new(fields, is_in_hundreds).case([("income", :number(25_300)), ("region", :text("north"))])
+  earning(25_300, banded_income(thresholds), is_valid: is_in_hundreds)
 }
 
 fn advising(case: Case, bound: Int) -> Answer<Decision> {
@@ -153,8 +152,7 @@ test "a valid number is only looked for as far as the threshold search's budget"
 }
 
 fn middle_lender(case: Case, cited: [Text]) -> Answer<Decision> {
-  is_approved = 40_000 < case.number("income") < 50_000
-  Answer { decision: if is_approved { :approve } else { :reject }, cited: copy cited }
+  approving(40_000 < case.number("income") < 50_000, cited)
 }
 
 test "a band whose ends are both invalid is still tried" {

@@ -1,5 +1,6 @@
 import reasons { Advice, Answer, Change, Options, Verdict, check, check_all }
-import ./lender { Decision, applicant, citing }
+import ./helpers/lenders { citing, to_approve }
+import ./helpers/spaces { applicant }
 
 fn verdict_citing(cited: [Text], max_variations: reasons.Budget = 48) -> Verdict {
   check(applicant(20, 10), case => citing(case, cited), Options { max_variations }).verdict()
@@ -29,11 +30,7 @@ test "an open question doesn't pass, and doesn't hide a fault" {
 
 test "advice counts toward the verdict" {
   (bound, expected) = each((40, Verdict.passed), (20, Verdict.failed), (99, Verdict.failed))
-  advice = Advice {
-    changes: [Change { field: "income", to: :at_least(bound) }],
-    promise: Decision.approve,
-  }
-
+  advice = to_approve("income", :at_least(bound))
   report = check(applicant(20, 10), case => Answer { ..citing(case, ["income"]), advice: [advice] })
   expect report.verdict() == expected
 }

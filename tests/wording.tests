@@ -1,9 +1,6 @@
 import reasons { Advice, Answer, Change, Options, SetupError, Target, Value, check, check_all }
-import ./lender { Decision, applicant, citing }
-
-fn to_approve(field: Str, to: Target) -> Advice<Decision> {
-  Advice { changes: [Change { field, to }], promise: :approve }
-}
+import ./helpers/lenders { Decision, citing, to_approve }
+import ./helpers/spaces { applicant }
 
 test "a report names each fault" {
   advice: List<Advice<Decision>> = [
