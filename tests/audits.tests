@@ -1,5 +1,5 @@
 // A threshold that's missed for one case of an audit, and that another's own search may overlook.
-import reasons { Answer, Case, Field, Options, Space, check, check_all }
+import reasons { Answer, Case, Options, Space, check, check_all }
 import ./helpers/lenders { Decision, approving, income_lender, is_in_window }
 import ./helpers/spaces { banded_income, earning }
 

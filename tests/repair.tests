@@ -1,4 +1,4 @@
-import reasons { Answer, Case, Field, Space, Value, check }
+import reasons { Answer, Field, Space, Value, check }
 import ./helpers/lenders { citing }
 import ./helpers/spaces { applicant, twins_agree }
 

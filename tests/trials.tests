@@ -1,5 +1,5 @@
 // Banded fields whose thresholds are right.
-import reasons { Answer, Case, Field, Options, Report, Space, check, check_all }
+import reasons { Answer, Case, Options, Report, check, check_all }
 import ./helpers/lenders { Decision, approving, income_lender, mortgage_lender }
 import ./helpers/spaces { banded_income, earning, mortgage_applicant }
 

@@ -1,4 +1,4 @@
-import reasons { Advice, Answer, Change, Options, Verdict, check, check_all }
+import reasons { Answer, Options, Verdict, check, check_all }
 import ./helpers/lenders { citing, to_approve }
 import ./helpers/spaces { applicant }
 

@@ -1,4 +1,4 @@
-import reasons { Advice, Answer, Change, Options, SetupError, Target, Value, check, check_all }
+import reasons { Advice, Answer, Options, SetupError, Value, check, check_all }
 import ./helpers/lenders { Decision, citing, to_approve }
 import ./helpers/spaces { applicant }
 
