@@ -1,6 +1,7 @@
 // A threshold that's missed for one case of an audit, and that another's own search may overlook.
 import reasons { Answer, Case, Options, Space, check, check_all }
 import ./helpers/lenders { Decision, approving, income_lender, is_in_window }
+import ./helpers/printing { missed_line }
 import ./helpers/spaces { banded_income, earning }
 
 // Approves just 70000 to 70010, and gives no reason for a rejection.
@@ -9,7 +10,9 @@ fn window_lender(case: Case) -> Answer<Decision> {
 }
 
 // An applicant whose income has no thresholds.
-fn in_one_band(income: Int) -> Case { earning(income, banded_income([])) }
+fn in_one_band(income: Int, region: Str = "north") -> Case {
+  earning(income, banded_income([]), region)
+}
 
 // A small budget keeps these quick. The search for a missed threshold has its usual one.
 fn quick_options(seed: Int) -> Options { Options { max_variations: 100, seed } }
@@ -42,6 +45,32 @@ test "a case of another space isn't affected" {
 
   expect audit.reports[2].verdict() == :passed
   expect audit.reports[2].banded[0].coverage == :tried_at([0, 25_317, 60_000])
+}
+
+fn missed_at(limit: Int) -> Text {
+  "missed threshold: income = {limit - 1} gives reject, and {limit} gives approve"
+}
+
+test "a case that takes another's missed threshold has it in its own region" {
+  report = check_all([in_one_band(25_317, "south"), in_one_band(70_005)], window_lender).reports[0]
+  expect missed_line(report) == missed_at(70_000)
+  expect report.banded[0].coverage is :missed(missed)
+    and missed.lower.case == in_one_band(69_999, "south")
+    and missed.higher.case == in_one_band(70_000, "south")
+}
+
+fn two_window_lender(case: Case) -> Answer<Decision> {
+  if 150_000 <= case.number("income") <= 150_010 { return approving(true, ["income"]) }
+  window_lender(case)
+}
+
+test "a case keeps its own missed threshold, or else takes the audit's first" {
+  (first, second) = each((70_000, 150_000), (150_000, 70_000))
+  audit =
+    check_all([25_317, first + 5, second + 5].map(income => in_one_band(income)), two_window_lender)
+  expect audit.reports.map(report => missed_line(report))
+    == [missed_at(first), missed_at(first), missed_at(second)]
+  expect "{audit}".ends_with("\n\n{missed_at(first)}\n\n3 cases: 2 passed, 0 unconfirmed, 1 failed")
 }
 
 // Approves from 40000, apart from 70000 to 70010.

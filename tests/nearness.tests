@@ -4,11 +4,8 @@ import reasons {
   Advice, Answer, Case, Change, Counterexample, Field, Options, Report, Space, check,
 }
 import ./helpers/lenders { Decision, income_lender }
+import ./helpers/printing { prints }
 import ./helpers/spaces { earning, plain_income }
-
-fn prints<D: Owned + Shown>(report: Report<D>, line: Str) -> Bool {
-  "{report}".lines().any(printed => printed.trim() == line)
-}
 
 // The case that shows the first reason to be needed.
 fn need<D: Copy + Owned>(report: Report<D>) -> Counterexample<D> {

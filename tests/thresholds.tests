@@ -1,6 +1,7 @@
 // Banded fields whose thresholds have gone stale.
 import reasons { Answer, Case, Field, Options, Report, Space, Value, check, check_all }
 import ./helpers/lenders { Decision, approving, income_lender, mortgage_lender }
+import ./helpers/printing { missed_line }
 import ./helpers/spaces { earning, mortgage_applicant }
 
 fn aged(age: Int) -> Case {
@@ -199,8 +200,6 @@ fn southern_lender(case: Case, is_for_owners: Bool = false) -> Answer<Decision> 
 }
 
 const southern_limit = "missed threshold: income = 49999 gives reject, and 50000 gives approve"
-
-fn missed_line(report: Report<Decision>) -> Text { "{report}".lines()[2].trim() }
 
 test "a missed threshold's line names the other fields that have to differ from the applicant's" {
   options = least_budget(each(1..=100))

@@ -1,5 +1,5 @@
 // Banded fields whose thresholds are right.
-import reasons { Answer, Case, Options, Report, check, check_all }
+import reasons { Answer, Case, Field, Options, Report, Space, check, check_all }
 import ./helpers/lenders { Decision, approving, income_lender, mortgage_lender }
 import ./helpers/spaces { banded_income, earning, mortgage_applicant }
 
@@ -61,6 +61,16 @@ test "a number that advice names is tried if it's in the range" {
 test "a band may have just one number" {
   report = check(earning(25_317, banded_income([200_000, 40_000, 40_000])), honest_lender)
   expect trial_values(report) == [0, 25_317, 39_999, 40_000, 199_999, 200_000]
+}
+
+test "a banded field may have just one number" {
+  case = Space.new([Field.banded("income", 5, 5, [])]).case([("income", :number(5))])
+  expect "{check(case, _ => approving(false))}" == """
+    PASSED: income = 5
+      decision: reject, citing nothing
+      income tried at: 5
+      sufficient: proven over 1 valid variation
+    """
 }
 
 test "each case of an audit has its own trial values" {

@@ -114,6 +114,10 @@ test "an audit shows the cases that didn't pass, and counts them all" {
   expect "{audit}" == "{audit.reports[1]}\n\n2 cases: 1 passed, 0 unconfirmed, 1 failed"
 }
 
+test "an audit of no cases prints just its totals" {
+  expect "{check_all([], case => citing(case, []))}" == "0 cases: 0 passed, 0 unconfirmed, 0 failed"
+}
+
 test "a text can't be mistaken for the report around it" {
   (text, expected) = each(
     (`27" screen`, `"27\" screen"`),
