@@ -1,5 +1,7 @@
 // A threshold that's missed for one case of an audit counts for all of its cases of that space.
 
+part specs/audits
+
 import ./answers { Answer }
 import ./cases { Case, Layout }
 import ./search { Options }
@@ -139,64 +141,4 @@ fn first_missed<D: Key + Copy + Owned>(
   }
 
   none
-}
-
-// Whether each find is really missed in the space where it was found.
-spec fn are_real<D: Key + Copy + Owned>(
-  finds: [Find<D>],
-  decide: pure fn(Case) -> Answer<D> uses nothing,
-) -> Bool {
-  every find in finds {
-    is_really_missed(find.missed, find.at, find.missed.lower.case, decide)
-  }
-}
-
-// Whether one of the finds is missed in this space, in the field at this position.
-spec fn has_find<D: Key + Copy + Owned>(
-  finds: [Find<D>],
-  at: Int,
-  layout: Frozen<Layout>,
-  decide: pure fn(Case) -> Answer<D> uses nothing,
-) -> Bool {
-  any find in finds {
-    find.at == at and carries_over(find.missed, at, layout, decide)
-  }
-}
-
-// Whether there's a find for each field in which this case has a missed threshold.
-spec fn has_finds_of<D: Key + Copy + Owned>(
-  finds: [Find<D>],
-  banded: [BandedField<D>],
-  case: Case,
-  decide: pure fn(Case) -> Answer<D> uses nothing,
-) -> Bool {
-  every entry in banded {
-    every at, field in case.layout.fields {
-      if field.name == entry.field and entry.coverage is :missed(_) {
-        has_find(finds, at, case.layout, decide)
-      }
-    }
-  }
-}
-
-// Whether each field is as the case's own search left it, or else has a missed threshold where that
-// found none.
-pub spec fn keeps_its_own<D: Key + Copy + Owned>(
-  banded: [BandedField<D>],
-  own: [BandedField<D>],
-) -> Bool {
-  banded.size == own.size and every i, entry in banded {
-    identical(entry, own[i]) or (own[i].coverage is :tried_at(_) and entry.coverage is :missed(_))
-  }
-}
-
-// Whether each field has a missed threshold in both, or in neither.
-pub spec fn miss_alike<D: Owned>(some_fields: [BandedField<D>], others: [BandedField<D>]) -> Bool {
-  every entry in some_fields {
-    every other in others {
-      if entry.field == other.field {
-        (entry.coverage is :missed(_)) == (other.coverage is :missed(_))
-      }
-    }
-  }
 }

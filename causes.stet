@@ -1,6 +1,6 @@
 // Works out which fields really bear on a decision.
 
-part proofs/causes
+part specs/causes, proofs/causes
 
 import ./cases { Case }
 import ./masks { has_subset_within, is_set, is_subset, members_of_minimal_sets, needs_bit }

@@ -1,6 +1,6 @@
 // Tests whether the cited fields account for a decision.
 
-part meanings, proofs/explanations
+part specs/explanations, proofs/explanations
 
 import ./answers { Answer }
 import ./cases { Case, has_no_repeats }

@@ -3,6 +3,8 @@
 // The checker handles a value by its *pick*, which is an Int. A field's picks are consecutive, and
 // a larger number has a larger pick, so that "at least 40" is just a narrower span of picks.
 
+part specs/fields
+
 import json
 import ./regions { Span, between, only }
 
@@ -20,14 +22,6 @@ pub Value is Shown {
 
 // What a piece of advice asks of a field. Only a number can be at least or at most something.
 pub type Target = exactly(Value) | at_least(Int) | at_most(Int)
-
-pub spec fn Target.accepts(self, value: Value) -> Bool {
-  match self {
-    :exactly(wanted) => value == wanted
-    :at_least(bound) => value is :number(number) and number >= bound
-    :at_most(bound) => value is :number(number) and number <= bound
-  }
-}
 
 // A mistake in what the tester supplied. Each Text is a field's name.
 pub type SetupError =
@@ -76,9 +70,6 @@ pub type Field { pub readonly name: Text, allowed: Allowed, internal readonly sp
   }
 
 pub Field is Equal
-
-// Whether a case can have this value in the field.
-pub spec fn Field.allows(self, value: Value) -> Bool { @pick(value) is not none }
 
 // A field that may be any number from low to high, including both.
 pub fn Field.range(name: Str, low: Int, high: Int) -> Field fails SetupError {
@@ -246,34 +237,4 @@ internal fn Field.band_of(self, number: Int) -> Span {
 // Given a pick of a field that stands in for this one, returns the pick that has its value here.
 internal fn Field.pick_from(self, stand_in: Field, pick: Int) -> Int {
   if @is_banded() and stand_in.allowed is :numbers(numbers) { numbers[pick] } else { pick }
-}
-
-pub spec fn Field.has_threshold(self, number: Int) -> Bool {
-  @allowed is :range(some(thresholds)) and any threshold in thresholds { threshold == number }
-}
-
-// Whether two numbers are in a banded field's range, with no threshold between them.
-pub spec fn Field.is_in_one_band(self, lower: Int, higher: Int) -> Bool {
-  @allowed is :range(some(thresholds))
-    and @span.low <= lower <= higher <= @span.high
-    and every threshold in thresholds { not (lower < threshold <= higher) }
-}
-
-// Whether a number is the lowest or the highest of its band.
-pub spec fn Field.ends_a_band(self, number: Int) -> Bool {
-  number == @span.low
-    or number == @span.high
-    or @has_threshold(number)
-    or @has_threshold(number + 1)
-}
-
-// Whether this field can take another's place in a space of trial values. A banded field becomes a
-// plain range or a list of some of its numbers, and any other stays as it is.
-internal spec fn Field.stands_in_for(self, full: Field) -> Bool {
-  if full.allowed is not :range(some(_)) { return identical(self, full) }
-  @name == full.name and match @allowed {
-    :range(none) => @span == full.span
-    :numbers(numbers) => every number in numbers { full.span.low <= number <= full.span.high }
-    else => false
-  }
 }

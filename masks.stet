@@ -1,6 +1,6 @@
 // Sets of a few things, each of which is a bit of an Int.
 
-part proofs/masks
+part specs/masks, proofs/masks
 
 // Returns the union of the marked masks that have no marked subset.
 internal fn members_of_minimal_sets(take marked: List<Bool>, bit_count: Size) -> Int {
@@ -62,36 +62,4 @@ internal fn members_of_minimal_sets(take marked: List<Bool>, bit_count: Size) ->
   }
 
   members
-}
-
-internal spec fn is_set(mask: Int, bit: Int) -> Bool {
-  opaque
-  0 <= bit < 63 and (mask & (1 << bit)) != 0
-}
-
-internal spec fn is_subset(smaller: Int, larger: Int, bit_count: Int) -> Bool {
-  every bit in 0..bit_count {
-    if is_set(smaller, bit) { is_set(larger, bit) }
-  }
-}
-
-// Whether a mask is marked, and every marked subset of it has this bit.
-internal spec fn needs_bit(marked: [Bool], mask: Int, bit: Int, bit_count: Int) -> Bool {
-  0 <= mask < marked.size and marked[mask] and every smaller in 0..marked.size {
-    if marked[smaller] and is_subset(smaller, mask, bit_count) { is_set(smaller, bit) }
-  }
-}
-
-// Whether a mask has a marked subset whose bits are all members.
-internal spec fn has_subset_within(
-  marked: [Bool],
-  mask: Int,
-  members: Int,
-  bit_count: Int,
-) -> Bool {
-  any smaller in 0..marked.size {
-    marked[smaller]
-      and is_subset(smaller, mask, bit_count)
-      and is_subset(smaller, members, bit_count)
-  }
 }

@@ -3,7 +3,7 @@
 // A *step* moves one number to its field's next value toward the case's own, which is the next
 // pick. This is only done once all the findings are made, so that it can't affect them.
 
-part near_meanings, proofs/nearness
+part specs/nearness, proofs/nearness
 
 import ./advice { FollowedAdvice, follows, is_borne_out, region_for }
 import ./answers { Answer, Change }

@@ -1,19 +1,23 @@
 // Rules that are about several functions together. This file is only here for its proofs, and the
 // package's users can't import it.
+
+part specs/proved
+
 import ./advice { follows, is_borne_out, way_count }
-import ./cases
+import ./answers { Advice, Answer, Change }
+import ./cases { Case }
 import ./explanations {
   Explanation, accounts_for_omitted, can_be_refuted, has_one_for_each, is_cause, is_fair,
   is_minimal, is_settled_if_it_fits, refutes, suffices,
 }
-import ./reasons {
-  Advice, Answer, Audit, BandedField, Case, Change, Field, Options, Report, Verdict, check,
-  check_all, check_surveyed, check_trial,
-}
+import ./fields { Field }
+import ./reasons { check, check_all, check_surveyed, check_trial }
+import ./reports { Audit, Report, Verdict }
+import ./search { Options }
 import ./thresholds { MissedThreshold, is_really_missed }
 import ./trials {
-  as_tried, fallback_for, is_trial_of, is_true_survey, is_unbroken_as_tried, suffices_as_tried,
-  trial_case,
+  BandedField, as_tried, fallback_for, is_trial_of, is_true_survey, is_unbroken_as_tried,
+  suffices_as_tried, trial_case,
 }
 
 // What a tester relies on in the end, whatever the findings on the way.
@@ -185,29 +189,6 @@ proof fn verdict_is_earned(
   } by {
     advice.ways_are_variations(case, followed.advice.changes)
   }
-}
-
-// Whether the cited fields are sufficient, each is a real cause, and all the advice works.
-spec fn is_right(case: Case, decide: pure fn(Case) -> Answer<Int> uses nothing) -> Bool {
-  answer = decide(case)
-  suffices(answer.cited, case, decide)
-    and (every name in answer.cited { is_cause(name, case, decide) })
-    and every suggestion in answer.advice { keeps_its_promise(suggestion, case, decide) }
-}
-
-spec fn keeps_its_promise(
-  suggestion: Advice<Int>,
-  case: Case,
-  decide: pure fn(Case) -> Answer<Int> uses nothing,
-) -> Bool {
-  (any other: Case {
-    follows(other, case, suggestion.changes) and other.is_valid()
-  })
-    and every other: Case {
-      if follows(other, case, suggestion.changes) and other.is_valid() {
-        decide(other).decision == suggestion.promise
-      }
-    }
 }
 
 proof fn unknown_is_no_cause(

@@ -1,6 +1,8 @@
 // A region is a span of picks for each field, and holds every combination of them. Holding a field
 // fixed, or following advice about it, narrows its span.
 
+part specs/regions
+
 // The picks from low to high, including both.
 internal data Span { low: Int, high: Int } where low <= high
 
@@ -67,30 +69,6 @@ internal fn advance(edit picks: List<Int>, region: [Span]) -> Bool {
   }
 
   false
-}
-
-internal spec fn contains(region: [Span], picks: [Int]) -> Bool {
-  picks.size == region.size and every at, span in region { span.low <= picks[at] <= span.high }
-}
-
-// The odometer's order, in which the last wheel that differs decides.
-internal spec fn comes_before(a: [Int], b: [Int]) -> Bool {
-  a.size == b.size and any at in 0..a.size {
-    a[at] < b[at] and every later in at + 1..a.size { a[later] == b[later] }
-  }
-}
-
-internal spec fn combinations(region: [Span]) -> Int {
-  claim result >= 1
-
-  product(region.map(span => span.high - span.low + 1))
-}
-
-internal spec fn product(numbers: [Int]) -> Int {
-  claim if every number in numbers { number >= 1 } { result >= 1 }
-
-  last = numbers.last() else return 1
-  product(numbers[..numbers.size - 1]) * last
 }
 
 proof fn one_more_span(region: [Span], at: Int) {

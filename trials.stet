@@ -1,6 +1,6 @@
 // A case with banded fields is checked in a smaller space, which lists their trial values.
 
-part trial_meanings, proofs/trials
+part specs/trials, proofs/trials
 
 import ./advice {
   AdviceResult, FollowedAdvice, follows, holds_in_fallback, is_borne_out, way_count,

@@ -1,20 +1,5 @@
 part of masks
 
-// Whether neither a mask nor any subset of it is marked.
-spec fn is_clear(marked: [Bool], mask: Int, bit_count: Int) -> Bool {
-  every smaller in 0..marked.size {
-    not (marked[smaller] and is_subset(smaller, mask, bit_count))
-  }
-}
-
-spec fn cleared(mask: Int, bit: Int) -> Int {
-  opaque
-
-  claim if 0 <= mask <= Int.max_value() and is_set(mask, bit) { 0 <= result < mask }
-
-  if 0 <= bit < 63 { mask ^ (1 << bit) } else { mask }
-}
-
 proof fn clearing(mask: Int, bit: Int) {
   require 0 <= mask <= Int.max_value(), 0 <= bit < 63
   claim is_set(mask, bit) == ((mask & (1 << bit)) != 0)

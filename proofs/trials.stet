@@ -252,18 +252,6 @@ internal proof fn open_advice_carries_over<D: Key + Copy + Owned>(
   ways_are_tried(advice.changes, listed, case, tried)
 }
 
-internal spec fn is_true_miss<D: Key + Copy + Owned>(
-  entry: BandedField<D>,
-  case: Case,
-  advice: [Advice<D>],
-  decide: pure fn(Case) -> Answer<D> uses nothing,
-  options: Options,
-) -> Bool {
-  opaque
-  entry.coverage is :missed(_)
-    and any at in 0..case.picks.size { is_true_of(entry, at, case, advice, decide, options) }
-}
-
 internal proof fn survey_stays_true<D: Key + Copy + Owned>(
   after: [BandedField<D>],
   before: [BandedField<D>],

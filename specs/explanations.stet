@@ -1,5 +1,3 @@
-// The terms in which the claims about explanations are stated. None of this runs.
-
 part of explanations
 
 // Whether every valid case that keeps the named fields gets the same decision as this one.

@@ -1,5 +1,3 @@
-// The terms in which the claims about banded fields are stated. None of this runs.
-
 part of trials
 
 // Whether there's one entry for each banded field, in the space's order, and each is true.
@@ -216,4 +214,16 @@ internal spec fn is_of_space<D: Owned>(entry: BandedField<D>, case: Case) -> Boo
   } else {
     true
   }
+}
+
+internal spec fn is_true_miss<D: Key + Copy + Owned>(
+  entry: BandedField<D>,
+  case: Case,
+  advice: [Advice<D>],
+  decide: pure fn(Case) -> Answer<D> uses nothing,
+  options: Options,
+) -> Bool {
+  opaque
+  entry.coverage is :missed(_)
+    and any at in 0..case.picks.size { is_true_of(entry, at, case, advice, decide, options) }
 }

@@ -1,5 +1,3 @@
-// The terms in which the claims about nearness are stated. None of this runs.
-
 part of nearness
 
 // Whether each of the near case's numbers lies from the far one's to the case's own, and its texts
