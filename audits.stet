@@ -1,11 +1,11 @@
 // A threshold that's missed for one case of an audit counts for all of its cases of that space.
 
-part specs/audits
+part specs/audits, proofs/audits
 
 import ./answers { Answer }
 import ./cases { Case, Layout }
 import ./search { Options }
-import ./thresholds { MissedThreshold, carried_over, carries_over, is_really_missed, pin_down }
+import ./thresholds { MissedThreshold, is_really_missed, pin_down, try_number }
 import ./trials { BandedField, is_true_miss, is_true_survey, survey }
 
 // A threshold that was missed in the field at this position.
@@ -65,7 +65,7 @@ fn add_finds<D: Key + Copy + Owned>(
 
     :missed(missed) = entry.coverage else continue
     at = case.position_of(entry.field)
-    proof thresholds.carries_over_to_its_own(missed, at, case, decide)
+    proof carries_over_to_its_own(missed, at, case, decide)
     if first_missed(finds, case, at, decide) is none { finds.push(Find { at, missed }) }
     prove has_find(finds, at, case.layout, decide)
   }
@@ -141,4 +141,23 @@ fn first_missed<D: Key + Copy + Owned>(
   }
 
   none
+}
+
+// The same threshold in the origin's space, or none if it was found in another. Equal spaces are
+// the same one, unless their rules disagree, as they can if each holds a Map in its own order.
+fn carried_over<D: Key + Copy + Owned>(
+  missed: MissedThreshold<D>,
+  origin: Case,
+  at: Size,
+  decide: pure fn(Case) -> Answer<D> uses nothing,
+) -> MissedThreshold<D>? {
+  proved require is_really_missed(missed, at, missed.lower.case, decide)
+  claim if result is some(here) { is_really_missed(here, at, origin, decide) }
+  claim (result is not none) == carries_over(missed, at, origin.layout, decide)
+
+  if not missed.lower.case.has_same_space_as(origin) { return none }
+  line = try origin.counterpart_of(missed.lower.case)
+  lower = try try_number(line, at, missed.lower.case.picks[at], decide)
+  higher = try try_number(line, at, missed.higher.case.picks[at], decide)
+  if lower.decision != higher.decision { MissedThreshold { lower, higher } } else { none }
 }

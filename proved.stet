@@ -1,7 +1,7 @@
 // Rules that are about several functions together. This file is only here for its proofs, and the
 // package's users can't import it.
 
-part specs/proved
+part specs/proved, proofs/proved
 
 import ./advice { follows, is_borne_out, way_count }
 import ./answers { Advice, Answer, Change }
@@ -127,79 +127,6 @@ pub fn report_after_a_miss(
   report
 }
 
-proof fn verdict_is_earned(
-  report: Report<Int>,
-  case: Case,
-  decide: pure fn(Case) -> Answer<Int> uses nothing,
-  options: Options,
-) {
-  spec cited = decide(case).cited
-  spec held = cited + report.explanation.omitted
-
-  require case.is_valid() and match report.explanation.sufficiency {
-    :proven(_) => suffices(cited, case, decide)
-    :insufficient(found) => refutes(found, case, cited, decide)
-    :unconfirmed(_) => case.variation_count(cited) > options.max_variations
-  }
-
-  require accounts_for_omitted(report.explanation, cited),
-    has_one_for_each(report.explanation.reasons, cited)
-  require every reason in report.explanation.reasons {
-    is_fair(reason, case, held, decide) and is_settled_if_it_fits(reason, case, held, options)
-  }
-
-  require identical(report.advice.map(followed => followed.advice), decide(case).advice)
-  require every followed in report.advice {
-    is_borne_out(followed.result, followed.advice, case, decide)
-      and if followed.result is :unconfirmed {
-        way_count(case, followed.advice.changes) > options.max_variations
-      } else {
-        true
-      }
-  }
-
-  claim if report.verdict() returns :passed { is_right(case, decide) }
-  claim if report.verdict() returns :failed { not is_right(case, decide) }
-  claim if report.verdict() returns :unconfirmed {
-    case.variation_count([]) > options.max_variations
-  }
-
-  sufficient_means_irrefutable(cited, case, decide)
-
-  // A reason that a sufficient explanation needs is a cause, with that explanation to show it.
-  prove if report.explanation.sufficiency is :proven(_) {
-    every reason in report.explanation.reasons {
-      if reason.role is :needed(_) { is_cause(reason.field, case, decide) }
-    }
-  }
-
-  prove every name in cited { case.has_field(name) or not is_cause(name, case, decide) } by {
-    if not case.has_field(name) { unknown_is_no_cause(name, case, decide) }
-  }
-
-  cases.holding_more(case, [], cited)
-  prove every reason in report.explanation.reasons {
-    case.variation_count(held.filter(name => name != reason.field)) <= case.variation_count([])
-  } by {
-    cases.holding_more(case, [], held.filter(name => name != reason.field))
-  }
-
-  prove every followed in report.advice {
-    way_count(case, followed.advice.changes) <= case.variation_count([])
-  } by {
-    advice.ways_are_variations(case, followed.advice.changes)
-  }
-}
-
-proof fn unknown_is_no_cause(
-  field: Text,
-  case: Case,
-  decide: pure fn(Case) -> Answer<Int> uses nothing,
-) {
-  require not case.has_field(field)
-  claim not is_cause(field, case, decide)
-}
-
 // The decision function is never given an invalid case. Here it can only be reached through `ask`,
 // so every call that the checker makes of it has to prove that, including any that's added later.
 pub fn check_with_valid_cases_only(
@@ -296,32 +223,5 @@ pub proof fn causes_make_up_minimal_explanations(
     }
   } by {
     shrinks_to_minimal(given, field, case, decide)
-  }
-}
-
-proof fn shrinks_to_minimal(
-  given: Explanation,
-  field: Text,
-  case: Case,
-  decide: pure fn(Case) -> Answer<Int> uses nothing,
-) {
-  require not can_be_refuted(given.names, case, decide)
-  require can_be_refuted(given.names.filter(name => name != field), case, decide)
-  decreases given.names.size
-  claim any least: Explanation {
-    least.names.has(field) and is_minimal(least.names, case, decide)
-  }
-
-  if given.names.first_where(
-    spare => not can_be_refuted(given.names.filter(name => name != spare), case, decide)
-  ) is some(spare) {
-    spec rest = given.names.filter(name => name != spare)
-    explanations.holding_fewer(
-      rest.filter(name => name != field),
-      given.names.filter(name => name != field),
-      case,
-      decide,
-    )
-    shrinks_to_minimal(Explanation { names: rest }, field, case, decide)
   }
 }

@@ -7,7 +7,7 @@ part specs/thresholds
 
 import random
 import ./answers { Answer }
-import ./cases { Case, Layout }
+import ./cases { Case }
 import ./regions { Span, comes_before, contains, fits, only }
 import ./search { Budget, Options, draw, draw_evenly }
 
@@ -237,25 +237,6 @@ fn walk<D: Key + Copy + Owned>(
   none
 }
 
-// The same threshold in the origin's space, or none if it was found in another. Equal spaces are
-// the same one, unless their rules disagree, as they can if each holds a Map in its own order.
-internal fn carried_over<D: Key + Copy + Owned>(
-  missed: MissedThreshold<D>,
-  origin: Case,
-  at: Size,
-  decide: pure fn(Case) -> Answer<D> uses nothing,
-) -> MissedThreshold<D>? {
-  proved require is_really_missed(missed, at, missed.lower.case, decide)
-  claim if result is some(here) { is_really_missed(here, at, origin, decide) }
-  claim (result is not none) == carries_over(missed, at, origin.layout, decide)
-
-  if not missed.lower.case.has_same_space_as(origin) { return none }
-  line = try origin.counterpart_of(missed.lower.case)
-  lower = try try_number(line, at, missed.lower.case.picks[at], decide)
-  higher = try try_number(line, at, missed.higher.case.picks[at], decide)
-  if lower.decision != higher.decision { MissedThreshold { lower, higher } } else { none }
-}
-
 // Brings the two numbers together, and gives the other fields the origin's values where it can.
 internal fn pin_down<D: Key + Copy + Owned>(
   take missed: MissedThreshold<D>,
@@ -355,7 +336,7 @@ fn valid_between<D: Key + Copy + Owned>(
 }
 
 // Decides the case on a line that has this number, unless it's invalid.
-fn try_number<D: Key + Copy + Owned>(
+internal fn try_number<D: Key + Copy + Owned>(
   line: Case,
   at: Size,
   number: Int,
@@ -376,14 +357,4 @@ fn try_number<D: Key + Copy + Owned>(
   case.set_pick(at, number)
   if not case.is_valid() { return none }
   Decided { decision: decide(case).decision, case }
-}
-
-internal proof fn carries_over_to_its_own<D: Key + Copy + Owned>(
-  missed: MissedThreshold<D>,
-  at: Int,
-  origin: Case,
-  decide: pure fn(Case) -> Answer<D> uses nothing,
-) {
-  require is_really_missed(missed, at, origin, decide)
-  claim carries_over(missed, at, origin.layout, decide)
 }

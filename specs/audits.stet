@@ -59,3 +59,20 @@ pub spec fn miss_alike<D: Owned>(some_fields: [BandedField<D>], others: [BandedF
     }
   }
 }
+
+// Whether a threshold was found in a space like this one, and is really missed in this one too.
+spec fn carries_over<D: Key + Copy + Owned>(
+  missed: MissedThreshold<D>,
+  at: Int,
+  layout: Frozen<Layout>,
+  decide: pure fn(Case) -> Answer<D> uses nothing,
+) -> Bool {
+  opaque
+  any here: MissedThreshold<D> {
+    identical(here.lower.case.layout, layout)
+      and is_really_missed(here, at, here.lower.case, decide)
+      and missed.lower.case.has_same_space_as(here.lower.case)
+      and here.lower.case.picks == missed.lower.case.picks
+      and here.higher.case.picks == missed.higher.case.picks
+  }
+}

@@ -20,23 +20,6 @@ pub spec fn is_really_missed<D: Key + Copy + Owned>(
     and missed.lower.decision != missed.higher.decision
 }
 
-// Whether a threshold was found in a space like this one, and is really missed in this one too.
-internal spec fn carries_over<D: Key + Copy + Owned>(
-  missed: MissedThreshold<D>,
-  at: Int,
-  layout: Frozen<Layout>,
-  decide: pure fn(Case) -> Answer<D> uses nothing,
-) -> Bool {
-  opaque
-  any here: MissedThreshold<D> {
-    identical(here.lower.case.layout, layout)
-      and is_really_missed(here, at, here.lower.case, decide)
-      and missed.lower.case.has_same_space_as(here.lower.case)
-      and here.lower.case.picks == missed.lower.case.picks
-      and here.higher.case.picks == missed.higher.case.picks
-  }
-}
-
 // Whether the banded field at this position has all the thresholds that it should.
 pub spec fn has_none_missed<D: Key + Copy + Owned>(
   at: Int,
