@@ -4,7 +4,7 @@ part specs/advice, proofs/advice
 
 import ./answers { Advice, Answer, Change }
 import ./cases { Case }
-import ./explanations { Counterexample }
+import ./counterexamples { Counterexample, counterexample }
 import ./fallback { Fallback, search_with_fallback }
 import ./fields { Field }
 import ./regions { Span, combinations, only, product }
@@ -45,11 +45,7 @@ internal fn follow<D: Key + Copy + Owned>(
     other => decide(other).decision != advice.promise,
   )
   match outcome {
-    :found(other) => :broken(Counterexample {
-      case: other,
-      decision: decide(other).decision,
-      changed: case.differences(other),
-    })
+    :found(other) => :broken(counterexample(other, case, decide))
     :gave_up(_) => :unconfirmed
     // A promise is never broken if there's no valid way to follow the advice, so look for one.
     :exhausted(_) => match search(case, region, options, _ => true) {

@@ -306,6 +306,15 @@ internal fn Case.set_pick(edit self, at: Size, pick: Int) {
   @picks[at] = pick
 }
 
+// This case with another pick in one field, or none if that makes it invalid.
+internal inline fn Case.valid_with(self, at: Size, pick: Int) -> Case? {
+  proved require at < @picks.size and @layout.fields[at].span.has(pick)
+
+  var moved = copy self
+  moved.set_pick(at, pick)
+  if moved.is_valid() { moved } else { none }
+}
+
 // Becomes the region's next case, or returns false if this was its last.
 internal fn Case.advance(edit self, region: [Span]) -> Bool {
   proved require @allows(region) and contains(region, @picks)

@@ -5,13 +5,10 @@ part specs/explanations, proofs/explanations
 import ./answers { Answer }
 import ./cases { Case, has_no_repeats }
 import ./causes { real_causes }
+import ./counterexamples { Counterexample, counterexample }
 import ./fallback { Fallback, search_with_fallback }
 import ./regions { Span, fits }
-import ./search { Options, Outcome, hinges_on, is_valid_match, simplify }
-
-// A valid case that gets a different decision, and the fields in which it differs from the
-// original.
-pub data Counterexample<D: Owned> { case: Case, decision: D, changed: List<Text> }
+import ./search { Options, Outcome, hinges_on, is_match_in, is_valid_match, simplify }
 
 // Each Int is the number of different valid variations that were checked.
 pub type Sufficiency<D: Owned> =
@@ -319,11 +316,7 @@ fn vary<D: Key + Copy + Owned>(
         hinge_is_cause(other, at, case, decide)
       }
 
-      :insufficient(Counterexample {
-        case: other,
-        decision: decide(other).decision,
-        changed: case.differences(other),
-      })
+      :insufficient(counterexample(other, case, decide))
     }
   }
 }
@@ -340,7 +333,7 @@ fn first_match(
   }
 
   for lead in leads {
-    if lead.lies_in(region) and lead.is_valid() and is_match(lead) { return lead }
+    if is_match_in(lead, region, is_match) { return lead }
   }
 
   none

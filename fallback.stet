@@ -3,7 +3,7 @@
 
 import ./cases { Case }
 import ./regions { Span, combinations, fits }
-import ./search { Options, Outcome, is_valid_match, search }
+import ./search { Options, Outcome, is_match_in, is_valid_match, search }
 
 internal data Fallback {
   // The two cases of each missed threshold.
@@ -69,7 +69,7 @@ fn matching_counterpart(
   proved require origin.allows(region)
 
   case = try origin.counterpart_of(other)
-  if case.lies_in(region) and case.is_valid() and is_match(case) { case } else { none }
+  if is_match_in(case, region, is_match) { case } else { none }
 }
 
 fn Fallback.listed_match(

@@ -213,10 +213,7 @@ internal fn Field.bands(self) -> List<Span> {
   }
 
   :range(some(thresholds)) = @allowed else return []
-  List.filled_by(thresholds.size + 1, at => Span {
-    low: if at == 0 { @span.low } else { thresholds[at - 1] },
-    high: if at == thresholds.size { @span.high } else { thresholds[at] - 1 },
-  })
+  List.filled_by(thresholds.size + 1, at => @band_at(at, thresholds))
 }
 
 // The band that has this number.
@@ -227,7 +224,11 @@ internal fn Field.band_of(self, number: Int) -> Span {
   }
 
   :range(some(thresholds)) = @allowed else return @span
-  at = thresholds.partition_point(threshold => threshold <= number)
+  @band_at(thresholds.partition_point(threshold => threshold <= number), thresholds)
+}
+
+// The band that has this many of the field's thresholds at or below it.
+inline fn Field.band_at(self, at: Int, thresholds: [Int]) -> Span {
   Span {
     low: if at == 0 { @span.low } else { thresholds[at - 1] },
     high: if at == thresholds.size { @span.high } else { thresholds[at] - 1 },

@@ -8,9 +8,8 @@ part specs/nearness, proofs/nearness
 import ./advice { FollowedAdvice, follows, is_borne_out, region_for }
 import ./answers { Answer, Change }
 import ./cases { Case }
-import ./explanations {
-  Counterexample, Findings, Reason, Sufficiency, accounts_for_omitted, is_fair, refutes,
-}
+import ./counterexamples { Counterexample, counterexample }
+import ./explanations { Findings, Reason, Sufficiency, accounts_for_omitted, is_fair, refutes }
 import ./search { is_valid_match }
 
 internal fn near_findings<D: Key + Copy + Owned>(
@@ -144,13 +143,7 @@ internal fn near_advice<D: Key + Copy + Owned>(
     }
   }
 
-  nearer = Counterexample {
-    case: near,
-    decision: decide(near).decision,
-    changed: case.differences(near),
-  }
-
-  FollowedAdvice { ..followed, result: :broken(nearer) }
+  FollowedAdvice { ..followed, result: :broken(counterexample(near, case, decide)) }
 }
 
 // Moves a valid match toward the goal, until no step would leave it one. is_match is only given
@@ -265,7 +258,6 @@ fn match_with(
     }
   }
 
-  var moved = copy case
-  moved.set_pick(at, pick)
-  if moved.is_valid() and is_match(moved) { moved } else { none }
+  moved = try case.valid_with(at, pick)
+  if is_match(moved) { moved } else { none }
 }

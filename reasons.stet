@@ -6,6 +6,7 @@ import ./advice { follow, holds_in_fallback, is_borne_out, refuting_way, way_cou
 import ./answers
 import ./audits { keeps_its_own, miss_alike, survey_all }
 import ./cases
+import ./counterexamples
 import ./explanations {
   accounts_for_omitted, has_one_for_each, is_cause, is_fair, is_minimal, is_settled_if_it_fits,
   overlooks_nothing, refutes, shows_own_change, suffices,
@@ -47,7 +48,7 @@ pub type Findings<D: Owned> = explanations.Findings<D>
 pub type Sufficiency<D: Owned> = explanations.Sufficiency<D>
 pub type Reason<D: Owned> = explanations.Reason<D>
 pub type Role<D: Owned> = explanations.Role<D>
-pub type Counterexample<D: Owned> = explanations.Counterexample<D>
+pub type Counterexample<D: Owned> = counterexamples.Counterexample<D>
 pub type FollowedAdvice<D: Owned> = advice.FollowedAdvice<D>
 pub type AdviceResult<D: Owned> = advice.AdviceResult<D>
 pub type Obstacle = advice.Obstacle

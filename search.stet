@@ -58,6 +58,17 @@ internal fn search(
   }
 }
 
+// Whether a case that came from somewhere else is one that a search of the region could return.
+internal fn is_match_in(
+  case: Case,
+  region: [Span],
+  is_match: pure fn(Case) -> Bool uses nothing,
+) -> Bool {
+  proved require case.allows(region)
+
+  case.lies_in(region) and case.is_valid() and is_match(case)
+}
+
 // Tries every case in the region.
 fn sweep(origin: Case, region: [Span], is_match: pure fn(Case) -> Bool uses nothing) -> Outcome {
   proved require origin.allows(region)
@@ -215,9 +226,7 @@ internal fn simplify(
   var best = copy found
   for at, pick in origin.picks {
     if best.picks[at] == pick { continue }
-    var closer = copy best
-    closer.set_pick(at, pick)
-    if closer.is_valid() and is_match(closer) { best = closer }
+    if best.valid_with(at, pick) is some(closer) and is_match(closer) { best = closer }
   }
 
   // Some fields can only go back together, or if another takes a different value. The regions

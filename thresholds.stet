@@ -353,8 +353,6 @@ internal fn try_number<D: Key + Copy + Owned>(
     }
   }
 
-  var case = copy line
-  case.set_pick(at, number)
-  if not case.is_valid() { return none }
+  case = try line.valid_with(at, number)
   Decided { decision: decide(case).decision, case }
 }

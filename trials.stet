@@ -7,9 +7,9 @@ import ./advice {
 }
 import ./answers { Advice, Answer, Change }
 import ./cases { Case, has_no_repeats }
+import ./counterexamples { Counterexample }
 import ./explanations {
-  Counterexample, Findings, Reason, Role, Sufficiency, is_fair, overlooks_nothing, refutes,
-  suffices,
+  Findings, Reason, Role, Sufficiency, is_fair, overlooks_nothing, refutes, suffices,
 }
 import ./fallback { Fallback }
 import ./fields { Field, Value }
@@ -129,9 +129,7 @@ fn is_valid_with(case: Case, at: Size, number: Int) -> Bool {
   proved require at < case.picks.size and case.layout.fields[at].span.has(number)
   claim result == leaves_valid(number, case, at)
 
-  var moved = copy case
-  moved.set_pick(at, number)
-  moved.is_valid()
+  case.valid_with(at, number) is not none
 }
 
 // Both ends of every band, the case's own number and those that the advice names, once each.

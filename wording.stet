@@ -3,7 +3,8 @@
 import ./advice { FollowedAdvice }
 import ./answers { Change }
 import ./cases { Case }
-import ./explanations { Counterexample, Findings, Reason }
+import ./counterexamples { Counterexample }
+import ./explanations { Findings, Reason }
 import ./reports { Audit, Report, Verdict }
 import ./thresholds { Decided }
 import ./trials { BandedField }
