@@ -33,7 +33,7 @@ internal fn follow<D: Key + Copy + Owned>(
 ) -> AdviceResult<D> {
   claim is_borne_out(result, advice, case, decide)
   claim if result is :unconfirmed { way_count(case, advice.changes) > options.max_variations }
-  claim if result is :unconfirmed { holds_in_fallback(advice, fallback, decide, options) }
+  claim if result is :unconfirmed { is_unbroken_in_fallback(advice, fallback, decide, options) }
 
   region = region_for(case, advice.changes) catch obstacle { return :impossible(obstacle) }
   outcome = search_with_fallback(
@@ -41,7 +41,7 @@ internal fn follow<D: Key + Copy + Owned>(
     region,
     fallback,
     options,
-    listed => ways_in(listed, advice.changes),
+    stand_in => ways_in(stand_in, advice.changes),
     other => decide(other).decision != advice.promise,
   )
   match outcome {
@@ -75,7 +75,7 @@ internal fn refuting_way<D: Key + Copy + Owned>(
     try ways_in(case, demands),
     fallback,
     options,
-    listed => ways_in(listed, demands),
+    stand_in => ways_in(stand_in, demands),
     other => decide(other).decision != answer.decision,
   )
   if outcome is :found(way) { way } else { none }

@@ -65,7 +65,7 @@ fn add_finds<D: Key + Copy + Owned>(
 
     :missed(missed) = entry.coverage else continue
     at = case.position_of(entry.field)
-    proof carries_over_to_its_own(missed, at, case, decide)
+    proof own_space_shares_it(missed, at, case, decide)
     if first_missed(finds, case, at, decide) is none { finds.push(Find { at, missed }) }
     prove has_find(finds, at, case.layout, decide)
   }
@@ -135,7 +135,7 @@ fn first_missed<D: Key + Copy + Owned>(
   claim (result is not none) == has_find(finds, at, case.layout, decide)
 
   for find in finds {
-    if find.at == at and carried_over(find.missed, case, at, decide) is some(missed) {
+    if find.at == at and shared_with(find.missed, case, at, decide) is some(missed) {
       return missed
     }
   }
@@ -145,7 +145,7 @@ fn first_missed<D: Key + Copy + Owned>(
 
 // The same threshold in the origin's space, or none if it was found in another. Equal spaces are
 // the same one, unless their rules disagree, as they can if each holds a Map in its own order.
-fn carried_over<D: Key + Copy + Owned>(
+fn shared_with<D: Key + Copy + Owned>(
   missed: MissedThreshold<D>,
   origin: Case,
   at: Size,
@@ -153,7 +153,7 @@ fn carried_over<D: Key + Copy + Owned>(
 ) -> MissedThreshold<D>? {
   proved require is_really_missed(missed, at, missed.lower.case, decide)
   claim if result is some(here) { is_really_missed(here, at, origin, decide) }
-  claim (result is not none) == carries_over(missed, at, origin.layout, decide)
+  claim (result is not none) == is_shared_with(missed, at, origin.layout, decide)
 
   if not missed.lower.case.has_same_space_as(origin) { return none }
   line = try origin.counterpart_of(missed.lower.case)

@@ -1,4 +1,7 @@
 // The space of possible requests, and the cases in it.
+//
+// A space with banded fields is checked through a *stand-in* space, in which each of those is a
+// list of numbers or a plain range. A case's stand-in is the case there that has the same values.
 
 part specs/cases, proofs/cases
 
@@ -12,7 +15,7 @@ internal type Layout {
   internal readonly fields: List<Field>,
   positions: Map<Text, Size>,
   rule: fn(Case) -> Bool,
-  // In a space of trial values, this is the tester's own space, which has the banded fields.
+  // In a stand-in space, this is the tester's own space, which has the banded fields.
   internal readonly full: Frozen<Layout>? = none,
 }
   // A name leads to its own field, so no two fields share one.
@@ -129,14 +132,14 @@ internal inline fn Case.is_valid_inlined(self) -> Bool {
   if @layout.full is none { @layout.rule(self) } else { @is_valid() }
 }
 
-// This case in a space of trial values, which has these fields in place of its own.
-internal fn Case.narrowed(self, take fields: List<Field>) -> Case {
+// This case in a stand-in space, which has these fields in place of its own.
+internal fn Case.stand_in_having(self, take fields: List<Field>) -> Case {
   proved require @layout.full is none and fields.size == @picks.size
   proved require every at, field in fields { field.stands_in_for(@layout.fields[at]) }
   claim identical(result.layout.fields, old fields)
     and result.layout.full is some(full)
     and identical(full, @layout)
-  claim result.stands_for(self)
+  claim result.stands_in_for(self)
 
   picks = List.filled_by(fields.size, at => {
     fields[at].pick(@layout.fields[at].value(@picks[at]))
@@ -150,7 +153,7 @@ internal fn Case.narrowed(self, take fields: List<Field>) -> Case {
 // The case with the same values in the tester's own space. The tester is never shown any other, as
 // it wouldn't equal their cases, and checking it again would leave out most of a banded field.
 internal fn Case.restored(self) -> Case {
-  claim if @layout.full is none { identical(result, self) } else { @stands_for(result) }
+  claim if @layout.full is none { identical(result, self) } else { @stands_in_for(result) }
 
   full = @layout.full else return self
   picks =

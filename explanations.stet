@@ -131,7 +131,7 @@ internal fn examine<D: Key + Copy + Owned>(
       invariant every reason in reasons {
         if reason.role is :unconfirmed {
           case.variation_count(without(held, reason.field)) > options.max_variations
-            and stands_in_fallback(without(held, reason.field), case, fallback, decide, options)
+            and suffices_in_fallback(without(held, reason.field), case, fallback, decide, options)
         }
       }
 
@@ -196,7 +196,7 @@ fn try_dropping<D: Key + Copy + Owned>(
   claim result.field == field and is_fair(result, case, held, decide)
   claim if result.role is :unconfirmed {
     case.variation_count(without(held, field)) > options.max_variations
-      and stands_in_fallback(without(held, field), case, fallback, decide, options)
+      and suffices_in_fallback(without(held, field), case, fallback, decide, options)
   }
 
   if case.get(field) is none { return Reason { field, role: :unknown_field } }
@@ -277,7 +277,7 @@ fn vary<D: Key + Copy + Owned>(
   }
 
   claim if result is :unconfirmed(_) { case.variation_count(held) > options.max_variations }
-  claim if result is :unconfirmed(_) { stands_in_fallback(held, case, fallback, decide, options) }
+  claim if result is :unconfirmed(_) { suffices_in_fallback(held, case, fallback, decide, options) }
 
   decision = decide(case).decision
   region = case.holding(held)
@@ -290,7 +290,7 @@ fn vary<D: Key + Copy + Owned>(
       region,
       fallback,
       options,
-      listed => listed.holding(held),
+      stand_in => stand_in.holding(held),
       other => decide(other).decision != decision,
     )
   }

@@ -38,10 +38,10 @@ internal fn search_with_fallback(
   claim result is :found(_) or identical(result, search(origin, region, options, is_match))
   claim if result is :gave_up(_)
       and fallback is some(extra)
-      and region_in(extra.on_trial_values) is some(listed)
-      and combinations(listed) <= options.max_variations {
+      and region_in(extra.on_trial_values) is some(trial_region)
+      and combinations(trial_region) <= options.max_variations {
     every case: Case {
-      if case.is_in(extra.on_trial_values, listed) and case.is_valid() { not is_match(case) }
+      if case.is_in(extra.on_trial_values, trial_region) and case.is_valid() { not is_match(case) }
     }
   }
 
@@ -51,10 +51,10 @@ internal fn search_with_fallback(
     if matching_counterpart(origin, region, other, is_match) is some(case) { return :found(case) }
   }
 
-  listed = extra.listed_match(options, region_in, is_match) else return outcome
+  found = extra.match_among_trial_values(options, region_in, is_match) else return outcome
   :found(
-    matching_counterpart(origin, region, listed, is_match)
-      else panic("a match among the listed values is none in the wider space")
+    matching_counterpart(origin, region, found, is_match)
+      else panic("a match among the trial values is none in the wider space")
   )
 }
 
@@ -72,7 +72,7 @@ fn matching_counterpart(
   if is_match_in(case, region, is_match) { case } else { none }
 }
 
-fn Fallback.listed_match(
+fn Fallback.match_among_trial_values(
   self,
   options: Options,
   region_in: pure fn(Case) -> List<Span>? uses nothing,

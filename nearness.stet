@@ -40,7 +40,7 @@ internal fn near_findings<D: Key + Copy + Owned>(
 
   reasons = findings.reasons.map(reason => near_reason(reason, case, decide))
   prove every at, reason in reasons { is_fair(reason, case, cited + findings.omitted, decide) } by {
-    fairness_carries_over(reason, findings.reasons[at], cited + findings.omitted, case, decide)
+    nearer_reason_is_fair(reason, findings.reasons[at], cited + findings.omitted, case, decide)
   }
 
   Findings { ..findings, sufficiency, counterexamples, reasons }

@@ -11,13 +11,13 @@ import ./explanations {
   is_minimal, is_settled_if_it_fits, refutes, suffices,
 }
 import ./fields { Field }
-import ./reasons { check, check_all, check_surveyed, check_trial }
+import ./reasons { check, check_all, check_stand_in, check_surveyed }
 import ./reports { Audit, Report, Verdict }
 import ./search { Options }
 import ./thresholds { MissedThreshold, is_really_missed }
 import ./trials {
-  BandedField, as_tried, fallback_for, is_trial_of, is_true_survey, is_unbroken_as_tried,
-  suffices_as_tried, trial_case,
+  BandedField, as_tried, fallback_for, is_stand_in_with, is_true_survey, is_unbroken_as_tried,
+  stand_in_case, suffices_as_tried,
 }
 
 // What a tester relies on in the end, whatever the findings on the way.
@@ -51,21 +51,21 @@ pub fn verdict_on_banded(
   proved require case.is_valid() and not banded.is_empty()
   proved require is_true_survey(banded, case, decide(case).advice, decide, options)
   spec verdict = result.0
-  spec trial = result.1
+  spec permitted = result.1
 
-  claim is_trial_of(trial, case, banded)
-  claim if verdict == :passed { is_right(trial, other => decide(other.restored())) }
-  claim if verdict == :failed { not is_right(trial, other => decide(other.restored())) }
-  claim if trial.variation_count([]) <= options.max_variations { verdict != :unconfirmed }
+  claim is_stand_in_with(permitted, case, banded)
+  claim if verdict == :passed { is_right(permitted, other => decide(other.restored())) }
+  claim if verdict == :failed { not is_right(permitted, other => decide(other.restored())) }
+  claim if permitted.variation_count([]) <= options.max_variations { verdict != :unconfirmed }
 
   report = check_surveyed(case, banded, decide, options)
-  stand_in = trial_case(case, banded)
+  stand_in = stand_in_case(case, banded)
   proof cases.restoring(stand_in, case)
   proof trials.misses_are_of_space(banded, case, decide(case).advice, decide, options)
   fallback = fallback_for(case, banded, decide(case).advice, options)
-  tried = check_trial(stand_in, fallback, decide, options)
-  proof verdict_is_earned(tried, stand_in, other => decide(other.restored()), options)
-  (given, earned) = (report.verdict(), tried.verdict())
+  on_stand_in = check_stand_in(stand_in, fallback, decide, options)
+  proof verdict_is_earned(on_stand_in, stand_in, other => decide(other.restored()), options)
+  (given, earned) = (report.verdict(), on_stand_in.verdict())
   prove given == earned
   (given, stand_in)
 }
@@ -82,46 +82,50 @@ pub fn report_after_a_miss(
   proved require is_true_survey(banded, case, decide(case).advice, decide, options)
   spec cited = decide(case).cited
   spec tried = as_tried(banded, case, decide(case).advice, options)
-  spec listed = trial_case(case, tried)
+  spec on_trial_values = stand_in_case(case, tried)
 
   claim if result.explanation.sufficiency is :unconfirmed(_)
-      and listed.variation_count(cited) <= options.max_variations {
+      and on_trial_values.variation_count(cited) <= options.max_variations {
     suffices_as_tried(cited, case, tried, decide)
   }
 
   claim every reason in result.explanation.reasons {
     others = (cited + result.explanation.omitted).filter(name => name != reason.field)
-    if reason.role is :unconfirmed and listed.variation_count(others) <= options.max_variations {
+    if reason.role is :unconfirmed
+        and on_trial_values.variation_count(others) <= options.max_variations {
       suffices_as_tried(others, case, tried, decide)
     }
   }
 
   claim every followed in result.advice {
     if followed.result is :unconfirmed
-        and way_count(listed, followed.advice.changes) <= options.max_variations {
+        and way_count(on_trial_values, followed.advice.changes) <= options.max_variations {
       is_unbroken_as_tried(followed.advice, case, tried, decide)
     }
   }
 
   report = check_surveyed(case, banded, decide, options)
-  stand_in = trial_case(case, banded)
+  stand_in = stand_in_case(case, banded)
   proof cases.restoring(stand_in, case)
   proof trials.misses_are_of_space(banded, case, decide(case).advice, decide, options)
   fallback = fallback_for(case, banded, decide(case).advice, options)
-  inner = check_trial(stand_in, fallback, decide, options)
+  on_stand_in = check_stand_in(stand_in, fallback, decide, options)
   prove fallback is some(extra)
-    and is_trial_of(extra.on_trial_values, case, tried)
-    and identical(extra.on_trial_values, listed)
-  proof trials.open_findings_carry_over(
-    inner.explanation, cited, stand_in, listed, case, tried, fallback, decide, options,
+    and is_stand_in_with(extra.on_trial_values, case, tried)
+    and identical(extra.on_trial_values, on_trial_values)
+  proof trials.open_findings_hide_nothing(
+    on_stand_in.explanation, cited, stand_in, on_trial_values, case, tried, fallback, decide,
+    options,
   )
-  prove every followed in inner.advice {
+  prove every followed in on_stand_in.advice {
     if followed.result is :unconfirmed
-        and way_count(listed, followed.advice.changes) <= options.max_variations {
+        and way_count(on_trial_values, followed.advice.changes) <= options.max_variations {
       is_unbroken_as_tried(followed.advice, case, tried, decide)
     }
   } by {
-    trials.open_advice_carries_over(followed.advice, listed, case, tried, fallback, decide, options)
+    trials.open_advice_hides_nothing(
+      followed.advice, on_trial_values, case, tried, fallback, decide, options,
+    )
   }
 
   report

@@ -2,7 +2,7 @@
 
 pub module
 
-import ./advice { follow, holds_in_fallback, is_borne_out, refuting_way, way_count }
+import ./advice { follow, is_borne_out, is_unbroken_in_fallback, refuting_way, way_count }
 import ./answers
 import ./audits { keeps_its_own, miss_alike, survey_all }
 import ./cases
@@ -19,7 +19,7 @@ import ./search
 import ./thresholds
 import ./trials {
   fallback_for, is_borne_out_as_tried, is_fair_as_tried, is_true_survey, restored_advice,
-  restored_findings, suffices_as_tried, survey, trial_case,
+  restored_findings, stand_in_case, suffices_as_tried, survey,
 }
 
 pub type Budget = search.Budget
@@ -110,21 +110,22 @@ internal fn check_surveyed<D: Key + Copy + Owned>(
     identical(result, check_variations(case, none, decide, options))
   } else {
     fallback = fallback_for(case, result.banded, decide(case).advice, options)
-    tried = check_trial(trial_case(case, result.banded), fallback, decide, options)
-    identical(result.explanation, restored_findings(tried.explanation))
-      and identical(result.advice, tried.advice.map(followed => restored_advice(followed)))
+    on_stand_in = check_stand_in(stand_in_case(case, result.banded), fallback, decide, options)
+    identical(result.explanation, restored_findings(on_stand_in.explanation))
+      and identical(result.advice, on_stand_in.advice.map(followed => restored_advice(followed)))
   }
 
   if banded.is_empty() { return check_variations(case, none, decide, options) }
   answer = decide(case)
-  trial = trial_case(case, banded)
-  proof cases.restoring(trial, case)
-  report = check_trial(trial, fallback_for(case, banded, answer.advice, options), decide, options)
-  proof trials.findings_carry_over(report.explanation, cited, trial, case, banded, decide)
+  stand_in = stand_in_case(case, banded)
+  proof cases.restoring(stand_in, case)
+  report =
+    check_stand_in(stand_in, fallback_for(case, banded, answer.advice, options), decide, options)
+  proof trials.restored_findings_are_true(report.explanation, cited, stand_in, case, banded, decide)
   prove every followed in report.advice {
     is_borne_out_as_tried(restored_advice(followed), case, banded, decide)
   } by {
-    trials.advice_carries_over(followed, trial, case, banded, decide)
+    trials.restored_advice_is_true(followed, stand_in, case, banded, decide)
   }
 
   Report {
@@ -136,16 +137,16 @@ internal fn check_surveyed<D: Key + Copy + Owned>(
   }
 }
 
-// Checks a case of a space of trial values, and only shows decide the tester's own space.
-internal fn check_trial<D: Key + Copy + Owned>(
-  trial: Case,
+// Checks a stand-in, and only shows decide the tester's own space.
+internal fn check_stand_in<D: Key + Copy + Owned>(
+  stand_in: Case,
   fallback: Fallback?,
   decide: pure fn(Case) -> Answer<D> uses nothing,
   options: Options,
 ) -> Report<D> {
-  proved require trial.is_valid()
+  proved require stand_in.is_valid()
 
-  check_variations(trial, fallback, other => decide(other.restored()), options)
+  check_variations(stand_in, fallback, other => decide(other.restored()), options)
 }
 
 // Checks a case against every value that its space allows.
@@ -216,7 +217,7 @@ internal fn check_variations<D: Key + Copy + Owned>(
   claim overlooks_nothing(result.explanation, cited, case, fallback, decide, options)
   claim every followed in result.advice {
     if followed.result is :unconfirmed {
-      holds_in_fallback(followed.advice, fallback, decide, options)
+      is_unbroken_in_fallback(followed.advice, fallback, decide, options)
     }
   }
 

@@ -319,16 +319,16 @@ fn valid_between<D: Key + Copy + Owned>(
   distance = i128(missed.higher.case.picks[at]) - low
   middle = low + distance / 2
   count = min(distance - 1, i128(budget) + 1)
-  for tried in 0..count {
+  for done in 0..count {
     invariant are_invalid(
       missed.lower.case,
       at,
-      middle + 1 - (tried + 1) / 2,
-      middle + tried / 2,
+      middle + 1 - (done + 1) / 2,
+      middle + done / 2,
       decide,
     )
 
-    number = if tried % 2 == 0 { middle - tried / 2 } else { middle + tried / 2 + 1 }
+    number = if done % 2 == 0 { middle - done / 2 } else { middle + done / 2 + 1 }
     if try_number(missed.lower.case, at, Int(number), decide) is some(found) { return found }
   }
 

@@ -3,7 +3,7 @@
 part specs/trials, proofs/trials
 
 import ./advice {
-  AdviceResult, FollowedAdvice, follows, holds_in_fallback, is_borne_out, way_count,
+  AdviceResult, FollowedAdvice, follows, is_borne_out, is_unbroken_in_fallback, way_count,
 }
 import ./answers { Advice, Answer, Change }
 import ./cases { Case, has_no_repeats }
@@ -181,14 +181,14 @@ fn named_numbers<D: Owned>(field: Text, advice: [Advice<D>]) -> List<Int> {
 }
 
 // The same case, in the space of its permitted variations.
-internal fn trial_case<D: Owned>(case: Case, banded: [BandedField<D>]) -> Case {
+internal fn stand_in_case<D: Owned>(case: Case, banded: [BandedField<D>]) -> Case {
   proved require case.layout.full is none and fits_space(banded, case)
-  claim is_trial_of(result, case, banded)
+  claim is_stand_in_with(result, case, banded)
 
-  case.narrowed(case.layout.fields.map(field => stand_in_for(field, banded)))
+  case.stand_in_having(case.layout.fields.map(field => stand_in_field(field, banded)))
 }
 
-fn stand_in_for<D: Owned>(field: Field, banded: [BandedField<D>]) -> Field {
+fn stand_in_field<D: Owned>(field: Field, banded: [BandedField<D>]) -> Field {
   proved require every entry in banded {
     if entry.field == field.name { fits_field(entry, field) }
   }
@@ -225,7 +225,7 @@ internal fn fallback_for<D: Copy + Owned>(
   proved require every entry in banded { is_of_space(entry, case) }
   claim (result is not none) == any entry in banded { entry.coverage is :missed(_) }
   claim if result is some(extra) {
-    identical(extra.on_trial_values, trial_case(case, as_tried(banded, case, advice, options)))
+    identical(extra.on_trial_values, stand_in_case(case, as_tried(banded, case, advice, options)))
   }
 
   if not banded.any(entry => entry.coverage is :missed(_)) { return none }
@@ -234,8 +234,8 @@ internal fn fallback_for<D: Copy + Owned>(
   proof still_fits(extended, tried, case)
   Fallback {
     evidence: banded.flat_map(entry => missed_cases(entry)),
-    on_trial_values: trial_case(case, tried),
-    with_missed_numbers: trial_case(case, extended),
+    on_trial_values: stand_in_case(case, tried),
+    with_missed_numbers: stand_in_case(case, extended),
   }
 }
 

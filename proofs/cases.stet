@@ -1,27 +1,27 @@
 part of cases
 
-internal proof fn restoring(trial: Case, case: Case) {
-  require trial.stands_for(case)
-  claim identical(trial.restored(), case)
+internal proof fn restoring(stand_in: Case, case: Case) {
+  require stand_in.stands_in_for(case)
+  claim identical(stand_in.restored(), case)
 }
 
-// A case of the full space has a stand-in, if each of its values is among the trial values.
-internal proof fn has_stand_in(case: Case, trial: Case) {
-  require trial.layout.full is some(full) and identical(full, case.layout)
-  require every at, field in trial.layout.fields {
+// A case of the full space has a stand-in, if each of its values is allowed in the stand-in space.
+internal proof fn has_stand_in(case: Case, stand_in: Case) {
+  require stand_in.layout.full is some(full) and identical(full, case.layout)
+  require every at, field in stand_in.layout.fields {
     field.allows(case.layout.fields[at].value(case.picks[at]))
   }
 
   claim any other: Case {
-    identical(other.layout, trial.layout) and other.stands_for(case)
+    identical(other.layout, stand_in.layout) and other.stands_in_for(case)
   }
 
   spec picks = range_list(0, case.picks.size).map(at => {
-    trial.layout.fields[at].pick(case.layout.fields[at].value(case.picks[at])) else 0
+    stand_in.layout.fields[at].pick(case.layout.fields[at].value(case.picks[at])) else 0
   })
 
-  spec other = Case { layout: trial.layout, picks }
-  prove other.stands_for(case)
+  spec other = Case { layout: stand_in.layout, picks }
+  prove other.stands_in_for(case)
 }
 
 internal proof fn holding_more(case: Case, fewer: [Text], more: [Text]) {

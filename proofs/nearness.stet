@@ -25,7 +25,7 @@ proof fn advice_leaves_no_choice(a: Case, b: Case, case: Case, changes: [Change]
   claim every at, field in case.layout.fields { field.has_numbers() or a.picks[at] == b.picks[at] }
 }
 
-proof fn fairness_carries_over<D: Key + Copy + Owned>(
+proof fn nearer_reason_is_fair<D: Key + Copy + Owned>(
   after: Reason<D>,
   before: Reason<D>,
   held: [Text],

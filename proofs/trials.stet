@@ -1,121 +1,123 @@
 part of trials
 
-proof fn keeping_carries_over(
-  other_trial: Case,
+proof fn stand_ins_keep_alike(
+  other_stand_in: Case,
   other: Case,
-  trial: Case,
+  stand_in: Case,
   case: Case,
   held: [Text],
 ) {
-  require trial.stands_for(case),
-    other_trial.stands_for(other),
-    identical(other_trial.layout, trial.layout)
-  claim other_trial.keeps(trial, held) == other.keeps(case, held)
-  claim other_trial.differs_in(trial, held) == other.differs_in(case, held)
+  require stand_in.stands_in_for(case),
+    other_stand_in.stands_in_for(other),
+    identical(other_stand_in.layout, stand_in.layout)
+  claim other_stand_in.keeps(stand_in, held) == other.keeps(case, held)
+  claim other_stand_in.differs_in(stand_in, held) == other.differs_in(case, held)
 }
 
-proof fn following_carries_over(
-  other_trial: Case,
+proof fn stand_ins_follow_alike(
+  other_stand_in: Case,
   other: Case,
-  trial: Case,
+  stand_in: Case,
   case: Case,
   changes: [Change],
 ) {
-  require trial.stands_for(case),
-    other_trial.stands_for(other),
-    identical(other_trial.layout, trial.layout)
-  claim follows(other_trial, trial, changes) == follows(other, case, changes)
+  require stand_in.stands_in_for(case),
+    other_stand_in.stands_in_for(other),
+    identical(other_stand_in.layout, stand_in.layout)
+  claim follows(other_stand_in, stand_in, changes) == follows(other, case, changes)
 }
 
-proof fn permitted_is_tried<D: Owned>(
+proof fn permitted_has_stand_in<D: Owned>(
   other: Case,
-  trial: Case,
+  stand_in: Case,
   case: Case,
   banded: [BandedField<D>],
 ) {
-  require is_trial_of(trial, case, banded),
+  require is_stand_in_with(stand_in, case, banded),
     identical(other.layout, case.layout),
     is_permitted(other, banded)
-  claim any stand_in: Case {
-    identical(stand_in.layout, trial.layout) and stand_in.stands_for(other)
+  claim any other_stand_in: Case {
+    identical(other_stand_in.layout, stand_in.layout) and other_stand_in.stands_in_for(other)
   }
 
-  cases.has_stand_in(other, trial)
+  cases.has_stand_in(other, stand_in)
 }
 
-proof fn refuting_carries_over<D: Key + Copy + Owned>(
+proof fn restored_counterexample_refutes<D: Key + Copy + Owned>(
   found: Counterexample<D>,
   held: [Text],
-  trial: Case,
+  stand_in: Case,
   case: Case,
   decide: pure fn(Case) -> Answer<D> uses nothing,
 ) {
-  require trial.stands_for(case), refutes(found, trial, held, other => decide(other.restored()))
+  require stand_in.stands_in_for(case),
+    refutes(found, stand_in, held, other => decide(other.restored()))
   claim refutes(restored_counterexample(found), case, held, decide)
 
-  cases.restoring(trial, case)
-  keeping_carries_over(found.case, found.case.restored(), trial, case, held)
-  keeping_carries_over(found.case, found.case.restored(), trial, case, found.changed)
+  cases.restoring(stand_in, case)
+  stand_ins_keep_alike(found.case, found.case.restored(), stand_in, case, held)
+  stand_ins_keep_alike(found.case, found.case.restored(), stand_in, case, found.changed)
 }
 
-proof fn sufficiency_carries_over<D: Key + Copy + Owned>(
+proof fn stand_in_shows_sufficiency<D: Key + Copy + Owned>(
   held: [Text],
-  trial: Case,
+  stand_in: Case,
   case: Case,
   banded: [BandedField<D>],
   decide: pure fn(Case) -> Answer<D> uses nothing,
 ) {
-  require is_trial_of(trial, case, banded), suffices(held, trial, other => decide(other.restored()))
+  require is_stand_in_with(stand_in, case, banded),
+    suffices(held, stand_in, other => decide(other.restored()))
   claim suffices_as_tried(held, case, banded, decide)
 
-  cases.restoring(trial, case)
+  cases.restoring(stand_in, case)
   prove every other: Case {
     if other.keeps(case, held) and is_permitted(other, banded) and other.is_valid() {
       decide(other).decision == decide(case).decision
     }
   } by {
-    permitted_is_tried(other, trial, case, banded)
-    prove every stand_in: Case {
-      if identical(stand_in.layout, trial.layout) and stand_in.stands_for(other) {
+    permitted_has_stand_in(other, stand_in, case, banded)
+    prove every other_stand_in: Case {
+      if identical(other_stand_in.layout, stand_in.layout) and other_stand_in.stands_in_for(other) {
         decide(other).decision == decide(case).decision
       }
     }
   }
 }
 
-internal proof fn findings_carry_over<D: Key + Copy + Owned>(
+internal proof fn restored_findings_are_true<D: Key + Copy + Owned>(
   findings: Findings<D>,
   cited: [Text],
-  trial: Case,
+  stand_in: Case,
   case: Case,
   banded: [BandedField<D>],
   decide: pure fn(Case) -> Answer<D> uses nothing,
 ) {
-  require is_trial_of(trial, case, banded)
+  require is_stand_in_with(stand_in, case, banded)
   require every found in findings.counterexamples {
-    refutes(found, trial, cited, other => decide(other.restored()))
+    refutes(found, stand_in, cited, other => decide(other.restored()))
   }
 
   require if findings.sufficiency is :insufficient(found) {
-    refutes(found, trial, cited, other => decide(other.restored()))
+    refutes(found, stand_in, cited, other => decide(other.restored()))
   }
 
   require if findings.sufficiency is :proven(_) {
-    suffices(cited, trial, other => decide(other.restored()))
+    suffices(cited, stand_in, other => decide(other.restored()))
   }
 
   require if findings.improved is some(better) {
-    suffices(better, trial, other => decide(other.restored()))
+    suffices(better, stand_in, other => decide(other.restored()))
   }
 
   require every reason in findings.reasons {
-    is_fair(reason, trial, cited + findings.omitted, other => decide(other.restored()))
+    is_fair(reason, stand_in, cited + findings.omitted, other => decide(other.restored()))
   }
 
   claim every found in findings.counterexamples {
     refutes(restored_counterexample(found), case, cited, decide)
   } by {
-    refuting_carries_over(found, cited, trial, case, decide)
+    restored_counterexample_refutes(found, cited, stand_in, case, decide)
   }
 
   claim every reason in findings.reasons {
@@ -130,92 +132,98 @@ internal proof fn findings_carry_over<D: Key + Copy + Owned>(
   claim if findings.improved is some(better) { suffices_as_tried(better, case, banded, decide) }
 
   if findings.sufficiency is :proven(_) {
-    sufficiency_carries_over(cited, trial, case, banded, decide)
+    stand_in_shows_sufficiency(cited, stand_in, case, banded, decide)
   }
 }
 
-internal proof fn advice_carries_over<D: Key + Copy + Owned>(
+internal proof fn restored_advice_is_true<D: Key + Copy + Owned>(
   followed: FollowedAdvice<D>,
-  trial: Case,
+  stand_in: Case,
   case: Case,
   banded: [BandedField<D>],
   decide: pure fn(Case) -> Answer<D> uses nothing,
 ) {
-  require is_trial_of(trial, case, banded)
-  require is_borne_out(followed.result, followed.advice, trial, other => decide(other.restored()))
+  require is_stand_in_with(stand_in, case, banded)
+  require is_borne_out(
+    followed.result,
+    followed.advice,
+    stand_in,
+    other => decide(other.restored()),
+  )
   claim is_borne_out_as_tried(restored_advice(followed), case, banded, decide)
 
   spec changes = followed.advice.changes
   if followed.result is :works(example) {
-    following_carries_over(example, example.restored(), trial, case, changes)
+    stand_ins_follow_alike(example, example.restored(), stand_in, case, changes)
   }
 
   if followed.result is :broken(found) {
-    following_carries_over(found.case, found.case.restored(), trial, case, changes)
-    keeping_carries_over(found.case, found.case.restored(), trial, case, found.changed)
+    stand_ins_follow_alike(found.case, found.case.restored(), stand_in, case, changes)
+    stand_ins_keep_alike(found.case, found.case.restored(), stand_in, case, found.changed)
   }
 
-  ways_are_tried(changes, trial, case, banded)
+  ways_have_stand_ins(changes, stand_in, case, banded)
 }
 
-proof fn ways_are_tried<D: Owned>(
+proof fn ways_have_stand_ins<D: Owned>(
   changes: [Change],
-  trial: Case,
+  stand_in: Case,
   case: Case,
   banded: [BandedField<D>],
 ) {
-  require is_trial_of(trial, case, banded)
+  require is_stand_in_with(stand_in, case, banded)
   claim every other: Case {
     if follows(other, case, changes) and is_permitted(other, banded) {
-      any stand_in: Case {
-        follows(stand_in, trial, changes) and identical(stand_in.restored(), other)
+      any other_stand_in: Case {
+        follows(other_stand_in, stand_in, changes) and identical(other_stand_in.restored(), other)
       }
     }
   } by {
-    permitted_is_tried(other, trial, case, banded)
-    prove every stand_in: Case {
-      if identical(stand_in.layout, trial.layout) and stand_in.stands_for(other) {
-        follows(stand_in, trial, changes) and identical(stand_in.restored(), other)
+    permitted_has_stand_in(other, stand_in, case, banded)
+    prove every other_stand_in: Case {
+      if identical(other_stand_in.layout, stand_in.layout) and other_stand_in.stands_in_for(other) {
+        follows(other_stand_in, stand_in, changes) and identical(other_stand_in.restored(), other)
       }
     } by {
-      cases.restoring(stand_in, other)
+      cases.restoring(other_stand_in, other)
     }
   }
 }
 
-internal proof fn open_findings_carry_over<D: Key + Copy + Owned>(
+internal proof fn open_findings_hide_nothing<D: Key + Copy + Owned>(
   findings: Findings<D>,
   cited: [Text],
-  trial: Case,
-  listed: Case,
+  stand_in: Case,
+  on_trial_values: Case,
   case: Case,
   tried: [BandedField<D>],
   fallback: Fallback?,
   decide: pure fn(Case) -> Answer<D> uses nothing,
   options: Options,
 ) {
-  require trial.stands_for(case), is_trial_of(listed, case, tried)
-  require fallback is some(extra) and identical(extra.on_trial_values, listed)
+  require stand_in.stands_in_for(case), is_stand_in_with(on_trial_values, case, tried)
+  require fallback is some(extra) and identical(extra.on_trial_values, on_trial_values)
   require overlooks_nothing(
     findings,
     cited,
-    trial,
+    stand_in,
     fallback,
     other => decide(other.restored()),
     options,
   )
   claim if findings.sufficiency is :unconfirmed(_)
-      and listed.variation_count(cited) <= options.max_variations {
+      and on_trial_values.variation_count(cited) <= options.max_variations {
     suffices_as_tried(cited, case, tried, decide)
   } by {
-    cases.restoring(trial, case)
-    sufficiency_carries_over(cited, listed, case, tried, decide)
+    cases.restoring(stand_in, case)
+    stand_in_shows_sufficiency(cited, on_trial_values, case, tried, decide)
   }
 
   claim every reason in findings.reasons {
     if reason.role is :unconfirmed
-        and listed.variation_count((cited + findings.omitted).filter(name => name != reason.field))
-          <= options.max_variations {
+        and on_trial_values.variation_count(
+          (cited + findings.omitted).filter(name => name != reason.field)
+        ) <= options.max_variations {
       suffices_as_tried(
         (cited + findings.omitted).filter(name => name != reason.field),
         case,
@@ -224,9 +232,9 @@ internal proof fn open_findings_carry_over<D: Key + Copy + Owned>(
       )
     }
   } by {
-    sufficiency_carries_over(
+    stand_in_shows_sufficiency(
       (cited + findings.omitted).filter(name => name != reason.field),
-      listed,
+      on_trial_values,
       case,
       tried,
       decide,
@@ -234,22 +242,22 @@ internal proof fn open_findings_carry_over<D: Key + Copy + Owned>(
   }
 }
 
-internal proof fn open_advice_carries_over<D: Key + Copy + Owned>(
+internal proof fn open_advice_hides_nothing<D: Key + Copy + Owned>(
   advice: Advice<D>,
-  listed: Case,
+  on_trial_values: Case,
   case: Case,
   tried: [BandedField<D>],
   fallback: Fallback?,
   decide: pure fn(Case) -> Answer<D> uses nothing,
   options: Options,
 ) {
-  require is_trial_of(listed, case, tried),
-    way_count(listed, advice.changes) <= options.max_variations
-  require fallback is some(extra) and identical(extra.on_trial_values, listed)
-  require holds_in_fallback(advice, fallback, other => decide(other.restored()), options)
+  require is_stand_in_with(on_trial_values, case, tried),
+    way_count(on_trial_values, advice.changes) <= options.max_variations
+  require fallback is some(extra) and identical(extra.on_trial_values, on_trial_values)
+  require is_unbroken_in_fallback(advice, fallback, other => decide(other.restored()), options)
   claim is_unbroken_as_tried(advice, case, tried, decide)
 
-  ways_are_tried(advice.changes, listed, case, tried)
+  ways_have_stand_ins(advice.changes, on_trial_values, case, tried)
 }
 
 internal proof fn survey_stays_true<D: Key + Copy + Owned>(

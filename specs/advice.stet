@@ -90,7 +90,7 @@ pub spec fn is_borne_out<D: Key + Copy + Owned>(
 
 // Whether no way to follow the advice among the fallback's trial values breaks it, or they're over
 // the budget.
-internal spec fn holds_in_fallback<D: Key + Copy + Owned>(
+internal spec fn is_unbroken_in_fallback<D: Key + Copy + Owned>(
   advice: Advice<D>,
   fallback: Fallback?,
   decide: pure fn(Case) -> Answer<D> uses nothing,

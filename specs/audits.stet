@@ -18,7 +18,7 @@ spec fn has_find<D: Key + Copy + Owned>(
   decide: pure fn(Case) -> Answer<D> uses nothing,
 ) -> Bool {
   any find in finds {
-    find.at == at and carries_over(find.missed, at, layout, decide)
+    find.at == at and is_shared_with(find.missed, at, layout, decide)
   }
 }
 
@@ -61,7 +61,7 @@ pub spec fn miss_alike<D: Owned>(some_fields: [BandedField<D>], others: [BandedF
 }
 
 // Whether a threshold was found in a space like this one, and is really missed in this one too.
-spec fn carries_over<D: Key + Copy + Owned>(
+spec fn is_shared_with<D: Key + Copy + Owned>(
   missed: MissedThreshold<D>,
   at: Int,
   layout: Frozen<Layout>,

@@ -55,8 +55,8 @@ pub spec fn has_no_repeats(names: [Text]) -> Bool {
   }
 }
 
-// Whether this case is of a space of trial values, and the other has its values in the full space.
-internal spec fn Case.stands_for(self, other: Case) -> Bool {
+// Whether this case is of a stand-in space, and the other has its values in the full space.
+internal spec fn Case.stands_in_for(self, other: Case) -> Bool {
   @layout.full is some(full)
     and identical(full, other.layout)
     and every at, field in @layout.fields {

@@ -138,7 +138,7 @@ pub spec fn is_settled_if_it_fits<D: Owned>(
 
 // Whether the fallback's trial values show no counterexample to the named fields, or are over the
 // budget.
-internal spec fn stands_in_fallback<D: Key + Copy + Owned>(
+internal spec fn suffices_in_fallback<D: Key + Copy + Owned>(
   names: [Text],
   case: Case,
   fallback: Fallback?,
@@ -164,10 +164,10 @@ internal spec fn overlooks_nothing<D: Key + Copy + Owned>(
   options: Options,
 ) -> Bool {
   (findings.sufficiency is not :unconfirmed(_)
-      or stands_in_fallback(cited, case, fallback, decide, options))
+      or suffices_in_fallback(cited, case, fallback, decide, options))
     and every reason in findings.reasons {
       if reason.role is :unconfirmed {
-        stands_in_fallback(
+        suffices_in_fallback(
           (cited + findings.omitted).filter(name => name != reason.field),
           case,
           fallback,

@@ -30,7 +30,7 @@ pub spec fn Field.ends_a_band(self, number: Int) -> Bool {
     or @has_threshold(number + 1)
 }
 
-// Whether this field can take another's place in a space of trial values. A banded field becomes a
+// Whether this field can take another's place in a stand-in space. A banded field becomes a
 // plain range or a list of some of its numbers, and any other stays as it is.
 internal spec fn Field.stands_in_for(self, full: Field) -> Bool {
   if full.allowed is not :range(some(_)) { return identical(self, full) }

@@ -173,11 +173,15 @@ pub spec fn is_unbroken_as_tried<D: Key + Copy + Owned>(
   }
 }
 
-// Whether the trial stands for the case, in a space that has just the permitted variations.
-internal spec fn is_trial_of<D: Owned>(trial: Case, case: Case, banded: [BandedField<D>]) -> Bool {
-  trial.stands_for(case) and every at, field in case.layout.fields {
+// Whether this stands in for the case, in a space that has just the permitted variations.
+internal spec fn is_stand_in_with<D: Owned>(
+  stand_in: Case,
+  case: Case,
+  banded: [BandedField<D>],
+) -> Bool {
+  stand_in.stands_in_for(case) and every at, field in case.layout.fields {
     every value: Value {
-      trial.layout.fields[at].allows(value)
+      stand_in.layout.fields[at].allows(value)
         == (field.allows(value) and permits(banded, field.name, value))
     }
   }
