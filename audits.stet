@@ -5,8 +5,8 @@ part specs/audits, proofs/audits
 import ./answers { Answer }
 import ./cases { Case, Layout }
 import ./search { Options }
+import ./surveys { BandedField, is_true_miss, is_true_survey, survey }
 import ./thresholds { MissedThreshold, is_really_missed, pin_down, try_number }
-import ./trials { BandedField, is_true_miss, is_true_survey, survey }
 
 // A threshold that was missed in the field at this position.
 data Find<D: Owned> { at: Size, missed: MissedThreshold<D> }
@@ -90,7 +90,7 @@ fn with_finds<D: Key + Copy + Owned>(
   }
 
   shared = banded.map(entry => with_find(entry, case, finds, decide, options))
-  proof trials.survey_stays_true(shared, banded, case, decide(case).advice, decide, options)
+  proof surveys.survey_stays_true(shared, banded, case, decide(case).advice, decide, options)
   shared
 }
 

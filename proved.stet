@@ -3,22 +3,22 @@
 
 part specs/proved, proofs/proved
 
-import ./advice { follows, is_borne_out, way_count }
+import ./advice { follows, is_borne_out, is_unbroken_in_fallback, way_count }
 import ./answers { Advice, Answer, Change }
 import ./cases { Case }
 import ./explanations {
-  Explanation, accounts_for_omitted, can_be_refuted, has_one_for_each, is_cause, is_fair,
-  is_minimal, is_settled_if_it_fits, refutes, suffices,
+  Explanation, Findings, accounts_for_omitted, can_be_refuted, has_one_for_each, is_cause, is_fair,
+  is_minimal, is_settled_if_it_fits, overlooks_nothing, refutes, suffices,
 }
+import ./fallback { Fallback, as_tried, fallback_for }
 import ./fields { Field }
 import ./reasons { check, check_all, check_stand_in, check_surveyed }
 import ./reports { Audit, Report, Verdict }
+import ./restoring { is_unbroken_as_tried, suffices_as_tried }
 import ./search { Options }
+import ./stand_ins { is_stand_in_with, stand_in_case }
+import ./surveys { BandedField, is_true_survey }
 import ./thresholds { MissedThreshold, is_really_missed }
-import ./trials {
-  BandedField, as_tried, fallback_for, is_stand_in_with, is_true_survey, is_unbroken_as_tried,
-  stand_in_case, suffices_as_tried,
-}
 
 // What a tester relies on in the end, whatever the findings on the way.
 pub fn verdict_on(
@@ -61,7 +61,7 @@ pub fn verdict_on_banded(
   report = check_surveyed(case, banded, decide, options)
   stand_in = stand_in_case(case, banded)
   proof cases.restoring(stand_in, case)
-  proof trials.misses_are_of_space(banded, case, decide(case).advice, decide, options)
+  proof surveys.misses_are_of_space(banded, case, decide(case).advice, decide, options)
   fallback = fallback_for(case, banded, decide(case).advice, options)
   on_stand_in = check_stand_in(stand_in, fallback, decide, options)
   proof verdict_is_earned(on_stand_in, stand_in, other => decide(other.restored()), options)
@@ -107,13 +107,13 @@ pub fn report_after_a_miss(
   report = check_surveyed(case, banded, decide, options)
   stand_in = stand_in_case(case, banded)
   proof cases.restoring(stand_in, case)
-  proof trials.misses_are_of_space(banded, case, decide(case).advice, decide, options)
+  proof surveys.misses_are_of_space(banded, case, decide(case).advice, decide, options)
   fallback = fallback_for(case, banded, decide(case).advice, options)
   on_stand_in = check_stand_in(stand_in, fallback, decide, options)
   prove fallback is some(extra)
     and is_stand_in_with(extra.on_trial_values, case, tried)
     and identical(extra.on_trial_values, on_trial_values)
-  proof trials.open_findings_hide_nothing(
+  proof open_findings_hide_nothing(
     on_stand_in.explanation, cited, stand_in, on_trial_values, case, tried, fallback, decide,
     options,
   )
@@ -123,7 +123,7 @@ pub fn report_after_a_miss(
       is_unbroken_as_tried(followed.advice, case, tried, decide)
     }
   } by {
-    trials.open_advice_hides_nothing(
+    open_advice_hides_nothing(
       followed.advice, on_trial_values, case, tried, fallback, decide, options,
     )
   }

@@ -11,16 +11,17 @@ import ./explanations {
   accounts_for_omitted, has_one_for_each, is_cause, is_fair, is_minimal, is_settled_if_it_fits,
   overlooks_nothing, refutes, shows_own_change, suffices,
 }
-import ./fallback { Fallback }
+import ./fallback { Fallback, fallback_for }
 import ./fields
 import ./nearness { are_near_enough, is_broken_near_enough, near_advice, near_findings }
 import ./reports
-import ./search
-import ./thresholds
-import ./trials {
-  fallback_for, is_borne_out_as_tried, is_fair_as_tried, is_true_survey, restored_advice,
-  restored_findings, stand_in_case, suffices_as_tried, survey,
+import ./restoring {
+  is_borne_out_as_tried, is_fair_as_tried, restored_advice, restored_findings, suffices_as_tried,
 }
+import ./search
+import ./stand_ins { stand_in_case }
+import ./surveys { is_true_survey, survey }
+import ./thresholds
 
 pub type Budget = search.Budget
 
@@ -40,8 +41,8 @@ pub type Options = search.Options
 pub type Report<D: Owned> = reports.Report<D>
 pub type Audit<D: Owned> = reports.Audit<D>
 pub type Verdict = reports.Verdict
-pub type BandedField<D: Owned> = trials.BandedField<D>
-pub type Coverage<D: Owned> = trials.Coverage<D>
+pub type BandedField<D: Owned> = surveys.BandedField<D>
+pub type Coverage<D: Owned> = surveys.Coverage<D>
 pub type MissedThreshold<D: Owned> = thresholds.MissedThreshold<D>
 pub type Decided<D: Owned> = thresholds.Decided<D>
 pub type Findings<D: Owned> = explanations.Findings<D>
@@ -121,11 +122,13 @@ internal fn check_surveyed<D: Key + Copy + Owned>(
   proof cases.restoring(stand_in, case)
   report =
     check_stand_in(stand_in, fallback_for(case, banded, answer.advice, options), decide, options)
-  proof trials.restored_findings_are_true(report.explanation, cited, stand_in, case, banded, decide)
+  proof restoring.restored_findings_are_true(
+    report.explanation, cited, stand_in, case, banded, decide,
+  )
   prove every followed in report.advice {
     is_borne_out_as_tried(restored_advice(followed), case, banded, decide)
   } by {
-    trials.restored_advice_is_true(followed, stand_in, case, banded, decide)
+    restoring.restored_advice_is_true(followed, stand_in, case, banded, decide)
   }
 
   Report {
@@ -271,11 +274,11 @@ pub fn check_all<D: Key + Copy + Owned>(
     }
   }
 
-  surveys = survey_all(cases, decide, options)
+  all_banded = survey_all(cases, decide, options)
   Audit {
     reports: List.filled_by(
       cases.size,
-      at => check_surveyed(cases[at], surveys[at], decide, options),
+      at => check_surveyed(cases[at], all_banded[at], decide, options),
     ),
   }
 }

@@ -4,7 +4,7 @@ import ./advice { FollowedAdvice }
 import ./answers { Answer }
 import ./cases { Case }
 import ./explanations { Findings }
-import ./trials { BandedField }
+import ./surveys { BandedField }
 import ./wording { audit_text, report_text }
 
 pub data Report<D: Owned> {

@@ -1,82 +1,21 @@
-// A case with banded fields is checked in a smaller space, which lists their trial values.
+// Chooses the numbers at which a banded field is tried.
 
-part specs/trials, proofs/trials
+part specs/trials
 
-import ./advice {
-  AdviceResult, FollowedAdvice, follows, is_borne_out, is_unbroken_in_fallback, way_count,
-}
-import ./answers { Advice, Answer, Change }
-import ./cases { Case, has_no_repeats }
-import ./counterexamples { Counterexample }
-import ./explanations {
-  Findings, Reason, Role, Sufficiency, is_fair, overlooks_nothing, refutes, suffices,
-}
-import ./fallback { Fallback }
-import ./fields { Field, Value }
-import ./search { Budget, Options, is_valid_match }
-import ./thresholds {
-  MissedThreshold, has_no_spare_change, has_none_missed, is_closed_in, is_really_missed,
-  missed_threshold,
-}
-
-// How a banded field was checked.
-pub type Coverage<D: Owned> =
-  // By these trial values, which are in rising order.
-  | tried_at(List<Int>)
-  // As a plain range, since its thresholds leave this one out.
-  | missed(MissedThreshold<D>)
-
-pub data BandedField<D: Owned> { field: Text, coverage: Coverage<D> }
-
-// Settles how to check each banded field, in the space's order.
-internal fn survey<D: Key + Copy + Owned>(
-  case: Case,
-  decide: pure fn(Case) -> Answer<D> uses nothing,
-  options: Options,
-) -> List<BandedField<D>> {
-  proved require case.is_valid()
-  claim is_true_survey(result, case, decide(case).advice, decide, options)
-
-  if not case.layout.fields.any(field => field.is_banded()) { return [] }
-  advice = decide(case).advice
-  var banded = List<BandedField<D>>()
-  for at, field in case.layout.fields {
-    invariant banded.map(entry => entry.field)
-      == case.layout.fields[..at].filter(each => each.is_banded()).map(each => each.name)
-
-    invariant every entry in banded {
-      any i in 0..at { is_true_of(entry, i, case, advice, decide, options) }
-    }
-
-    invariant every entry in banded {
-      any i in 0..at {
-        case.layout.fields[i].name == entry.field and fits_field(entry, case.layout.fields[i])
-      }
-    }
-
-    invariant has_no_repeats(banded.map(entry => entry.field))
-
-    if not field.is_banded() { continue }
-    numbers = trial_values(case, at, advice, options.max_threshold_cases)
-    coverage: Coverage<D> = if missed_threshold(case, at, numbers, decide, options)
-        is some(missed) {
-      :missed(missed)
-    } else {
-      :tried_at(numbers)
-    }
-
-    next = BandedField { field: field.name, coverage }
-    prove is_true_of(next, at, case, advice, decide, options)
-    banded.push(next)
-  }
-
-  banded
-}
+import ./answers { Advice, Change }
+import ./cases { Case }
+import ./fields { Field }
+import ./search { Budget, is_valid_match }
 
 // The landmarks of the banded field at this position, and the nearest valid numbers on either side
 // of each one that would make the case invalid, rising. The invalid one stays, since other fields'
 // values may make it valid.
-fn trial_values<D: Owned>(case: Case, at: Size, advice: [Advice<D>], reach: Budget) -> List<Int> {
+internal fn trial_values<D: Owned>(
+  case: Case,
+  at: Size,
+  advice: [Advice<D>],
+  reach: Budget,
+) -> List<Int> {
   proved require at < case.picks.size and case.layout.fields[at].is_banded()
   claim are_trial_values(result, case, at, advice, reach)
   claim every number in result { case.layout.fields[at].span.has(number) }
@@ -178,148 +117,4 @@ fn named_numbers<D: Owned>(field: Text, advice: [Advice<D>]) -> List<Int> {
   }
 
   numbers
-}
-
-// The same case, in the space of its permitted variations.
-internal fn stand_in_case<D: Owned>(case: Case, banded: [BandedField<D>]) -> Case {
-  proved require case.layout.full is none and fits_space(banded, case)
-  claim is_stand_in_with(result, case, banded)
-
-  case.stand_in_having(case.layout.fields.map(field => stand_in_field(field, banded)))
-}
-
-fn stand_in_field<D: Owned>(field: Field, banded: [BandedField<D>]) -> Field {
-  proved require every entry in banded {
-    if entry.field == field.name { fits_field(entry, field) }
-  }
-
-  proved require if field.is_banded() {
-    any entry in banded { entry.field == field.name }
-  }
-
-  proved require has_no_repeats(banded.map(entry => entry.field))
-  claim result.stands_in_for(field)
-  claim every value: Value {
-    result.allows(value) == (field.allows(value) and permits(banded, field.name, value))
-  }
-
-  entry = banded.first_where(entry => entry.field == field.name) else return field
-  {
-    match entry.coverage {
-      :tried_at(numbers) => Field.numbers(field.name, numbers)
-      :missed(_) => Field.range(field.name, field.span.low, field.span.high)
-    }
-  } catch _ {
-    panic("a banded field has no values to try")
-  }
-}
-
-// There's nothing to fall back on unless a threshold was missed.
-internal fn fallback_for<D: Copy + Owned>(
-  case: Case,
-  banded: [BandedField<D>],
-  advice: [Advice<D>],
-  options: Options,
-) -> Fallback? {
-  proved require case.layout.full is none and fits_space(banded, case)
-  proved require every entry in banded { is_of_space(entry, case) }
-  claim (result is not none) == any entry in banded { entry.coverage is :missed(_) }
-  claim if result is some(extra) {
-    identical(extra.on_trial_values, stand_in_case(case, as_tried(banded, case, advice, options)))
-  }
-
-  if not banded.any(entry => entry.coverage is :missed(_)) { return none }
-  tried = as_tried(banded, case, advice, options)
-  extended = List.filled_by(banded.size, at => with_numbers_of(missed_cases(banded[at]), tried[at]))
-  proof still_fits(extended, tried, case)
-  Fallback {
-    evidence: banded.flat_map(entry => missed_cases(entry)),
-    on_trial_values: stand_in_case(case, tried),
-    with_missed_numbers: stand_in_case(case, extended),
-  }
-}
-
-// The entries as they would be if no threshold had been missed.
-internal fn as_tried<D: Copy + Owned>(
-  banded: [BandedField<D>],
-  case: Case,
-  advice: [Advice<D>],
-  options: Options,
-) -> List<BandedField<D>> {
-  proved require fits_space(banded, case)
-  claim fits_space(result, case) and result.size == banded.size
-  claim every at, entry in banded { result[at].field == entry.field }
-  claim every i, entry in banded {
-    if entry.coverage is :tried_at(_) {
-      identical(result[i], entry)
-    } else {
-      result[i].coverage is :tried_at(numbers)
-        and are_trial_values(
-          numbers,
-          case,
-          case.position_of(entry.field),
-          advice,
-          options.max_threshold_cases,
-        )
-    }
-  }
-
-  tried = banded.map(entry => {
-    if entry.coverage is :tried_at(_) { return entry }
-    numbers = trial_values(case, case.position_of(entry.field), advice, options.max_threshold_cases)
-    BandedField { ..entry, coverage: :tried_at(numbers) }
-  })
-
-  proof still_fits(tried, banded, case)
-  tried
-}
-
-fn missed_cases<D: Owned>(entry: BandedField<D>) -> List<Case> {
-  if entry.coverage is :missed(missed) { [missed.lower.case, missed.higher.case] } else { [] }
-}
-
-// The entry, with the numbers that these cases have in its field listed too.
-fn with_numbers_of<D: Copy + Owned>(cases: [Case], entry: BandedField<D>) -> BandedField<D> {
-  :tried_at(numbers) = entry.coverage else return entry
-  added = cases.map(case => case.number(entry.field))
-  BandedField { ..entry, coverage: :tried_at((numbers + added).sorted()) }
-}
-
-// The rest of this file puts the cases that were found back in the tester's own space.
-
-internal fn restored_findings<D: Copy + Owned>(findings: Findings<D>) -> Findings<D> {
-  sufficiency: Sufficiency<D> = match findings.sufficiency {
-    :insufficient(found) => :insufficient(restored_counterexample(found))
-    :proven(_) | :unconfirmed(_) => findings.sufficiency
-  }
-
-  Findings {
-    ..findings,
-    sufficiency,
-    counterexamples: findings.counterexamples.map(found => restored_counterexample(found)),
-    reasons: findings.reasons.map(reason => restored_reason(reason)),
-  }
-}
-
-fn restored_reason<D: Copy + Owned>(reason: Reason<D>) -> Reason<D> {
-  role: Role<D> = match reason.role {
-    :needed(found) => :needed(restored_counterexample(found))
-    :redundant | :irrelevant | :droppable | :unconfirmed | :unknown_field => reason.role
-  }
-
-  Reason { ..reason, role }
-}
-
-internal fn restored_advice<D: Copy + Owned>(followed: FollowedAdvice<D>) -> FollowedAdvice<D> {
-  outcome: AdviceResult<D> = match followed.result {
-    :works(example) => :works(example.restored())
-    :broken(found) => :broken(restored_counterexample(found))
-    :impossible(_) | :unconfirmed => followed.result
-  }
-
-  FollowedAdvice { ..followed, result: outcome }
-}
-
-fn restored_counterexample<D: Copy + Owned>(found: Counterexample<D>) -> Counterexample<D> {
-  Counterexample { ..found, case: found.case.restored() }
 }

@@ -6,8 +6,8 @@ import ./cases { Case }
 import ./counterexamples { Counterexample }
 import ./explanations { Findings, Reason }
 import ./reports { Audit, Report, Verdict }
+import ./surveys { BandedField }
 import ./thresholds { Decided }
-import ./trials { BandedField }
 
 const over_budget = "over max_variations"
 

@@ -99,3 +99,73 @@ proof fn shrinks_to_minimal(
     shrinks_to_minimal(Explanation { names: rest }, field, case, decide)
   }
 }
+
+proof fn open_findings_hide_nothing<D: Key + Copy + Owned>(
+  findings: Findings<D>,
+  cited: [Text],
+  stand_in: Case,
+  on_trial_values: Case,
+  case: Case,
+  tried: [BandedField<D>],
+  fallback: Fallback?,
+  decide: pure fn(Case) -> Answer<D> uses nothing,
+  options: Options,
+) {
+  require stand_in.stands_in_for(case), is_stand_in_with(on_trial_values, case, tried)
+  require fallback is some(extra) and identical(extra.on_trial_values, on_trial_values)
+  require overlooks_nothing(
+    findings,
+    cited,
+    stand_in,
+    fallback,
+    other => decide(other.restored()),
+    options,
+  )
+  claim if findings.sufficiency is :unconfirmed(_)
+      and on_trial_values.variation_count(cited) <= options.max_variations {
+    suffices_as_tried(cited, case, tried, decide)
+  } by {
+    cases.restoring(stand_in, case)
+    restoring.stand_in_shows_sufficiency(cited, on_trial_values, case, tried, decide)
+  }
+
+  claim every reason in findings.reasons {
+    if reason.role is :unconfirmed
+        and on_trial_values.variation_count(
+          (cited + findings.omitted).filter(name => name != reason.field)
+        ) <= options.max_variations {
+      suffices_as_tried(
+        (cited + findings.omitted).filter(name => name != reason.field),
+        case,
+        tried,
+        decide,
+      )
+    }
+  } by {
+    restoring.stand_in_shows_sufficiency(
+      (cited + findings.omitted).filter(name => name != reason.field),
+      on_trial_values,
+      case,
+      tried,
+      decide,
+    )
+  }
+}
+
+proof fn open_advice_hides_nothing<D: Key + Copy + Owned>(
+  advice: Advice<D>,
+  on_trial_values: Case,
+  case: Case,
+  tried: [BandedField<D>],
+  fallback: Fallback?,
+  decide: pure fn(Case) -> Answer<D> uses nothing,
+  options: Options,
+) {
+  require is_stand_in_with(on_trial_values, case, tried),
+    way_count(on_trial_values, advice.changes) <= options.max_variations
+  require fallback is some(extra) and identical(extra.on_trial_values, on_trial_values)
+  require is_unbroken_in_fallback(advice, fallback, other => decide(other.restored()), options)
+  claim is_unbroken_as_tried(advice, case, tried, decide)
+
+  restoring.ways_have_stand_ins(advice.changes, on_trial_values, case, tried)
+}

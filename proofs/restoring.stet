@@ -1,4 +1,4 @@
-part of trials
+part of restoring
 
 proof fn stand_ins_keep_alike(
   other_stand_in: Case,
@@ -59,7 +59,7 @@ proof fn restored_counterexample_refutes<D: Key + Copy + Owned>(
   stand_ins_keep_alike(found.case, found.case.restored(), stand_in, case, found.changed)
 }
 
-proof fn stand_in_shows_sufficiency<D: Key + Copy + Owned>(
+internal proof fn stand_in_shows_sufficiency<D: Key + Copy + Owned>(
   held: [Text],
   stand_in: Case,
   case: Case,
@@ -165,7 +165,7 @@ internal proof fn restored_advice_is_true<D: Key + Copy + Owned>(
   ways_have_stand_ins(changes, stand_in, case, banded)
 }
 
-proof fn ways_have_stand_ins<D: Owned>(
+internal proof fn ways_have_stand_ins<D: Owned>(
   changes: [Change],
   stand_in: Case,
   case: Case,
@@ -188,117 +188,4 @@ proof fn ways_have_stand_ins<D: Owned>(
       cases.restoring(other_stand_in, other)
     }
   }
-}
-
-internal proof fn open_findings_hide_nothing<D: Key + Copy + Owned>(
-  findings: Findings<D>,
-  cited: [Text],
-  stand_in: Case,
-  on_trial_values: Case,
-  case: Case,
-  tried: [BandedField<D>],
-  fallback: Fallback?,
-  decide: pure fn(Case) -> Answer<D> uses nothing,
-  options: Options,
-) {
-  require stand_in.stands_in_for(case), is_stand_in_with(on_trial_values, case, tried)
-  require fallback is some(extra) and identical(extra.on_trial_values, on_trial_values)
-  require overlooks_nothing(
-    findings,
-    cited,
-    stand_in,
-    fallback,
-    other => decide(other.restored()),
-    options,
-  )
-  claim if findings.sufficiency is :unconfirmed(_)
-      and on_trial_values.variation_count(cited) <= options.max_variations {
-    suffices_as_tried(cited, case, tried, decide)
-  } by {
-    cases.restoring(stand_in, case)
-    stand_in_shows_sufficiency(cited, on_trial_values, case, tried, decide)
-  }
-
-  claim every reason in findings.reasons {
-    if reason.role is :unconfirmed
-        and on_trial_values.variation_count(
-          (cited + findings.omitted).filter(name => name != reason.field)
-        ) <= options.max_variations {
-      suffices_as_tried(
-        (cited + findings.omitted).filter(name => name != reason.field),
-        case,
-        tried,
-        decide,
-      )
-    }
-  } by {
-    stand_in_shows_sufficiency(
-      (cited + findings.omitted).filter(name => name != reason.field),
-      on_trial_values,
-      case,
-      tried,
-      decide,
-    )
-  }
-}
-
-internal proof fn open_advice_hides_nothing<D: Key + Copy + Owned>(
-  advice: Advice<D>,
-  on_trial_values: Case,
-  case: Case,
-  tried: [BandedField<D>],
-  fallback: Fallback?,
-  decide: pure fn(Case) -> Answer<D> uses nothing,
-  options: Options,
-) {
-  require is_stand_in_with(on_trial_values, case, tried),
-    way_count(on_trial_values, advice.changes) <= options.max_variations
-  require fallback is some(extra) and identical(extra.on_trial_values, on_trial_values)
-  require is_unbroken_in_fallback(advice, fallback, other => decide(other.restored()), options)
-  claim is_unbroken_as_tried(advice, case, tried, decide)
-
-  ways_have_stand_ins(advice.changes, on_trial_values, case, tried)
-}
-
-internal proof fn survey_stays_true<D: Key + Copy + Owned>(
-  after: [BandedField<D>],
-  before: [BandedField<D>],
-  case: Case,
-  advice: [Advice<D>],
-  decide: pure fn(Case) -> Answer<D> uses nothing,
-  options: Options,
-) {
-  require is_true_survey(before, case, advice, decide, options), after.size == before.size
-  require every i, entry in after {
-    entry.field == before[i].field
-      and (identical(entry, before[i]) or is_true_miss(entry, case, advice, decide, options))
-  }
-
-  claim is_true_survey(after, case, advice, decide, options)
-
-  prove after.map(entry => entry.field) == before.map(entry => entry.field)
-
-  still_fits(after, before, case)
-}
-
-proof fn still_fits<D: Owned>(after: [BandedField<D>], before: [BandedField<D>], case: Case) {
-  require fits_space(before, case), after.size == before.size
-  require every i, entry in after {
-    entry.field == before[i].field and every field in case.layout.fields {
-      if field.name == entry.field and fits_field(before[i], field) { fits_field(entry, field) }
-    }
-  }
-
-  claim fits_space(after, case)
-}
-
-internal proof fn misses_are_of_space<D: Key + Copy + Owned>(
-  banded: [BandedField<D>],
-  case: Case,
-  advice: [Advice<D>],
-  decide: pure fn(Case) -> Answer<D> uses nothing,
-  options: Options,
-) {
-  require is_true_survey(banded, case, advice, decide, options)
-  claim every entry in banded { is_of_space(entry, case) }
 }
