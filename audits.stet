@@ -5,18 +5,18 @@ part specs/audits, proofs/audits
 import ./answers { Answer }
 import ./cases { Case, Layout }
 import ./search { Options }
-import ./surveys { BandedField, is_true_miss, is_true_survey, survey }
+import ./surveys { SurveyedField, is_true_entry, is_true_survey, survey }
 import ./thresholds { MissedThreshold, is_really_missed, pin_down, try_number }
 
 // A threshold that was missed in the field at this position.
 data Find<D: Owned> { at: Size, missed: MissedThreshold<D> }
 
-// Settles how to check each banded field of each case.
+// Surveys each case, and shares the missed thresholds among them.
 internal fn survey_all<D: Key + Copy + Owned>(
   cases: [Case],
   decide: pure fn(Case) -> Answer<D> uses nothing,
   options: Options,
-) -> List<List<BandedField<D>>> {
+) -> List<List<SurveyedField<D>>> {
   proved require every case in cases { case.is_valid() }
   claim result.size == cases.size
   claim every i, case in cases {
@@ -30,40 +30,40 @@ internal fn survey_all<D: Key + Copy + Owned>(
     }
   }
 
-  surveys = cases.map(case => survey(case, decide, options))
+  own = cases.map(case => survey(case, decide, options))
   var finds = List<Find<D>>()
   for i, case in cases {
     invariant are_real(finds, decide)
-    invariant every done in 0..i { has_finds_of(finds, surveys[done], cases[done], decide) }
+    invariant every done in 0..i { has_finds_of(finds, own[done], cases[done], decide) }
 
-    add_finds(edit finds, surveys[i], case, decide, options)
+    add_finds(edit finds, own[i], case, decide, options)
   }
 
-  List.filled_by(cases.size, i => with_finds(surveys[i], cases[i], finds, decide, options))
+  List.filled_by(cases.size, i => with_finds(own[i], cases[i], finds, decide, options))
 }
 
 // Just the first for each field of each space is kept, or a long audit would be slow.
 fn add_finds<D: Key + Copy + Owned>(
   edit finds: List<Find<D>>,
-  banded: [BandedField<D>],
+  surveyed: [SurveyedField<D>],
   case: Case,
   decide: pure fn(Case) -> Answer<D> uses nothing,
   options: Options,
 ) {
   proved require case.is_valid() and are_real(finds, decide)
-  proved require is_true_survey(banded, case, decide(case).advice, decide, options)
-  claim are_real(finds, decide) and has_finds_of(finds, banded, case, decide)
+  proved require is_true_survey(surveyed, case, decide(case).advice, decide, options)
+  claim are_real(finds, decide) and has_finds_of(finds, surveyed, case, decide)
   claim every find in old finds {
     any kept in finds { identical(kept, find) }
   }
 
-  for done, entry in banded {
-    invariant are_real(finds, decide) and has_finds_of(finds, banded[..done], case, decide)
+  for done, entry in surveyed {
+    invariant are_real(finds, decide) and has_finds_of(finds, surveyed[..done], case, decide)
     invariant every find in old finds {
       any kept in finds { identical(kept, find) }
     }
 
-    :missed(missed) = entry.coverage else continue
+    missed = entry.missed else continue
     at = case.position_of(entry.field)
     proof own_space_shares_it(missed, at, case, decide)
     if first_missed(finds, case, at, decide) is none { finds.push(Find { at, missed }) }
@@ -73,53 +73,51 @@ fn add_finds<D: Key + Copy + Owned>(
 
 // A field in which the case's own search found nothing takes the first threshold that was found.
 fn with_finds<D: Key + Copy + Owned>(
-  banded: [BandedField<D>],
+  surveyed: [SurveyedField<D>],
   case: Case,
   finds: [Find<D>],
   decide: pure fn(Case) -> Answer<D> uses nothing,
   options: Options,
-) -> List<BandedField<D>> {
+) -> List<SurveyedField<D>> {
   proved require case.is_valid() and are_real(finds, decide)
-  proved require is_true_survey(banded, case, decide(case).advice, decide, options)
-  proved require has_finds_of(finds, banded, case, decide)
+  proved require is_true_survey(surveyed, case, decide(case).advice, decide, options)
+  proved require has_finds_of(finds, surveyed, case, decide)
   claim is_true_survey(result, case, decide(case).advice, decide, options)
-  claim keeps_its_own(result, banded)
+  claim keeps_its_own(result, surveyed)
   claim every entry in result {
-    (entry.coverage is :missed(_))
+    (entry.missed is not none)
       == has_find(finds, case.position_of(entry.field), case.layout, decide)
   }
 
-  shared = banded.map(entry => with_find(entry, case, finds, decide, options))
-  proof surveys.survey_stays_true(shared, banded, case, decide(case).advice, decide, options)
+  shared = surveyed.map(entry => with_find(entry, case, finds, decide, options))
+  proof surveys.survey_stays_true(shared, surveyed, case, decide(case).advice, decide, options)
   shared
 }
 
 fn with_find<D: Key + Copy + Owned>(
-  entry: BandedField<D>,
+  entry: SurveyedField<D>,
   case: Case,
   finds: [Find<D>],
   decide: pure fn(Case) -> Answer<D> uses nothing,
   options: Options,
-) -> BandedField<D> {
+) -> SurveyedField<D> {
   proved require case.is_valid() and case.has_field(entry.field) and are_real(finds, decide)
-  claim result.field == entry.field
-  claim if entry.coverage is :missed(_) {
+  proved require is_true_entry(entry, case, decide(case).advice, decide, options)
+  claim is_true_entry(result, case, decide(case).advice, decide, options)
+  claim result.field == entry.field and result.trial_values == entry.trial_values
+  claim if entry.missed is not none {
     identical(result, entry)
   } else {
-    (result.coverage is :missed(_))
+    (result.missed is not none)
       == has_find(finds, case.position_of(entry.field), case.layout, decide)
   }
 
-  claim identical(result, entry) or is_true_miss(result, case, decide(case).advice, decide, options)
-  claim identical(result, entry) or result.coverage is :missed(_)
+  claim identical(result, entry) or result.missed is not none
 
-  if entry.coverage is :missed(_) { return entry }
+  if entry.missed is not none { return entry }
   at = case.position_of(entry.field)
   missed = first_missed(finds, case, at, decide) else return entry
-  BandedField {
-    ..entry,
-    coverage: :missed(pin_down(missed, case, at, decide, options.max_threshold_cases)),
-  }
+  SurveyedField { ..entry, missed: pin_down(missed, case, at, decide, options.max_threshold_cases) }
 }
 
 // The first of these thresholds that was missed in this case's space, in the field at this

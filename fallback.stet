@@ -1,13 +1,11 @@
 // A field with a missed threshold is a plain range, which can put a question over the budget. A
 // sample of it would seldom meet the numbers that matter, so those are searched as well.
 
-import ./answers { Advice }
 import ./cases { Case }
 import ./regions { Span, combinations, fits }
 import ./search { Options, Outcome, is_match_in, is_valid_match, search }
-import ./stand_ins { fits_space, stand_in_case }
-import ./surveys { BandedField, is_of_space }
-import ./trials { are_trial_values, trial_values }
+import ./stand_ins { stand_in_case }
+import ./surveys { SurveyedField, fits_space }
 
 internal data Fallback {
   // The two cases of each missed threshold.
@@ -19,74 +17,23 @@ internal data Fallback {
 }
 
 // There's nothing to fall back on unless a threshold was missed.
-internal fn fallback_for<D: Copy + Owned>(
-  case: Case,
-  banded: [BandedField<D>],
-  advice: [Advice<D>],
-  options: Options,
-) -> Fallback? {
-  proved require case.layout.full is none and fits_space(banded, case)
-  proved require every entry in banded { is_of_space(entry, case) }
-  claim (result is not none) == any entry in banded { entry.coverage is :missed(_) }
-  claim if result is some(extra) {
-    identical(extra.on_trial_values, stand_in_case(case, as_tried(banded, case, advice, options)))
+internal fn fallback_for<D: Copy + Owned>(case: Case, surveyed: [SurveyedField<D>]) -> Fallback? {
+  proved require case.layout.full is none and fits_space(surveyed, case)
+  claim (result is not none) == any entry in surveyed { entry.missed is not none }
+  claim if result is some(fallback) {
+    identical(fallback.on_trial_values, stand_in_case(case, surveyed, :trial_values))
   }
 
-  if not banded.any(entry => entry.coverage is :missed(_)) { return none }
-  tried = as_tried(banded, case, advice, options)
-  extended = List.filled_by(banded.size, at => with_numbers_of(missed_cases(banded[at]), tried[at]))
-  proof stand_ins.still_fits(extended, tried, case)
+  if surveyed.all(entry => entry.missed is none) { return none }
   Fallback {
-    evidence: banded.flat_map(entry => missed_cases(entry)),
-    on_trial_values: stand_in_case(case, tried),
-    with_missed_numbers: stand_in_case(case, extended),
+    evidence: surveyed.flat_map(entry => missed_cases(entry)),
+    on_trial_values: stand_in_case(case, surveyed, :trial_values),
+    with_missed_numbers: stand_in_case(case, surveyed, :with_missed_numbers),
   }
 }
 
-// The entries as they would be if no threshold had been missed.
-internal fn as_tried<D: Copy + Owned>(
-  banded: [BandedField<D>],
-  case: Case,
-  advice: [Advice<D>],
-  options: Options,
-) -> List<BandedField<D>> {
-  proved require fits_space(banded, case)
-  claim fits_space(result, case) and result.size == banded.size
-  claim every at, entry in banded { result[at].field == entry.field }
-  claim every i, entry in banded {
-    if entry.coverage is :tried_at(_) {
-      identical(result[i], entry)
-    } else {
-      result[i].coverage is :tried_at(numbers)
-        and are_trial_values(
-          numbers,
-          case,
-          case.position_of(entry.field),
-          advice,
-          options.max_threshold_cases,
-        )
-    }
-  }
-
-  tried = banded.map(entry => {
-    if entry.coverage is :tried_at(_) { return entry }
-    numbers = trial_values(case, case.position_of(entry.field), advice, options.max_threshold_cases)
-    BandedField { ..entry, coverage: :tried_at(numbers) }
-  })
-
-  proof stand_ins.still_fits(tried, banded, case)
-  tried
-}
-
-fn missed_cases<D: Owned>(entry: BandedField<D>) -> List<Case> {
-  if entry.coverage is :missed(missed) { [missed.lower.case, missed.higher.case] } else { [] }
-}
-
-// The entry, with the numbers that these cases have in its field listed too.
-fn with_numbers_of<D: Copy + Owned>(cases: [Case], entry: BandedField<D>) -> BandedField<D> {
-  :tried_at(numbers) = entry.coverage else return entry
-  added = cases.map(case => case.number(entry.field))
-  BandedField { ..entry, coverage: :tried_at((numbers + added).sorted()) }
+fn missed_cases<D: Owned>(entry: SurveyedField<D>) -> List<Case> {
+  if entry.missed is some(missed) { [missed.lower.case, missed.higher.case] } else { [] }
 }
 
 // Searches a region as `search` does. If that gives up, the fallback may still find a match, though

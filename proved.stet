@@ -10,14 +10,14 @@ import ./explanations {
   Explanation, Findings, accounts_for_omitted, can_be_refuted, has_one_for_each, is_cause, is_fair,
   is_minimal, is_settled_if_it_fits, overlooks_nothing, refutes, suffices,
 }
-import ./fallback { Fallback, as_tried, fallback_for }
+import ./fallback { Fallback, fallback_for }
 import ./fields { Field }
 import ./reasons { check, check_all, check_stand_in, check_surveyed }
 import ./reports { Audit, Report, Verdict }
-import ./restoring { is_unbroken_as_tried, suffices_as_tried }
+import ./restoring { is_unbroken_within, suffices_within }
 import ./search { Options }
 import ./stand_ins { is_stand_in_with, stand_in_case }
-import ./surveys { BandedField, is_true_survey }
+import ./surveys { SurveyedField, is_true_survey }
 import ./thresholds { MissedThreshold, is_really_missed }
 
 // What a tester relies on in the end, whatever the findings on the way.
@@ -44,25 +44,24 @@ pub fn verdict_on(
 // `check` or in an audit. This also returns the case in that space.
 pub fn verdict_on_banded(
   case: Case,
-  banded: [BandedField<Int>],
+  surveyed: [SurveyedField<Int>],
   decide: pure fn(Case) -> Answer<Int> uses nothing,
   options: Options,
 ) -> (Verdict, Case) {
-  proved require case.is_valid() and not banded.is_empty()
-  proved require is_true_survey(banded, case, decide(case).advice, decide, options)
+  proved require case.is_valid() and not surveyed.is_empty()
+  proved require is_true_survey(surveyed, case, decide(case).advice, decide, options)
   spec verdict = result.0
   spec permitted = result.1
 
-  claim is_stand_in_with(permitted, case, banded)
+  claim is_stand_in_with(permitted, case, surveyed, :permitted)
   claim if verdict == :passed { is_right(permitted, other => decide(other.restored())) }
   claim if verdict == :failed { not is_right(permitted, other => decide(other.restored())) }
   claim if permitted.variation_count([]) <= options.max_variations { verdict != :unconfirmed }
 
-  report = check_surveyed(case, banded, decide, options)
-  stand_in = stand_in_case(case, banded)
+  report = check_surveyed(case, surveyed, decide, options)
+  stand_in = stand_in_case(case, surveyed, :permitted)
   proof cases.restoring(stand_in, case)
-  proof surveys.misses_are_of_space(banded, case, decide(case).advice, decide, options)
-  fallback = fallback_for(case, banded, decide(case).advice, options)
+  fallback = fallback_for(case, surveyed)
   on_stand_in = check_stand_in(stand_in, fallback, decide, options)
   proof verdict_is_earned(on_stand_in, stand_in, other => decide(other.restored()), options)
   (given, earned) = (report.verdict(), on_stand_in.verdict())
@@ -74,57 +73,55 @@ pub fn verdict_on_banded(
 // question open that fits the budget on those values, they have no counterexample to it.
 pub fn report_after_a_miss(
   case: Case,
-  banded: [BandedField<Int>],
+  surveyed: [SurveyedField<Int>],
   decide: pure fn(Case) -> Answer<Int> uses nothing,
   options: Options,
 ) -> Report<Int> {
-  proved require case.is_valid() and any entry in banded { entry.coverage is :missed(_) }
-  proved require is_true_survey(banded, case, decide(case).advice, decide, options)
+  proved require case.is_valid() and any entry in surveyed { entry.missed is not none }
+  proved require is_true_survey(surveyed, case, decide(case).advice, decide, options)
   spec cited = decide(case).cited
-  spec tried = as_tried(banded, case, decide(case).advice, options)
-  spec on_trial_values = stand_in_case(case, tried)
+  spec on_trial_values = stand_in_case(case, surveyed, :trial_values)
 
   claim if result.explanation.sufficiency is :unconfirmed(_)
       and on_trial_values.variation_count(cited) <= options.max_variations {
-    suffices_as_tried(cited, case, tried, decide)
+    suffices_within(cited, case, surveyed, :trial_values, decide)
   }
 
   claim every reason in result.explanation.reasons {
     others = (cited + result.explanation.omitted).filter(name => name != reason.field)
     if reason.role is :unconfirmed
         and on_trial_values.variation_count(others) <= options.max_variations {
-      suffices_as_tried(others, case, tried, decide)
+      suffices_within(others, case, surveyed, :trial_values, decide)
     }
   }
 
   claim every followed in result.advice {
     if followed.result is :unconfirmed
         and way_count(on_trial_values, followed.advice.changes) <= options.max_variations {
-      is_unbroken_as_tried(followed.advice, case, tried, decide)
+      is_unbroken_within(followed.advice, case, surveyed, :trial_values, decide)
     }
   }
 
-  report = check_surveyed(case, banded, decide, options)
-  stand_in = stand_in_case(case, banded)
+  report = check_surveyed(case, surveyed, decide, options)
+  stand_in = stand_in_case(case, surveyed, :permitted)
   proof cases.restoring(stand_in, case)
-  proof surveys.misses_are_of_space(banded, case, decide(case).advice, decide, options)
-  fallback = fallback_for(case, banded, decide(case).advice, options)
+  fallback = fallback_for(case, surveyed)
   on_stand_in = check_stand_in(stand_in, fallback, decide, options)
   prove fallback is some(extra)
-    and is_stand_in_with(extra.on_trial_values, case, tried)
+    and is_stand_in_with(extra.on_trial_values, case, surveyed, :trial_values)
     and identical(extra.on_trial_values, on_trial_values)
   proof open_findings_hide_nothing(
-    on_stand_in.explanation, cited, stand_in, on_trial_values, case, tried, fallback, decide,
+    on_stand_in.explanation, cited, stand_in, on_trial_values, case, surveyed, fallback, decide,
     options,
   )
   prove every followed in on_stand_in.advice {
     if followed.result is :unconfirmed
         and way_count(on_trial_values, followed.advice.changes) <= options.max_variations {
-      is_unbroken_as_tried(followed.advice, case, tried, decide)
+      is_unbroken_within(followed.advice, case, surveyed, :trial_values, decide)
     }
   } by {
     open_advice_hides_nothing(
-      followed.advice, on_trial_values, case, tried, fallback, decide, options,
+      followed.advice, on_trial_values, case, surveyed, fallback, decide, options,
     )
   }
 

@@ -16,11 +16,12 @@ import ./fields
 import ./nearness { are_near_enough, is_broken_near_enough, near_advice, near_findings }
 import ./reports
 import ./restoring {
-  is_borne_out_as_tried, is_fair_as_tried, restored_advice, restored_findings, suffices_as_tried,
+  is_borne_out_as_permitted, is_fair_as_permitted, restored_advice, restored_findings,
+  suffices_within,
 }
 import ./search
 import ./stand_ins { stand_in_case }
-import ./surveys { is_true_survey, survey }
+import ./surveys { SurveyedField, is_true_survey, reported_field, survey, tells_of_all }
 import ./thresholds
 
 pub type Budget = search.Budget
@@ -63,9 +64,10 @@ pub fn check<D: Key + Copy + Owned>(
 ) -> Report<D> {
   // Space.case only makes valid cases, but a space's rule is also shown the others.
   require case.is_valid()
-  claim is_true_survey(result.banded, case, decide(case).advice, decide, options)
-  claim identical(result, check_surveyed(case, result.banded, decide, options))
-  claim identical(result.banded, survey(case, decide, options))
+  spec surveyed = survey(case, decide, options)
+
+  claim is_true_survey(surveyed, case, decide(case).advice, decide, options)
+  claim identical(result, check_surveyed(case, surveyed, decide, options))
 
   check_surveyed(case, survey(case, decide, options), decide, options)
 }
@@ -74,67 +76,67 @@ pub fn check<D: Key + Copy + Owned>(
 // every report, whether it's from `check` or part of an audit.
 internal fn check_surveyed<D: Key + Copy + Owned>(
   case: Case,
-  banded: [BandedField<D>],
+  surveyed: [SurveyedField<D>],
   decide: pure fn(Case) -> Answer<D> uses nothing,
   options: Options,
 ) -> Report<D> {
   proved require case.is_valid()
-  proved require is_true_survey(banded, case, decide(case).advice, decide, options)
+  proved require is_true_survey(surveyed, case, decide(case).advice, decide, options)
   spec cited = decide(case).cited
 
   claim identical(result.case, case) and identical(result.answer, decide(case))
-  claim identical(result.banded, banded)
+  claim tells_of_all(result.banded, surveyed)
   claim if result.explanation.sufficiency is :insufficient(found) {
     refutes(found, case, cited, decide)
   }
 
   claim every found in result.explanation.counterexamples { refutes(found, case, cited, decide) }
   claim if result.explanation.sufficiency is :proven(_) {
-    suffices_as_tried(cited, case, result.banded, decide)
+    suffices_within(cited, case, surveyed, :permitted, decide)
   }
 
   claim if result.explanation.improved is some(names) {
-    suffices_as_tried(names, case, result.banded, decide)
+    suffices_within(names, case, surveyed, :permitted, decide)
   }
 
   claim every reason in result.explanation.reasons {
-    is_fair_as_tried(reason, case, cited + result.explanation.omitted, result.banded, decide)
+    is_fair_as_permitted(reason, case, cited + result.explanation.omitted, surveyed, decide)
   }
 
   claim identical(result.advice.map(followed => followed.advice), decide(case).advice)
   claim every followed in result.advice {
-    is_borne_out_as_tried(followed, case, result.banded, decide)
+    is_borne_out_as_permitted(followed, case, surveyed, decide)
   }
 
   // All that check_variations claims is true of the case itself, or else of its trial values.
-  claim if result.banded.is_empty() {
+  claim if surveyed.is_empty() {
     identical(result, check_variations(case, none, decide, options))
   } else {
-    fallback = fallback_for(case, result.banded, decide(case).advice, options)
-    on_stand_in = check_stand_in(stand_in_case(case, result.banded), fallback, decide, options)
+    fallback = fallback_for(case, surveyed)
+    on_stand_in =
+      check_stand_in(stand_in_case(case, surveyed, :permitted), fallback, decide, options)
     identical(result.explanation, restored_findings(on_stand_in.explanation))
       and identical(result.advice, on_stand_in.advice.map(followed => restored_advice(followed)))
   }
 
-  if banded.is_empty() { return check_variations(case, none, decide, options) }
+  if surveyed.is_empty() { return check_variations(case, none, decide, options) }
   answer = decide(case)
-  stand_in = stand_in_case(case, banded)
+  stand_in = stand_in_case(case, surveyed, :permitted)
   proof cases.restoring(stand_in, case)
-  report =
-    check_stand_in(stand_in, fallback_for(case, banded, answer.advice, options), decide, options)
+  report = check_stand_in(stand_in, fallback_for(case, surveyed), decide, options)
   proof restoring.restored_findings_are_true(
-    report.explanation, cited, stand_in, case, banded, decide,
+    report.explanation, cited, stand_in, case, surveyed, decide,
   )
   prove every followed in report.advice {
-    is_borne_out_as_tried(restored_advice(followed), case, banded, decide)
+    is_borne_out_as_permitted(restored_advice(followed), case, surveyed, decide)
   } by {
-    restoring.restored_advice_is_true(followed, stand_in, case, banded, decide)
+    restoring.restored_advice_is_true(followed, stand_in, case, surveyed, decide)
   }
 
   Report {
     case,
     answer,
-    banded: copy banded,
+    banded: surveyed.map(entry => reported_field(entry)),
     explanation: restored_findings(report.explanation),
     advice: report.advice.map(followed => restored_advice(followed)),
   }
@@ -256,29 +258,30 @@ pub fn check_all<D: Key + Copy + Owned>(
   options: Options = Options {},
 ) -> Audit<D> {
   require cases.all(case => case.is_valid())
+  spec all_surveyed = survey_all(cases, decide, options)
+
   claim result.reports.size == cases.size
   claim every at, case in cases {
-    banded = result.reports[at].banded
-    is_true_survey(banded, case, decide(case).advice, decide, options)
-      and identical(result.reports[at], check_surveyed(case, banded, decide, options))
+    is_true_survey(all_surveyed[at], case, decide(case).advice, decide, options)
+      and identical(result.reports[at], check_surveyed(case, all_surveyed[at], decide, options))
   }
 
   // No case loses a missed threshold that it finds by itself, and it counts for all of its space.
   claim every at, case in cases {
-    keeps_its_own(result.reports[at].banded, survey(case, decide, options))
+    keeps_its_own(all_surveyed[at], survey(case, decide, options))
   }
 
-  claim every one in result.reports {
-    every other in result.reports {
-      if identical(one.case.layout, other.case.layout) { miss_alike(one.banded, other.banded) }
+  claim every i, one in cases {
+    every j, other in cases {
+      if identical(one.layout, other.layout) { miss_alike(all_surveyed[i], all_surveyed[j]) }
     }
   }
 
-  all_banded = survey_all(cases, decide, options)
+  settled = survey_all(cases, decide, options)
   Audit {
     reports: List.filled_by(
       cases.size,
-      at => check_surveyed(cases[at], all_banded[at], decide, options),
+      at => check_surveyed(cases[at], settled[at], decide, options),
     ),
   }
 }

@@ -7,8 +7,8 @@ import ./answers { Advice, Answer, Change }
 import ./cases { Case }
 import ./counterexamples { Counterexample }
 import ./explanations { Findings, Reason, Role, Sufficiency, is_fair, refutes, suffices }
-import ./stand_ins { is_permitted, is_stand_in_with }
-import ./surveys { BandedField }
+import ./stand_ins { Extent, is_stand_in_with, is_within }
+import ./surveys { SurveyedField }
 
 internal fn restored_findings<D: Copy + Owned>(findings: Findings<D>) -> Findings<D> {
   sufficiency: Sufficiency<D> = match findings.sufficiency {

@@ -106,12 +106,13 @@ proof fn open_findings_hide_nothing<D: Key + Copy + Owned>(
   stand_in: Case,
   on_trial_values: Case,
   case: Case,
-  tried: [BandedField<D>],
+  surveyed: [SurveyedField<D>],
   fallback: Fallback?,
   decide: pure fn(Case) -> Answer<D> uses nothing,
   options: Options,
 ) {
-  require stand_in.stands_in_for(case), is_stand_in_with(on_trial_values, case, tried)
+  require stand_in.stands_in_for(case),
+    is_stand_in_with(on_trial_values, case, surveyed, :trial_values)
   require fallback is some(extra) and identical(extra.on_trial_values, on_trial_values)
   require overlooks_nothing(
     findings,
@@ -123,10 +124,12 @@ proof fn open_findings_hide_nothing<D: Key + Copy + Owned>(
   )
   claim if findings.sufficiency is :unconfirmed(_)
       and on_trial_values.variation_count(cited) <= options.max_variations {
-    suffices_as_tried(cited, case, tried, decide)
+    suffices_within(cited, case, surveyed, :trial_values, decide)
   } by {
     cases.restoring(stand_in, case)
-    restoring.stand_in_shows_sufficiency(cited, on_trial_values, case, tried, decide)
+    restoring.stand_in_shows_sufficiency(
+      cited, on_trial_values, case, surveyed, :trial_values, decide,
+    )
   }
 
   claim every reason in findings.reasons {
@@ -134,10 +137,11 @@ proof fn open_findings_hide_nothing<D: Key + Copy + Owned>(
         and on_trial_values.variation_count(
           (cited + findings.omitted).filter(name => name != reason.field)
         ) <= options.max_variations {
-      suffices_as_tried(
+      suffices_within(
         (cited + findings.omitted).filter(name => name != reason.field),
         case,
-        tried,
+        surveyed,
+        :trial_values,
         decide,
       )
     }
@@ -146,7 +150,8 @@ proof fn open_findings_hide_nothing<D: Key + Copy + Owned>(
       (cited + findings.omitted).filter(name => name != reason.field),
       on_trial_values,
       case,
-      tried,
+      surveyed,
+      :trial_values,
       decide,
     )
   }
@@ -156,16 +161,16 @@ proof fn open_advice_hides_nothing<D: Key + Copy + Owned>(
   advice: Advice<D>,
   on_trial_values: Case,
   case: Case,
-  tried: [BandedField<D>],
+  surveyed: [SurveyedField<D>],
   fallback: Fallback?,
   decide: pure fn(Case) -> Answer<D> uses nothing,
   options: Options,
 ) {
-  require is_stand_in_with(on_trial_values, case, tried),
+  require is_stand_in_with(on_trial_values, case, surveyed, :trial_values),
     way_count(on_trial_values, advice.changes) <= options.max_variations
   require fallback is some(extra) and identical(extra.on_trial_values, on_trial_values)
   require is_unbroken_in_fallback(advice, fallback, other => decide(other.restored()), options)
-  claim is_unbroken_as_tried(advice, case, tried, decide)
+  claim is_unbroken_within(advice, case, surveyed, :trial_values, decide)
 
-  restoring.ways_have_stand_ins(advice.changes, on_trial_values, case, tried)
+  restoring.ways_have_stand_ins(advice.changes, on_trial_values, case, surveyed, :trial_values)
 }

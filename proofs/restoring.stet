@@ -27,15 +27,16 @@ proof fn stand_ins_follow_alike(
   claim follows(other_stand_in, stand_in, changes) == follows(other, case, changes)
 }
 
-proof fn permitted_has_stand_in<D: Owned>(
+proof fn extent_has_stand_in<D: Owned>(
   other: Case,
   stand_in: Case,
   case: Case,
-  banded: [BandedField<D>],
+  surveyed: [SurveyedField<D>],
+  extent: Extent,
 ) {
-  require is_stand_in_with(stand_in, case, banded),
+  require is_stand_in_with(stand_in, case, surveyed, extent),
     identical(other.layout, case.layout),
-    is_permitted(other, banded)
+    is_within(other, surveyed, extent)
   claim any other_stand_in: Case {
     identical(other_stand_in.layout, stand_in.layout) and other_stand_in.stands_in_for(other)
   }
@@ -63,20 +64,21 @@ internal proof fn stand_in_shows_sufficiency<D: Key + Copy + Owned>(
   held: [Text],
   stand_in: Case,
   case: Case,
-  banded: [BandedField<D>],
+  surveyed: [SurveyedField<D>],
+  extent: Extent,
   decide: pure fn(Case) -> Answer<D> uses nothing,
 ) {
-  require is_stand_in_with(stand_in, case, banded),
+  require is_stand_in_with(stand_in, case, surveyed, extent),
     suffices(held, stand_in, other => decide(other.restored()))
-  claim suffices_as_tried(held, case, banded, decide)
+  claim suffices_within(held, case, surveyed, extent, decide)
 
   cases.restoring(stand_in, case)
   prove every other: Case {
-    if other.keeps(case, held) and is_permitted(other, banded) and other.is_valid() {
+    if other.keeps(case, held) and is_within(other, surveyed, extent) and other.is_valid() {
       decide(other).decision == decide(case).decision
     }
   } by {
-    permitted_has_stand_in(other, stand_in, case, banded)
+    extent_has_stand_in(other, stand_in, case, surveyed, extent)
     prove every other_stand_in: Case {
       if identical(other_stand_in.layout, stand_in.layout) and other_stand_in.stands_in_for(other) {
         decide(other).decision == decide(case).decision
@@ -90,10 +92,10 @@ internal proof fn restored_findings_are_true<D: Key + Copy + Owned>(
   cited: [Text],
   stand_in: Case,
   case: Case,
-  banded: [BandedField<D>],
+  surveyed: [SurveyedField<D>],
   decide: pure fn(Case) -> Answer<D> uses nothing,
 ) {
-  require is_stand_in_with(stand_in, case, banded)
+  require is_stand_in_with(stand_in, case, surveyed, :permitted)
   require every found in findings.counterexamples {
     refutes(found, stand_in, cited, other => decide(other.restored()))
   }
@@ -121,18 +123,23 @@ internal proof fn restored_findings_are_true<D: Key + Copy + Owned>(
   }
 
   claim every reason in findings.reasons {
-    is_fair_as_tried(restored_reason(reason), case, cited + findings.omitted, banded, decide)
+    is_fair_as_permitted(restored_reason(reason), case, cited + findings.omitted, surveyed, decide)
   }
 
   claim if findings.sufficiency is :insufficient(found) {
     refutes(restored_counterexample(found), case, cited, decide)
   }
 
-  claim if findings.sufficiency is :proven(_) { suffices_as_tried(cited, case, banded, decide) }
-  claim if findings.improved is some(better) { suffices_as_tried(better, case, banded, decide) }
+  claim if findings.sufficiency is :proven(_) {
+    suffices_within(cited, case, surveyed, :permitted, decide)
+  }
+
+  claim if findings.improved is some(better) {
+    suffices_within(better, case, surveyed, :permitted, decide)
+  }
 
   if findings.sufficiency is :proven(_) {
-    stand_in_shows_sufficiency(cited, stand_in, case, banded, decide)
+    stand_in_shows_sufficiency(cited, stand_in, case, surveyed, :permitted, decide)
   }
 }
 
@@ -140,17 +147,17 @@ internal proof fn restored_advice_is_true<D: Key + Copy + Owned>(
   followed: FollowedAdvice<D>,
   stand_in: Case,
   case: Case,
-  banded: [BandedField<D>],
+  surveyed: [SurveyedField<D>],
   decide: pure fn(Case) -> Answer<D> uses nothing,
 ) {
-  require is_stand_in_with(stand_in, case, banded)
+  require is_stand_in_with(stand_in, case, surveyed, :permitted)
   require is_borne_out(
     followed.result,
     followed.advice,
     stand_in,
     other => decide(other.restored()),
   )
-  claim is_borne_out_as_tried(restored_advice(followed), case, banded, decide)
+  claim is_borne_out_as_permitted(restored_advice(followed), case, surveyed, decide)
 
   spec changes = followed.advice.changes
   if followed.result is :works(example) {
@@ -162,24 +169,25 @@ internal proof fn restored_advice_is_true<D: Key + Copy + Owned>(
     stand_ins_keep_alike(found.case, found.case.restored(), stand_in, case, found.changed)
   }
 
-  ways_have_stand_ins(changes, stand_in, case, banded)
+  ways_have_stand_ins(changes, stand_in, case, surveyed, :permitted)
 }
 
 internal proof fn ways_have_stand_ins<D: Owned>(
   changes: [Change],
   stand_in: Case,
   case: Case,
-  banded: [BandedField<D>],
+  surveyed: [SurveyedField<D>],
+  extent: Extent,
 ) {
-  require is_stand_in_with(stand_in, case, banded)
+  require is_stand_in_with(stand_in, case, surveyed, extent)
   claim every other: Case {
-    if follows(other, case, changes) and is_permitted(other, banded) {
+    if follows(other, case, changes) and is_within(other, surveyed, extent) {
       any other_stand_in: Case {
         follows(other_stand_in, stand_in, changes) and identical(other_stand_in.restored(), other)
       }
     }
   } by {
-    permitted_has_stand_in(other, stand_in, case, banded)
+    extent_has_stand_in(other, stand_in, case, surveyed, extent)
     prove every other_stand_in: Case {
       if identical(other_stand_in.layout, stand_in.layout) and other_stand_in.stands_in_for(other) {
         follows(other_stand_in, stand_in, changes) and identical(other_stand_in.restored(), other)

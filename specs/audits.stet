@@ -25,13 +25,13 @@ spec fn has_find<D: Key + Copy + Owned>(
 // Whether there's a find for each field in which this case has a missed threshold.
 spec fn has_finds_of<D: Key + Copy + Owned>(
   finds: [Find<D>],
-  banded: [BandedField<D>],
+  surveyed: [SurveyedField<D>],
   case: Case,
   decide: pure fn(Case) -> Answer<D> uses nothing,
 ) -> Bool {
-  every entry in banded {
+  every entry in surveyed {
     every at, field in case.layout.fields {
-      if field.name == entry.field and entry.coverage is :missed(_) {
+      if field.name == entry.field and entry.missed is not none {
         has_find(finds, at, case.layout, decide)
       }
     }
@@ -40,22 +40,23 @@ spec fn has_finds_of<D: Key + Copy + Owned>(
 
 // Whether each field is as the case's own search left it, or else has a missed threshold where that
 // found none.
-pub spec fn keeps_its_own<D: Key + Copy + Owned>(
-  banded: [BandedField<D>],
-  own: [BandedField<D>],
+internal spec fn keeps_its_own<D: Key + Copy + Owned>(
+  surveyed: [SurveyedField<D>],
+  own: [SurveyedField<D>],
 ) -> Bool {
-  banded.size == own.size and every i, entry in banded {
-    identical(entry, own[i]) or (own[i].coverage is :tried_at(_) and entry.coverage is :missed(_))
+  surveyed.size == own.size and every i, entry in surveyed {
+    identical(entry, own[i]) or (own[i].missed is none and entry.missed is not none)
   }
 }
 
 // Whether each field has a missed threshold in both, or in neither.
-pub spec fn miss_alike<D: Owned>(some_fields: [BandedField<D>], others: [BandedField<D>]) -> Bool {
+internal spec fn miss_alike<D: Owned>(
+  some_fields: [SurveyedField<D>],
+  others: [SurveyedField<D>],
+) -> Bool {
   every entry in some_fields {
     every other in others {
-      if entry.field == other.field {
-        (entry.coverage is :missed(_)) == (other.coverage is :missed(_))
-      }
+      if entry.field == other.field { (entry.missed is not none) == (other.missed is not none) }
     }
   }
 }
