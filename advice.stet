@@ -5,10 +5,10 @@ part specs/advice, proofs/advice
 import ./answers { Advice, Answer, Change }
 import ./cases { Case }
 import ./counterexamples { Counterexample, counterexample }
-import ./fallback { Fallback, search_with_fallback }
+import ./fallback { Searcher }
 import ./fields { Field }
 import ./regions { Span, combinations, only, product }
-import ./search { Options, search }
+import ./search { search }
 
 // Why nobody could follow a piece of advice. Each Text is a field's name.
 pub type Obstacle = unknown_field(Text) | no_allowed_value(Text) | no_valid_case
@@ -27,20 +27,20 @@ pub data FollowedAdvice<D: Owned> { advice: Advice<D>, result: AdviceResult<D> }
 internal fn follow<D: Key + Copy + Owned>(
   case: Case,
   advice: Advice<D>,
-  fallback: Fallback?,
   decide: pure fn(Case) -> Answer<D> uses nothing,
-  options: Options,
+  searcher: Searcher,
 ) -> AdviceResult<D> {
   claim is_borne_out(result, advice, case, decide)
-  claim if result is :unconfirmed { way_count(case, advice.changes) > options.max_variations }
-  claim if result is :unconfirmed { is_unbroken_in_fallback(advice, fallback, decide, options) }
+  claim if result is :unconfirmed {
+    way_count(case, advice.changes) > searcher.options.max_variations
+  }
+
+  claim if result is :unconfirmed { is_unbroken_in_fallback(advice, decide, searcher) }
 
   region = region_for(case, advice.changes) catch obstacle { return :impossible(obstacle) }
-  outcome = search_with_fallback(
+  outcome = searcher.search(
     case,
     region,
-    fallback,
-    options,
     stand_in => ways_in(stand_in, advice.changes),
     other => decide(other).decision != advice.promise,
   )
@@ -48,7 +48,7 @@ internal fn follow<D: Key + Copy + Owned>(
     :found(other) => :broken(counterexample(other, case, decide))
     :gave_up(_) => :unconfirmed
     // A promise is never broken if there's no valid way to follow the advice, so look for one.
-    :exhausted(_) => match search(case, region, options, _ => true) {
+    :exhausted(_) => match search(case, region, searcher.options, _ => true) {
       :found(other) => :works(other)
       :exhausted(_) => :impossible(:no_valid_case)
       :gave_up(_) => panic("a region that was just swept is over the budget")
@@ -60,9 +60,8 @@ internal fn follow<D: Key + Copy + Owned>(
 internal fn refuting_way<D: Key + Copy + Owned>(
   case: Case,
   changes: [Change],
-  fallback: Fallback?,
   decide: pure fn(Case) -> Answer<D> uses nothing,
-  options: Options,
+  searcher: Searcher,
 ) -> Case? {
   proved require case.is_valid()
   claim if result is some(way) { way.keeps(case, []) }
@@ -70,11 +69,9 @@ internal fn refuting_way<D: Key + Copy + Owned>(
   answer = decide(case)
   holds = answer.cited.filter_map(field => Change { field, to: :exactly(try case.get(field)) })
   demands = changes + holds
-  outcome = search_with_fallback(
+  outcome = searcher.search(
     case,
     try ways_in(case, demands),
-    fallback,
-    options,
     stand_in => ways_in(stand_in, demands),
     other => decide(other).decision != answer.decision,
   )

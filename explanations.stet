@@ -6,7 +6,7 @@ import ./answers { Answer }
 import ./cases { Case, has_no_repeats }
 import ./causes { real_causes }
 import ./counterexamples { Counterexample, counterexample }
-import ./fallback { Fallback, search_with_fallback }
+import ./fallback { Searcher }
 import ./regions { Span, fits }
 import ./search { Options, Outcome, hinges_on, is_match_in, is_valid_match, simplify }
 
@@ -56,9 +56,8 @@ internal fn examine<D: Key + Copy + Owned>(
   case: Case,
   given: [Text],
   take leads: List<Case>,
-  fallback: Fallback?,
   decide: pure fn(Case) -> Answer<D> uses nothing,
-  options: Options,
+  searcher: Searcher,
 ) -> Findings<D> {
   proved require case.is_valid()
   proved require every lead in leads { lead.keeps(case, []) }
@@ -66,11 +65,11 @@ internal fn examine<D: Key + Copy + Owned>(
   claim if result.sufficiency is :insufficient(found) { refutes(found, case, given, decide) }
   claim if result.sufficiency is :proven(_) { suffices(given, case, decide) }
   claim if result.sufficiency is :unconfirmed(_) {
-    case.variation_count(given) > options.max_variations
+    case.variation_count(given) > searcher.options.max_variations
   }
 
   claim every reason in result.reasons {
-    is_settled_if_it_fits(reason, case, given + result.omitted, options)
+    is_settled_if_it_fits(reason, case, given + result.omitted, searcher.options)
   }
 
   claim if result.improved is some(names) { suffices(names, case, decide) }
@@ -78,7 +77,7 @@ internal fn examine<D: Key + Copy + Owned>(
     every name in names { (given + result.omitted).has(name) }
   }
 
-  claim if case.variation_count([]) <= options.max_variations {
+  claim if case.variation_count([]) <= searcher.options.max_variations {
     if result.improved is some(names) {
       is_minimal(names, case, decide)
     } else {
@@ -86,9 +85,9 @@ internal fn examine<D: Key + Copy + Owned>(
     }
   }
 
-  claim overlooks_nothing(result, given, case, fallback, decide, options)
+  claim overlooks_nothing(result, given, case, decide, searcher)
   claim accounts_for_omitted(result, given)
-  claim if case.variation_count(given) <= options.max_variations {
+  claim if case.variation_count(given) <= searcher.options.max_variations {
     every name in result.omitted { is_cause(name, case, decide) }
   }
 
@@ -104,7 +103,7 @@ internal fn examine<D: Key + Copy + Owned>(
     invariant every lead in leads { lead.keeps(case, []) }
     invariant every found in counterexamples { refutes(found, case, given, decide) }
     invariant omitted == counterexamples.flat_map(found => found.changed)
-    invariant if case.variation_count(given) <= options.max_variations {
+    invariant if case.variation_count(given) <= searcher.options.max_variations {
       every name in omitted { is_cause(name, case, decide) }
     }
 
@@ -112,7 +111,7 @@ internal fn examine<D: Key + Copy + Owned>(
     invariant if counterexamples.is_empty() { omitted.is_empty() }
 
     // The explanation is completed first, or every reason would seem to be needed.
-    outcome = vary(case, held, leads, fallback, decide, options)
+    outcome = vary(case, held, leads, decide, searcher)
     proof cases.holding_more(case, given, held)
     proof cases.holding_more(case, [], held)
     if outcome is :insufficient(found) {
@@ -130,12 +129,12 @@ internal fn examine<D: Key + Copy + Owned>(
       invariant every reason in reasons { is_fair(reason, case, held, decide) }
       invariant every reason in reasons {
         if reason.role is :unconfirmed {
-          case.variation_count(without(held, reason.field)) > options.max_variations
-            and suffices_in_fallback(without(held, reason.field), case, fallback, decide, options)
+          case.variation_count(without(held, reason.field)) > searcher.options.max_variations
+            and suffices_in_fallback(without(held, reason.field), case, decide, searcher)
         }
       }
 
-      reasons.push(try_dropping(case, field, held, leads, fallback, decide, options))
+      reasons.push(try_dropping(case, field, held, leads, decide, searcher))
     }
 
     // One of those searches may have met a counterexample that the first one's sample missed.
@@ -144,14 +143,14 @@ internal fn examine<D: Key + Copy + Owned>(
       continue
     }
 
-    classify_droppable(edit reasons, case, decide, options)
+    classify_droppable(edit reasons, case, decide, searcher.options)
 
     // Without this step, the proof takes a much longer search.
     proof one_for_each_name(reasons, cited, given)
 
     var improved: List<Text>? = none
     if outcome is :proven(_) {
-      smallest = shrink(case, held, decide, options)
+      smallest = shrink(case, held, decide, searcher)
       prove if smallest == cited and is_minimal(smallest, case, decide) {
         is_minimal(given, case, decide)
       } by {
@@ -187,20 +186,19 @@ fn try_dropping<D: Key + Copy + Owned>(
   field: Text,
   held: [Text],
   leads: [Case],
-  fallback: Fallback?,
   decide: pure fn(Case) -> Answer<D> uses nothing,
-  options: Options,
+  searcher: Searcher,
 ) -> Reason<D> {
   proved require case.is_valid()
   proved require every lead in leads { lead.keeps(case, []) }
   claim result.field == field and is_fair(result, case, held, decide)
   claim if result.role is :unconfirmed {
-    case.variation_count(without(held, field)) > options.max_variations
-      and suffices_in_fallback(without(held, field), case, fallback, decide, options)
+    case.variation_count(without(held, field)) > searcher.options.max_variations
+      and suffices_in_fallback(without(held, field), case, decide, searcher)
   }
 
   if case.get(field) is none { return Reason { field, role: :unknown_field } }
-  role: Role<D> = match vary(case, without(held, field), leads, fallback, decide, options) {
+  role: Role<D> = match vary(case, without(held, field), leads, decide, searcher) {
     :insufficient(found) => :needed(found)
     :proven(_) => :droppable
     :unconfirmed(_) => :unconfirmed
@@ -262,9 +260,8 @@ fn vary<D: Key + Copy + Owned>(
   case: Case,
   held: [Text],
   leads: [Case],
-  fallback: Fallback?,
   decide: pure fn(Case) -> Answer<D> uses nothing,
-  options: Options,
+  searcher: Searcher,
 ) -> Sufficiency<D> {
   proved require case.is_valid()
   proved require every lead in leads { lead.keeps(case, []) }
@@ -272,12 +269,16 @@ fn vary<D: Key + Copy + Owned>(
   claim if result is :proven(_) { suffices(held, case, decide) }
   claim if result is :proven(_) { not can_be_refuted(held, case, decide) }
   claim if result is :insufficient(_) { can_be_refuted(held, case, decide) }
-  claim if result is :insufficient(found) and case.variation_count(held) <= options.max_variations {
+  claim if result is :insufficient(found)
+      and case.variation_count(held) <= searcher.options.max_variations {
     every name in found.changed { is_cause(name, case, decide) }
   }
 
-  claim if result is :unconfirmed(_) { case.variation_count(held) > options.max_variations }
-  claim if result is :unconfirmed(_) { suffices_in_fallback(held, case, fallback, decide, options) }
+  claim if result is :unconfirmed(_) {
+    case.variation_count(held) > searcher.options.max_variations
+  }
+
+  claim if result is :unconfirmed(_) { suffices_in_fallback(held, case, decide, searcher) }
 
   decision = decide(case).decision
   region = case.holding(held)
@@ -285,11 +286,9 @@ fn vary<D: Key + Copy + Owned>(
   outcome: Outcome = if lead is some(found) {
     :found(found)
   } else {
-    search_with_fallback(
+    searcher.search(
       case,
       region,
-      fallback,
-      options,
       stand_in => stand_in.holding(held),
       other => decide(other).decision != decision,
     )
@@ -299,7 +298,7 @@ fn vary<D: Key + Copy + Owned>(
     :exhausted(checked) => :proven(checked)
     :gave_up(checked) => :unconfirmed(checked)
     :found(found) => {
-      other = simplify(case, found, options, other => decide(other).decision != decision)
+      other = simplify(case, found, searcher.options, other => decide(other).decision != decision)
       proof cases.within_held(case, found, held)
       prove found.keeps(case, held)
       prove every at, field in case.layout.fields {
@@ -308,7 +307,7 @@ fn vary<D: Key + Copy + Owned>(
 
       prove other.keeps(case, held)
       prove every at, field in case.layout.fields {
-        if case.variation_count(held) <= options.max_variations
+        if case.variation_count(held) <= searcher.options.max_variations
             and other.picks[at] != case.picks[at] {
           is_cause(field.name, case, decide)
         }
@@ -345,13 +344,15 @@ fn shrink<D: Key + Copy + Owned>(
   case: Case,
   held: [Text],
   decide: pure fn(Case) -> Answer<D> uses nothing,
-  options: Options,
+  searcher: Searcher,
 ) -> List<Text> {
   proved require case.is_valid() and suffices(held, case, decide)
   proved require not can_be_refuted(held, case, decide)
   claim suffices(result, case, decide)
   claim every name in result { held.has(name) }
-  claim if case.variation_count([]) <= options.max_variations { is_minimal(result, case, decide) }
+  claim if case.variation_count([]) <= searcher.options.max_variations {
+    is_minimal(result, case, decide)
+  }
 
   // A name that's repeated takes its turn where it first came.
   distinct = Set.of(held).keys()
@@ -363,7 +364,7 @@ fn shrink<D: Key + Copy + Owned>(
     invariant suffices(kept, case, decide)
     invariant not can_be_refuted(kept, case, decide)
     invariant every each in kept { distinct.has(each) }
-    invariant if case.variation_count([]) <= options.max_variations {
+    invariant if case.variation_count([]) <= searcher.options.max_variations {
       every done in at..distinct.size {
         if kept.has(distinct[done]) {
           can_be_refuted(kept.filter(each => each != distinct[done]), case, decide)
@@ -376,8 +377,8 @@ fn shrink<D: Key + Copy + Owned>(
     proof still_needed(kept, rest, case, decide)
 
     // A sample couldn't prove anything, so there's no point in taking one.
-    if not fits(case.holding(rest), options.max_variations) { continue }
-    if vary(case, rest, [], none, decide, options) is :proven(_) { kept = rest }
+    if not fits(case.holding(rest), searcher.options.max_variations) { continue }
+    if vary(case, rest, [], decide, searcher) is :proven(_) { kept = rest }
   }
 
   kept

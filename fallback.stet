@@ -36,14 +36,17 @@ fn missed_cases<D: Owned>(entry: SurveyedField<D>) -> List<Case> {
   if entry.missed is some(missed) { [missed.lower.case, missed.higher.case] } else { [] }
 }
 
+// Searches for the answers to one check's questions, by the tester's options and with the check's
+// fallback, if it has one.
+internal data Searcher { options: Options, fallback: Fallback? = none }
+
 // Searches a region as `search` does. If that gives up, the fallback may still find a match, though
 // it never shows that there's none. region_in gives the same question's region in another space,
 // and is_match has to take the cases of that space too.
-internal fn search_with_fallback(
+internal fn Searcher.search(
+  self,
   origin: Case,
   region: [Span],
-  fallback: Fallback?,
-  options: Options,
   region_in: pure fn(Case) -> List<Span>? uses nothing,
   is_match: pure fn(Case) -> Bool uses nothing,
 ) -> Outcome {
@@ -57,23 +60,25 @@ internal fn search_with_fallback(
   }
 
   // Only the plain search can show that there's no match.
-  claim result is :found(_) or identical(result, search(origin, region, options, is_match))
+  claim result is :found(_) or identical(result, search(origin, region, @options, is_match))
   claim if result is :gave_up(_)
-      and fallback is some(extra)
-      and region_in(extra.on_trial_values) is some(trial_region)
-      and combinations(trial_region) <= options.max_variations {
+      and @fallback is some(fallback)
+      and region_in(fallback.on_trial_values) is some(trial_region)
+      and combinations(trial_region) <= @options.max_variations {
     every case: Case {
-      if case.is_in(extra.on_trial_values, trial_region) and case.is_valid() { not is_match(case) }
+      if case.is_in(fallback.on_trial_values, trial_region) and case.is_valid() {
+        not is_match(case)
+      }
     }
   }
 
-  outcome = search(origin, region, options, is_match)
-  if outcome is not :gave_up(_) or fallback is not some(extra) { return outcome }
-  for other in extra.evidence {
+  outcome = search(origin, region, @options, is_match)
+  if outcome is not :gave_up(_) or @fallback is not some(fallback) { return outcome }
+  for other in fallback.evidence {
     if matching_counterpart(origin, region, other, is_match) is some(case) { return :found(case) }
   }
 
-  found = extra.match_among_trial_values(options, region_in, is_match) else return outcome
+  found = fallback.match_among_trial_values(@options, region_in, is_match) else return outcome
   :found(
     matching_counterpart(origin, region, found, is_match)
       else panic("a match among the trial values is none in the wider space")

@@ -10,7 +10,7 @@ import ./explanations {
   Explanation, Findings, accounts_for_omitted, can_be_refuted, has_one_for_each, is_cause, is_fair,
   is_minimal, is_settled_if_it_fits, overlooks_nothing, refutes, suffices,
 }
-import ./fallback { Fallback, fallback_for }
+import ./fallback { Searcher, fallback_for }
 import ./fields { Field }
 import ./reasons { check, check_all, check_stand_in, check_surveyed }
 import ./reports { Audit, Report, Verdict }
@@ -61,8 +61,8 @@ pub fn verdict_on_banded(
   report = check_surveyed(case, surveyed, decide, options)
   stand_in = stand_in_case(case, surveyed, :permitted)
   proof cases.restoring(stand_in, case)
-  fallback = fallback_for(case, surveyed)
-  on_stand_in = check_stand_in(stand_in, fallback, decide, options)
+  searcher = Searcher { options, fallback: fallback_for(case, surveyed) }
+  on_stand_in = check_stand_in(stand_in, decide, searcher)
   proof verdict_is_earned(on_stand_in, stand_in, other => decide(other.restored()), options)
   (given, earned) = (report.verdict(), on_stand_in.verdict())
   prove given == earned
@@ -105,14 +105,13 @@ pub fn report_after_a_miss(
   report = check_surveyed(case, surveyed, decide, options)
   stand_in = stand_in_case(case, surveyed, :permitted)
   proof cases.restoring(stand_in, case)
-  fallback = fallback_for(case, surveyed)
-  on_stand_in = check_stand_in(stand_in, fallback, decide, options)
-  prove fallback is some(extra)
-    and is_stand_in_with(extra.on_trial_values, case, surveyed, :trial_values)
-    and identical(extra.on_trial_values, on_trial_values)
+  searcher = Searcher { options, fallback: fallback_for(case, surveyed) }
+  on_stand_in = check_stand_in(stand_in, decide, searcher)
+  prove searcher.fallback is some(fallback)
+    and is_stand_in_with(fallback.on_trial_values, case, surveyed, :trial_values)
+    and identical(fallback.on_trial_values, on_trial_values)
   proof open_findings_hide_nothing(
-    on_stand_in.explanation, cited, stand_in, on_trial_values, case, surveyed, fallback, decide,
-    options,
+    on_stand_in.explanation, cited, stand_in, on_trial_values, case, surveyed, decide, searcher,
   )
   prove every followed in on_stand_in.advice {
     if followed.result is :unconfirmed
@@ -120,9 +119,7 @@ pub fn report_after_a_miss(
       is_unbroken_within(followed.advice, case, surveyed, :trial_values, decide)
     }
   } by {
-    open_advice_hides_nothing(
-      followed.advice, on_trial_values, case, surveyed, fallback, decide, options,
-    )
+    open_advice_hides_nothing(followed.advice, on_trial_values, case, surveyed, decide, searcher)
   }
 
   report

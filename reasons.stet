@@ -11,7 +11,7 @@ import ./explanations {
   accounts_for_omitted, has_one_for_each, is_cause, is_fair, is_minimal, is_settled_if_it_fits,
   overlooks_nothing, refutes, shows_own_change, suffices,
 }
-import ./fallback { Fallback, fallback_for }
+import ./fallback { Searcher, fallback_for }
 import ./fields
 import ./nearness { are_near_enough, is_broken_near_enough, near_advice, near_findings }
 import ./reports
@@ -110,20 +110,20 @@ internal fn check_surveyed<D: Key + Copy + Owned>(
 
   // All that check_variations claims is true of the case itself, or else of its trial values.
   claim if surveyed.is_empty() {
-    identical(result, check_variations(case, none, decide, options))
+    identical(result, check_variations(case, decide, Searcher { options }))
   } else {
-    fallback = fallback_for(case, surveyed)
-    on_stand_in =
-      check_stand_in(stand_in_case(case, surveyed, :permitted), fallback, decide, options)
+    searcher = Searcher { options, fallback: fallback_for(case, surveyed) }
+    on_stand_in = check_stand_in(stand_in_case(case, surveyed, :permitted), decide, searcher)
     identical(result.explanation, restored_findings(on_stand_in.explanation))
       and identical(result.advice, on_stand_in.advice.map(followed => restored_advice(followed)))
   }
 
-  if surveyed.is_empty() { return check_variations(case, none, decide, options) }
+  if surveyed.is_empty() { return check_variations(case, decide, Searcher { options }) }
   answer = decide(case)
   stand_in = stand_in_case(case, surveyed, :permitted)
   proof cases.restoring(stand_in, case)
-  report = check_stand_in(stand_in, fallback_for(case, surveyed), decide, options)
+  report =
+    check_stand_in(stand_in, decide, Searcher { options, fallback: fallback_for(case, surveyed) })
   proof restoring.restored_findings_are_true(
     report.explanation, cited, stand_in, case, surveyed, decide,
   )
@@ -145,21 +145,19 @@ internal fn check_surveyed<D: Key + Copy + Owned>(
 // Checks a stand-in, and only shows decide the tester's own space.
 internal fn check_stand_in<D: Key + Copy + Owned>(
   stand_in: Case,
-  fallback: Fallback?,
   decide: pure fn(Case) -> Answer<D> uses nothing,
-  options: Options,
+  searcher: Searcher,
 ) -> Report<D> {
   proved require stand_in.is_valid()
 
-  check_variations(stand_in, fallback, other => decide(other.restored()), options)
+  check_variations(stand_in, other => decide(other.restored()), searcher)
 }
 
 // Checks a case against every value that its space allows.
 internal fn check_variations<D: Key + Copy + Owned>(
   case: Case,
-  fallback: Fallback?,
   decide: pure fn(Case) -> Answer<D> uses nothing,
-  options: Options,
+  searcher: Searcher,
 ) -> Report<D> {
   proved require case.is_valid()
   spec cited = decide(case).cited
@@ -172,7 +170,7 @@ internal fn check_variations<D: Key + Copy + Owned>(
 
   claim every found in result.explanation.counterexamples { refutes(found, case, cited, decide) }
   claim accounts_for_omitted(result.explanation, cited)
-  claim if case.variation_count(cited) <= options.max_variations {
+  claim if case.variation_count(cited) <= searcher.options.max_variations {
     every name in result.explanation.omitted { is_cause(name, case, decide) }
   }
 
@@ -182,7 +180,7 @@ internal fn check_variations<D: Key + Copy + Owned>(
     every name in names { (cited + result.explanation.omitted).has(name) }
   }
 
-  claim if case.variation_count([]) <= options.max_variations {
+  claim if case.variation_count([]) <= searcher.options.max_variations {
     if result.explanation.improved is some(names) {
       is_minimal(names, case, decide)
     } else {
@@ -205,44 +203,42 @@ internal fn check_variations<D: Key + Copy + Owned>(
 
   // A question is only left open if it's over the budget.
   claim if result.explanation.sufficiency is :unconfirmed(_) {
-    case.variation_count(cited) > options.max_variations
+    case.variation_count(cited) > searcher.options.max_variations
   }
 
   claim every reason in result.explanation.reasons {
-    is_settled_if_it_fits(reason, case, cited + result.explanation.omitted, options)
+    is_settled_if_it_fits(reason, case, cited + result.explanation.omitted, searcher.options)
   }
 
   claim every followed in result.advice {
     if followed.result is :unconfirmed {
-      way_count(case, followed.advice.changes) > options.max_variations
+      way_count(case, followed.advice.changes) > searcher.options.max_variations
     }
   }
 
   // And only if the fallback's trial values don't settle it within the budget.
-  claim overlooks_nothing(result.explanation, cited, case, fallback, decide, options)
+  claim overlooks_nothing(result.explanation, cited, case, decide, searcher)
   claim every followed in result.advice {
     if followed.result is :unconfirmed {
-      is_unbroken_in_fallback(followed.advice, fallback, decide, options)
+      is_unbroken_in_fallback(followed.advice, decide, searcher)
     }
   }
 
   answer = decide(case)
   var followed = List<FollowedAdvice<D>>(), leads = List<Case>()
   for suggestion in answer.advice {
-    outcome = follow(case, suggestion, fallback, decide, options)
+    outcome = follow(case, suggestion, decide, searcher)
 
     // Advice points to cases that refute the explanation or need a reason, which a sample of a
     // large space could miss.
     if outcome is :works(example) { leads.push(example) }
     if outcome is :broken(found) { leads.push(found.case) }
-    if refuting_way(case, suggestion.changes, fallback, decide, options) is some(way) {
-      leads.push(way)
-    }
+    if refuting_way(case, suggestion.changes, decide, searcher) is some(way) { leads.push(way) }
 
     followed.push(FollowedAdvice { advice: suggestion, result: outcome })
   }
 
-  findings = explanations.examine(case, answer.cited, leads, fallback, decide, options)
+  findings = explanations.examine(case, answer.cited, leads, decide, searcher)
   Report {
     case,
     answer,

@@ -107,23 +107,16 @@ proof fn open_findings_hide_nothing<D: Key + Copy + Owned>(
   on_trial_values: Case,
   case: Case,
   surveyed: [SurveyedField<D>],
-  fallback: Fallback?,
   decide: pure fn(Case) -> Answer<D> uses nothing,
-  options: Options,
+  searcher: Searcher,
 ) {
   require stand_in.stands_in_for(case),
     is_stand_in_with(on_trial_values, case, surveyed, :trial_values)
-  require fallback is some(extra) and identical(extra.on_trial_values, on_trial_values)
-  require overlooks_nothing(
-    findings,
-    cited,
-    stand_in,
-    fallback,
-    other => decide(other.restored()),
-    options,
-  )
+  require searcher.fallback is some(fallback)
+    and identical(fallback.on_trial_values, on_trial_values)
+  require overlooks_nothing(findings, cited, stand_in, other => decide(other.restored()), searcher)
   claim if findings.sufficiency is :unconfirmed(_)
-      and on_trial_values.variation_count(cited) <= options.max_variations {
+      and on_trial_values.variation_count(cited) <= searcher.options.max_variations {
     suffices_within(cited, case, surveyed, :trial_values, decide)
   } by {
     cases.restoring(stand_in, case)
@@ -136,7 +129,7 @@ proof fn open_findings_hide_nothing<D: Key + Copy + Owned>(
     if reason.role is :unconfirmed
         and on_trial_values.variation_count(
           (cited + findings.omitted).filter(name => name != reason.field)
-        ) <= options.max_variations {
+        ) <= searcher.options.max_variations {
       suffices_within(
         (cited + findings.omitted).filter(name => name != reason.field),
         case,
@@ -162,14 +155,14 @@ proof fn open_advice_hides_nothing<D: Key + Copy + Owned>(
   on_trial_values: Case,
   case: Case,
   surveyed: [SurveyedField<D>],
-  fallback: Fallback?,
   decide: pure fn(Case) -> Answer<D> uses nothing,
-  options: Options,
+  searcher: Searcher,
 ) {
   require is_stand_in_with(on_trial_values, case, surveyed, :trial_values),
-    way_count(on_trial_values, advice.changes) <= options.max_variations
-  require fallback is some(extra) and identical(extra.on_trial_values, on_trial_values)
-  require is_unbroken_in_fallback(advice, fallback, other => decide(other.restored()), options)
+    way_count(on_trial_values, advice.changes) <= searcher.options.max_variations
+  require searcher.fallback is some(fallback)
+    and identical(fallback.on_trial_values, on_trial_values)
+  require is_unbroken_in_fallback(advice, other => decide(other.restored()), searcher)
   claim is_unbroken_within(advice, case, surveyed, :trial_values, decide)
 
   restoring.ways_have_stand_ins(advice.changes, on_trial_values, case, surveyed, :trial_values)

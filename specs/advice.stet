@@ -92,15 +92,15 @@ pub spec fn is_borne_out<D: Key + Copy + Owned>(
 // the budget.
 internal spec fn is_unbroken_in_fallback<D: Key + Copy + Owned>(
   advice: Advice<D>,
-  fallback: Fallback?,
   decide: pure fn(Case) -> Answer<D> uses nothing,
-  options: Options,
+  searcher: Searcher,
 ) -> Bool {
   opaque
-  extra = fallback else return true
-  way_count(extra.on_trial_values, advice.changes) > options.max_variations or every other: Case {
-    if follows(other, extra.on_trial_values, advice.changes) and other.is_valid() {
-      decide(other).decision == advice.promise
+  fallback = searcher.fallback else return true
+  way_count(fallback.on_trial_values, advice.changes) > searcher.options.max_variations
+    or every other: Case {
+      if follows(other, fallback.on_trial_values, advice.changes) and other.is_valid() {
+        decide(other).decision == advice.promise
+      }
     }
-  }
 }

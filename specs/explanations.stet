@@ -141,17 +141,17 @@ pub spec fn is_settled_if_it_fits<D: Owned>(
 internal spec fn suffices_in_fallback<D: Key + Copy + Owned>(
   names: [Text],
   case: Case,
-  fallback: Fallback?,
   decide: pure fn(Case) -> Answer<D> uses nothing,
-  options: Options,
+  searcher: Searcher,
 ) -> Bool {
   opaque
-  extra = fallback else return true
-  extra.on_trial_values.variation_count(names) > options.max_variations or every other: Case {
-    if other.keeps(extra.on_trial_values, names) and other.is_valid() {
-      decide(other).decision == decide(case).decision
+  fallback = searcher.fallback else return true
+  fallback.on_trial_values.variation_count(names) > searcher.options.max_variations
+    or every other: Case {
+      if other.keeps(fallback.on_trial_values, names) and other.is_valid() {
+        decide(other).decision == decide(case).decision
+      }
     }
-  }
 }
 
 // Whether that's true of each question that the findings leave open.
@@ -159,20 +159,18 @@ internal spec fn overlooks_nothing<D: Key + Copy + Owned>(
   findings: Findings<D>,
   cited: [Text],
   case: Case,
-  fallback: Fallback?,
   decide: pure fn(Case) -> Answer<D> uses nothing,
-  options: Options,
+  searcher: Searcher,
 ) -> Bool {
   (findings.sufficiency is not :unconfirmed(_)
-      or suffices_in_fallback(cited, case, fallback, decide, options))
+      or suffices_in_fallback(cited, case, decide, searcher))
     and every reason in findings.reasons {
       if reason.role is :unconfirmed {
         suffices_in_fallback(
           (cited + findings.omitted).filter(name => name != reason.field),
           case,
-          fallback,
           decide,
-          options,
+          searcher,
         )
       }
     }
