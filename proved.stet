@@ -6,13 +6,14 @@ part specs/proved, proofs/proved
 import ./advice { follows, is_borne_out, is_unbroken_in_fallback, way_count }
 import ./answers { Advice, Answer, Change }
 import ./cases { Case }
+import ./checking { report_from_survey, report_on_stand_in }
 import ./explanations {
   Explanation, Findings, accounts_for_omitted, can_be_refuted, has_one_for_each, is_cause, is_fair,
   is_minimal, is_settled_if_it_fits, overlooks_nothing, refutes, suffices,
 }
 import ./fallback { Searcher, fallback_for }
 import ./fields { Field }
-import ./reasons { check, check_all, check_stand_in, check_surveyed }
+import ./reasons { check, check_all }
 import ./reports { Audit, Report, Verdict }
 import ./restoring { is_unbroken_within, suffices_within }
 import ./search { Options }
@@ -58,15 +59,12 @@ pub fn verdict_on_banded(
   claim if verdict == :failed { not is_right(permitted, other => decide(other.restored())) }
   claim if permitted.variation_count([]) <= options.max_variations { verdict != :unconfirmed }
 
-  report = check_surveyed(case, surveyed, decide, options)
-  stand_in = stand_in_case(case, surveyed, :permitted)
-  proof cases.restoring(stand_in, case)
-  searcher = Searcher { options, fallback: fallback_for(case, surveyed) }
-  on_stand_in = check_stand_in(stand_in, decide, searcher)
-  proof verdict_is_earned(on_stand_in, stand_in, other => decide(other.restored()), options)
+  report = report_from_survey(case, surveyed, decide, options)
+  on_stand_in = report_on_stand_in(case, surveyed, decide, options)
+  proof verdict_is_earned(on_stand_in, on_stand_in.case, other => decide(other.restored()), options)
   (given, earned) = (report.verdict(), on_stand_in.verdict())
   prove given == earned
-  (given, stand_in)
+  (given, on_stand_in.case)
 }
 
 // A missed threshold never hides a counterexample that the trial values show. If a report leaves a
@@ -102,16 +100,15 @@ pub fn report_after_a_miss(
     }
   }
 
-  report = check_surveyed(case, surveyed, decide, options)
-  stand_in = stand_in_case(case, surveyed, :permitted)
-  proof cases.restoring(stand_in, case)
-  searcher = Searcher { options, fallback: fallback_for(case, surveyed) }
-  on_stand_in = check_stand_in(stand_in, decide, searcher)
+  report = report_from_survey(case, surveyed, decide, options)
+  on_stand_in = report_on_stand_in(case, surveyed, decide, options)
+  spec searcher = Searcher { options, fallback: fallback_for(case, surveyed) }
   prove searcher.fallback is some(fallback)
     and is_stand_in_with(fallback.on_trial_values, case, surveyed, :trial_values)
     and identical(fallback.on_trial_values, on_trial_values)
   proof open_findings_hide_nothing(
-    on_stand_in.explanation, cited, stand_in, on_trial_values, case, surveyed, decide, searcher,
+    on_stand_in.explanation, cited, on_stand_in.case, on_trial_values, case, surveyed, decide,
+    searcher,
   )
   prove every followed in on_stand_in.advice {
     if followed.result is :unconfirmed
