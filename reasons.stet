@@ -53,14 +53,13 @@ pub fn check<D: Key + Copy + Owned>(
   decide: pure fn(Case) -> Answer<D> uses nothing,
   options: Options = Options {},
 ) -> Report<D> {
-  // Space.case only makes valid cases, but a space's rule is also shown the others.
-  require case.is_valid()
   spec surveyed = survey(case, decide, options)
 
   // All that report_from_survey claims is true of the result.
   claim is_true_survey(surveyed, case, decide(case).advice, decide, options)
   claim identical(result, report_from_survey(case, surveyed, decide, options))
 
+  refuse_if_invalid(case)
   report_from_survey(case, survey(case, decide, options), decide, options)
 }
 
@@ -70,7 +69,6 @@ pub fn check_all<D: Key + Copy + Owned>(
   decide: pure fn(Case) -> Answer<D> uses nothing,
   options: Options = Options {},
 ) -> Audit<D> {
-  require cases.all(case => case.is_valid())
   spec all_surveyed = survey_all(cases, decide, options)
 
   claim result.reports.size == cases.size
@@ -90,6 +88,7 @@ pub fn check_all<D: Key + Copy + Owned>(
     }
   }
 
+  for case in cases { refuse_if_invalid(case) }
   settled = survey_all(cases, decide, options)
   Audit {
     reports: List.filled_by(
@@ -97,4 +96,12 @@ pub fn check_all<D: Key + Copy + Owned>(
       at => report_from_survey(cases[at], settled[at], decide, options),
     ),
   }
+}
+
+// Space.case only makes valid cases, but a space's rule is also shown the others. A `require` on
+// check would give every caller a slow-guard warning that they can't act on.
+fn refuse_if_invalid(case: Case) {
+  claim case.is_valid()
+
+  if not case.is_valid() { panic("the case to check isn't valid by its space's rule") }
 }
