@@ -315,7 +315,7 @@ internal inline fn Case.valid_with(self, at: Size, pick: Int) -> Case? {
 
   var moved = copy self
   moved.set_pick(at, pick)
-  if moved.is_valid() { moved } else { none }
+  if moved.is_valid_inlined() { moved } else { none }
 }
 
 // Becomes the region's next case, or returns false if this was its last.
