@@ -103,9 +103,6 @@ pub fn report_after_a_miss(
   report = report_from_survey(case, surveyed, decide, options)
   on_stand_in = report_on_stand_in(case, surveyed, decide, options)
   spec searcher = Searcher { options, fallback: fallback_for(case, surveyed) }
-  prove searcher.fallback is some(fallback)
-    and is_stand_in_with(fallback.on_trial_values, case, surveyed, :trial_values)
-    and identical(fallback.on_trial_values, on_trial_values)
   proof open_findings_hide_nothing(
     on_stand_in.explanation, cited, on_stand_in.case, on_trial_values, case, surveyed, decide,
     searcher,

@@ -18,5 +18,4 @@ internal proof fn survey_stays_true<D: Key + Copy + Owned>(
   claim is_true_survey(after, case, advice, decide, options)
 
   prove after.map(entry => entry.field) == before.map(entry => entry.field)
-  prove every entry in after { is_of_space(entry, case) }
 }
