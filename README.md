@@ -76,8 +76,8 @@ one. A counterexample's numbers are brought near your case's own, so you usually
 limit.
 
 Each search has a budget of 100,000 cases, which you can change by passing
-`Options { max_variations }`. A larger question is sampled by the option `seed`, which can find a
-counterexample but never proves anything, so it may be left unconfirmed.
+`Options { max_variations, seed }`. A larger question is sampled by the seed. A sample can find a
+counterexample but never proves anything, so the question may be left unconfirmed.
 
 ## Wide ranges
 A realistic range of income is too wide to check in full, so make it a *banded field* and give its
